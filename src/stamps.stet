@@ -1,0 +1,38 @@
+// What the kernel says about a version of a file. Its change time (ctime) is the evidence, since
+// every write, rename, link and `touch` moves it to the present, and no call can set it.
+import bytes { Bytes }
+import unix { Metadata }
+
+// The kernel stamps a change from a clock that only moves once a tick, which is 10 ms at most. So a
+// change just after the deadline can carry a stamp from just before it.
+const clock_lag = 50ms
+
+// Names one version of a file. It leaves out the device, whose number can change at a reboot.
+pub data Stamp { inode: Int, size: Int, changed: Moment }
+
+pub Stamp is Bytes
+
+pub fn Stamp.of(metadata: Metadata) -> Stamp {
+  Stamp { inode: metadata.inode, size: metadata.size, changed: metadata.changed.moment() }
+}
+
+// Returns the latest time at which the stamped change can really have happened. Any change after
+// that gets another stamp.
+pub fn Stamp.settled(self) -> Moment {
+  claim result >= @changed + 50ms
+
+  // A stamp with no fraction may be from a disk that only keeps whole seconds.
+  rounding = if @changed.micros() % 1_000_000 == 0 { 1s } else { 0s }
+  @changed + (rounding + clock_lag)
+}
+
+pub proof fn modification_time_is_ignored(honest: Metadata, backdated: Metadata) {
+  require backdated == Metadata { ..honest, modified: backdated.modified }
+
+  claim Stamp.of(backdated) == Stamp.of(honest)
+}
+
+fn stamp_at(ms: Int) -> Stamp { Stamp { inode: 1, size: 1, changed: Moment.from_ms(ms) } }
+
+expect stamp_at(7_001).settled() == Moment.from_ms(7_051)
+expect stamp_at(7_000).settled() == Moment.from_ms(8_050)

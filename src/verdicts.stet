@@ -1,0 +1,199 @@
+// The rule that decides what becomes of one path. It's given the deadline and the evidence about
+// that path, and never the bidder, the clock or a place in the queue.
+import bytes { Bytes }
+import ./stamps { Stamp }
+
+// Whether a file was at rest. Its stamp alone can't say: a long write is stamped as it begins, and
+// writes through a mapping may not be stamped at all.
+pub type Activity =
+  | at_rest
+  | unchecked     // The system wouldn't say whether anyone had it open for writing.
+  | just_changed  // Another change could still have got the same stamp.
+  | being_written
+
+pub data Sighting { stamp: Stamp, activity: Activity }
+
+// The bytes of one version, which the vault keeps under `number`.
+pub data StoredCopy { number: Size, stamp: Stamp, sha256: Text }
+
+// What the passes before the deadline knew of a path. A copy may be older than the last sighting.
+pub type History = unseen | withdrawn | seen(Sighting, StoredCopy?)
+
+// What a pass found at a path. Each `since` is a time from which that's known to have been so.
+pub type Finding =
+  | file(Sighting, since: Moment)  // The path has led to this inode since then.
+  | special(since: Moment)         // A link, a pipe or the like, which is never opened.
+  | absent(since: Moment)
+  | hidden  // It, or a folder above it, couldn't be examined.
+
+pub Sighting is Bytes
+pub StoredCopy is Bytes
+pub History is Bytes
+
+pub type Status = timely | late | unproven | withdrawn
+
+pub table Reason | status: Status | text: Str {
+  unchanged      | :timely        | "It was in place, and unchanged since before the deadline."
+  unchecked      | :timely        | "It was unchanged since before the deadline. Open writers couldn't be checked."
+  arrived_late   | :late          | "It arrived or changed after the deadline, and no finished version was seen before."
+  changed_late   | :unproven      | "It changed after the deadline, so what it held at the deadline isn't known."
+  too_close      | :unproven      | "It changed too close to the deadline for the system's clock to tell."
+  folder_changed | :unproven      | "A folder above it may have been moved into place after the deadline."
+  still_open     | :unproven      | "It was open for writing around the deadline."
+  not_copied     | :unproven      | "It was there at the deadline, but changed or couldn't be read before it was copied."
+  vanished       | :unproven      | "It was gone after the deadline, and may have been removed before or after it."
+  not_a_file     | :unproven      | "It's a link or a special file, and wasn't opened."
+  unreadable     | :unproven      | "It, or a folder above it, couldn't be examined."
+  withdrawn      | :withdrawn     | "It was removed before the deadline."
+}
+
+// `sealed` goes in the bid. `set_aside` is a version that may have been in time, which is kept
+// outside the bid for the agency to rule on.
+pub data Verdict { reason: Reason, sealed: StoredCopy? = none, set_aside: StoredCopy? = none }
+
+pub fn History.earlier_copy(self) -> StoredCopy? {
+  if self is :seen(_, stored) { stored } else { none }
+}
+
+// Returns the earlier copy if it's of this very version.
+pub fn History.copy_of(self, stamp: Stamp) -> StoredCopy? {
+  if @earlier_copy() is some(stored) and stored.stamp == stamp { stored } else { none }
+}
+
+// `finding` is from the closing pass, and `closing_copy` was made after that.
+pub fn judge(
+  deadline: Moment,
+  history: History,
+  finding: Finding,
+  closing_copy: StoredCopy?,
+) -> Verdict {
+  // A file is timely just when it's known to have been there, and that version was copied.
+  claim (result.reason.status == :timely)
+    == (finding is :file(sighting, since)
+      and was_there(deadline, history, sighting, since)
+      and (is_of(last_copy(history), sighting.stamp) or is_of(closing_copy, sighting.stamp)))
+  claim if result.reason.status == :timely {
+    finding is :file(sighting, _)
+      and is_of(result.sealed, sighting.stamp)
+      and (result.sealed == last_copy(history) or result.sealed == closing_copy)
+  }
+
+  // Any other file keeps its earlier copy, and is marked unproven, unless it had gone in time.
+  claim if result.reason.status != :timely {
+    result.sealed == if had_gone(deadline, finding) { none } else { last_copy(history) }
+  }
+
+  claim if result.sealed is not none { result.reason.status is :timely | :unproven }
+
+  // Nobody is called late without a stamp that shows it.
+  claim if result.reason.status == :late {
+    finding is :file(sighting, _) and sighting.stamp.changed >= deadline
+  }
+
+  claim if result.set_aside is some(stored) {
+    result.reason.status == :unproven and stored.stamp.changed < deadline
+  }
+
+  earlier = history.earlier_copy()
+  match finding {
+    :file(sighting, _) if sighting.stamp.changed >= deadline => {
+      was_finished = history is :seen(before, _) and before.activity != :being_written
+      reason = if was_finished or earlier is not none { Reason.changed_late } else { :arrived_late }
+      Verdict { reason, sealed: earlier }
+    }
+    :file(sighting, since) => judge_early_stamp(deadline, history, sighting, since, closing_copy)
+    :special(since) if since <= deadline => Verdict { reason: :not_a_file }
+    :special(_) => Verdict { reason: :not_a_file, sealed: earlier }
+    :absent(since) if since <= deadline => Verdict { reason: :withdrawn }
+    :absent(_) | :hidden if history is :withdrawn => Verdict { reason: :withdrawn }
+    :absent(_) => Verdict { reason: :vanished, sealed: earlier }
+    :hidden => Verdict { reason: :unreadable, sealed: earlier }
+  }
+}
+
+// Judges a file whose stamp is from before the deadline.
+fn judge_early_stamp(
+  deadline: Moment,
+  history: History,
+  sighting: Sighting,
+  since: Moment,
+  closing_copy: StoredCopy?,
+) -> Verdict {
+  stamp = sighting.stamp
+  new_copy = if closing_copy is some(made) and made.stamp == stamp { closing_copy } else { none }
+  if doubt(deadline, history, sighting, since) is some(reason) {
+    return Verdict { reason, sealed: history.earlier_copy(), set_aside: new_copy }
+  }
+
+  sealed = history.copy_of(stamp) else new_copy
+  if sealed is none {
+    return Verdict { reason: :not_copied, sealed: history.earlier_copy() }
+  }
+
+  Verdict { reason: if sighting.activity == :unchecked { :unchecked } else { :unchanged }, sealed }
+}
+
+// Returns why an early stamp doesn't prove that this version was at its path at the deadline.
+pub fn doubt(deadline: Moment, history: History, sighting: Sighting, since: Moment) -> Reason? {
+  if sighting.stamp.settled() > deadline or sighting.activity == :just_changed { return :too_close }
+  if since > deadline { return :folder_changed }
+
+  // A writer that the last pass saw may have closed the file only after the deadline. Without this,
+  // it would get away with that if the closing pass came to it late enough.
+  was_open = history is :seen(before, _)
+    and before.stamp == sighting.stamp
+    and before.activity == :being_written
+  if was_open or sighting.activity == :being_written { :still_open } else { none }
+}
+
+pub spec fn last_copy(history: History) -> StoredCopy? {
+  match history {
+    :seen(_, stored) => stored
+    :unseen | :withdrawn => none
+  }
+}
+
+spec fn is_of(stored: StoredCopy?, stamp: Stamp) -> Bool {
+  stored is some(kept) and kept.stamp == stamp
+}
+
+spec fn was_there(deadline: Moment, history: History, sighting: Sighting, since: Moment) -> Bool {
+  sighting.stamp.changed < deadline
+    and sighting.stamp.settled() <= deadline
+    and since <= deadline
+    and sighting.activity is :at_rest | :unchecked
+    and not (history is :seen(before, _)
+      and before == Sighting { stamp: sighting.stamp, activity: :being_written })
+}
+
+spec fn had_gone(deadline: Moment, finding: Finding) -> Bool {
+  finding is :absent(since) | :special(since) and since <= deadline
+}
+
+// The harm: a change that really came after the deadline passes as timely, because the kernel's
+// clock was running behind when it was stamped.
+pub proof fn a_late_change_is_never_timely(
+  deadline: Moment,
+  really_changed: Moment,
+  history: History,
+  sighting: Sighting,
+  since: Moment,
+  closing_copy: StoredCopy?,
+) {
+  require really_changed > deadline, really_changed <= sighting.stamp.changed + 50ms
+
+  claim judge(deadline, history, :file(sighting, since), closing_copy).reason.status != :timely
+}
+
+// The harm: a bidder withdraws in time, and is held to the bid anyway, or gets it back in later.
+pub proof fn a_withdrawn_file_stays_out(
+  deadline: Moment,
+  finding: Finding,
+  closing_copy: StoredCopy?,
+) {
+  require not (finding is :file(sighting, since)
+    and sighting.stamp.changed < deadline
+    and since <= deadline)
+
+  claim judge(deadline, :withdrawn, finding, closing_copy).sealed is none
+}
