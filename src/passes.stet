@@ -1,0 +1,68 @@
+// A pass is one look at the metadata of everything in the inbox. This module works out what a pass
+// shows about a path. Paths start at the inbox, as in acme/prices.csv, and "" is the inbox itself.
+import bytes { Bytes }
+import ./stamps { Stamp }
+import ./verdicts { Finding, Sighting }
+
+// Each `since` is a time from which the path is known to have led to this entry.
+pub type Entry =
+  | file(Sighting, since: Moment)
+  | special(since: Moment)
+  | folder(since: Moment, names_since: Moment?)  // The second is none if it couldn't be listed.
+  | unknown
+
+pub data Pass { started: Moment, ended: Moment, entries: Map<Text, Entry> }
+
+pub Entry is Bytes
+pub Pass is Bytes
+
+// Returns a time from which an entry's path is known to have led to it.
+//
+// Moving a folder doesn't stamp the files inside, so a file's own stamp isn't enough: each step of
+// its path has to be shown to be old. A move stamps both the thing that's moved and the folder that
+// receives it, so either stamp will do for a step. The folder's has to be read after the entry's.
+pub fn in_place_since(folder_since: Moment, folder: Stamp, entry: Stamp) -> Moment {
+  claim result >= folder_since
+  claim every time: Moment {
+    (result <= time)
+      == (folder_since <= time and (folder.settled() <= time or entry.settled() <= time))
+  }
+
+  max(folder_since, min(folder.settled(), entry.settled()))
+}
+
+pub fn Pass.find(self, path: Str) -> Finding {
+  claim if result is :file(sighting, since) { @entries.get(path) == Entry.file(sighting, since) }
+  claim if @entries.get(path) is some(:file(sighting, since)) {
+    result == Finding.file(sighting, since)
+  }
+
+  match @entries.get(path) else return @find_missing(path) {
+    :file(sighting, since) => :file(sighting, since)
+    :special(since) => :special(since)
+    :folder(since, _) => :absent(since)
+    :unknown => :hidden
+  }
+}
+
+// The nearest entry above a missing path says how long it has been missing.
+fn Pass.find_missing(self, path: Str) -> Finding {
+  claim result is :absent(_) | :hidden
+
+  var above = path
+  while not above.is_empty() {
+    above = parent(above)
+    match @entries.get(above) else continue {
+      :folder(since, some(names_since)) => return :absent(max(since, names_since))
+      :file(_, since) | :special(since) => return :absent(since)
+      :folder(_, none) | :unknown => return :hidden
+    }
+  }
+
+  :hidden
+}
+
+pub fn parent(path: Str) -> Str {
+  (before, after) = path.cut_last('/')
+  if after is none { "" } else { before }
+}
