@@ -1,0 +1,143 @@
+// Makes passes over the inbox. Bidders control everything below it, so this works through open
+// folders and follows no link. What it can't examine is recorded, and doesn't stop the pass.
+import file_details
+import io
+import unix { Metadata }
+import ./passes { Entry, Pass }
+import ./stamps { Stamp }
+import ./verdicts { Activity, Sighting }
+import ./warnings { Warnings }
+
+// Linux's own limit on a path. Without it, one bidder's endless nesting would hold up everyone.
+const max_path_bytes = 4095
+
+pub data OutOfTime {}
+
+type Walk { started: Moment, give_up_at: Moment?, entries: Map<Text, Entry> = Map() }
+
+// `known` returns the activity of a version that has been copied, and so needn't be checked again.
+// Fails with OutOfTime if it's still going at `give_up_at`.
+pub fn make_pass(
+  inbox: io.Folder,
+  give_up_at: Moment?,
+  edit warnings: Warnings,
+  known: fn(Str, Stamp) -> Activity?,
+) -> Pass {
+  var walk = Walk { started: Clock.now(), give_up_at }
+  walk.visit(inbox, "", Moment.epoch(), edit warnings, known)
+  Pass { started: walk.started, ended: Clock.now(), entries: take walk.entries }
+}
+
+// Records a folder and all that's below it. An io.Error means that this folder can't be listed.
+fn Walk.visit(
+  edit self,
+  folder: io.Folder,
+  path: Str,
+  since: Moment,
+  edit warnings: Warnings,
+  known: fn(Str, Stamp) -> Activity?,
+) fails io.Error | OutOfTime {
+  listing = @list(folder, path, edit warnings)
+
+  // This has to be read after the listing, to be as new as any change that the listing shows.
+  own = file_details.metadata_of(folder)
+  @entries[path] = :folder(since, Stamp.of(own).settled())
+
+  for (name, metadata) in listing {
+    @check_time()
+    below = join(path, name)
+    stamp = Stamp.of(metadata)
+    below_since = passes.in_place_since(since, Stamp.of(own), stamp)
+    if metadata.device != own.device {
+      // Mounting stamps nothing, and whoever mounted it may choose its times.
+      warnings.give("{folder.name_of(name)} is on another file system, and won't be read")
+      @entries[below] = :unknown
+    } else if metadata.kind == :folder {
+      @visit(
+        open_same(folder, name, metadata),
+        below,
+        below_since,
+        edit warnings,
+        known,
+      ) catch io.Error(e) {
+        warnings.give("{e}")
+        @entries[below] = :folder(below_since, none)
+      }
+    } else if is_own_file(metadata, own) {
+      activity = known(below, stamp) else @activity(folder, name, stamp, edit warnings)
+      @entries[below] = :file(Sighting { stamp, activity }, below_since)
+    } else {
+      // It may have been an ordinary file until its last change, as when a link is added.
+      @entries[below] = :special(max(below_since, stamp.settled()))
+    }
+  }
+}
+
+// Returns the names in a folder with their metadata, and records those that have none as unknown.
+fn Walk.list(
+  edit self,
+  folder: io.Folder,
+  path: Str,
+  edit warnings: Warnings,
+) -> List<(Text, Metadata)> {
+  var listing = List<(Text, Metadata)>()
+  for name in folder.list_names() {
+    @check_time()
+    metadata = look_up(folder, path, name) catch e {
+      warnings.give("{e}")
+      @entries[join(path, name)] = :unknown
+      continue
+    }
+
+    if metadata is some(found) { listing.push((name, found)) }
+  }
+
+  listing
+}
+
+fn Walk.check_time(self) {
+  if @give_up_at is some(limit) and Clock.now() >= limit { fail OutOfTime {} }
+}
+
+fn Walk.activity(
+  self,
+  folder: io.Folder,
+  name: Str,
+  stamp: Stamp,
+  edit warnings: Warnings,
+) -> Activity {
+  is_open = folder.is_open_for_writing(name) catch e {
+    warnings.give("{e}")
+    none
+  }
+
+  if is_open == true { return :being_written }
+  if stamp.settled() > @started { return :just_changed }
+  if is_open == false { return :at_rest }
+  warnings.give("can't tell which files are still being written: run as root, or as their owner")
+  :unchecked
+}
+
+fn look_up(folder: io.Folder, path: Str, name: Str) -> Metadata? {
+  if join(path, name).size > max_path_bytes { fail folder.error(name, :invalid) }
+  file_details.metadata_in(folder, name)
+}
+
+// Opens a subfolder, unless another has taken its name since it was listed.
+fn open_same(folder: io.Folder, name: Str, listed: Metadata) -> io.Folder {
+  subfolder = folder.subfolder(name)
+  if not file_details.metadata_of(subfolder).is_same_file(listed) {
+    fail folder.error(name, :changed)
+  }
+
+  subfolder
+}
+
+// A hard link to another user's file could put a rival's bid, or a secret, in this bidder's tree.
+fn is_own_file(file: Metadata, folder: Metadata) -> Bool {
+  file.kind == :file and (file.links <= 1 or file.user == folder.user)
+}
+
+fn join(folder: Str, name: Str) -> Text {
+  if folder.is_empty() { name } else { "{folder}/{name}" }
+}

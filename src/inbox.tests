@@ -1,0 +1,86 @@
+import system { FakeDisk }
+import tasks
+
+with Fs, Disk, FileInfo, FileControl = FakeDisk.new()
+
+fn pause() { _ = tasks.sleep(5s) }
+
+// Makes an inbox whose files have had time to settle, and returns a time before any later change.
+fn fill(paths: [Str]) -> Moment {
+  top = io.Folder.open_or_create("inbox")
+  for path in paths {
+    top.make_folders(passes.parent(path))
+    top.save(path, "text")
+  }
+
+  pause()
+  filled = Clock.now()
+  pause()
+  filled
+}
+
+fn look(give_up_at: Moment? = none) -> Pass {
+  var warnings = Warnings.new()
+  make_pass(io.Folder.open_to_read("inbox"), give_up_at, edit warnings, (_, _) => none)
+}
+
+test "a change beside a file, or above it, casts no doubt on its path" {
+  filled = fill(["acme/plans/a", "bolt/b"])
+  io.save("inbox/acme/plans/late", "text")
+  io.make_folders("inbox/latecomer")
+  expect look().find("acme/plans/a") is :file(_, since) and since < filled
+}
+
+test "a folder that's moved in casts doubt on the old files inside" {
+  filled = fill(["acme/a", "bolt/plans/b"])
+  io.rename("inbox/bolt/plans", "inbox/acme/plans")
+  expect look().find("acme/plans/b") is :file(sighting, since)
+    and sighting.stamp.changed < filled < since
+  expect look().find("bolt/plans/b") is :absent(gone_since) and gone_since > filled
+}
+
+test "a file is at rest once it's closed and its stamp has settled" {
+  _ = fill(["acme/a"])
+  file = io.open_to_write("inbox/acme/a")
+  file.add("more")
+  expect look().find("acme/a") is :file(Sighting { activity: :being_written, .. }, _)
+  file.close()
+  expect look().find("acme/a") is :file(Sighting { activity: :just_changed, .. }, _)
+  pause()
+  expect look().find("acme/a") is :file(Sighting { activity: :at_rest, .. }, _)
+}
+
+test "links, pipes and mounts aren't entered" {
+  _ = fill(["acme/a", "bolt/b", "bolt/own", "bolt/disk/c"])
+  file_details.make_symlink("../bolt", "inbox/acme/link")
+  file_details.make_pipe("inbox/acme/pipe", 0o600)
+  file_details.make_hard_link("inbox/bolt/b", "inbox/acme/stolen")
+  file_details.make_hard_link("inbox/bolt/own", "inbox/bolt/twin")
+  file_details.chown("inbox/acme", 1001, none)
+  Fs.mount("inbox/bolt/disk")
+  pass = look()
+  for path in ["acme/link", "acme/pipe", "acme/stolen"] { expect pass.find(path) is :special(_) }
+  expect pass.find("acme/link/b") is :absent(_)
+  expect pass.find("bolt/twin") is :file(_, _)
+  expect pass.find("bolt/disk/c") == :hidden
+}
+
+test "a folder that can't be read hides only its own files" {
+  _ = fill(["acme/a", "bolt/b"])
+  file_details.chmod("inbox/acme", each(0o000, 0o400))
+  expect look().find("acme/a") == :hidden
+  expect look().find("bolt/b") is :file(_, _)
+}
+
+test "a path longer than Linux allows isn't examined" {
+  folder = "acme/" + "{"d".repeat(199)}/".repeat(20)
+  (longest, too_long) = (folder + "f".repeat(90), folder + "f".repeat(91))
+  _ = fill([longest, too_long])
+  expect look().find(longest) is :file(_, _)
+  expect look().find(too_long) == :hidden
+}
+
+test "a pass gives up when its time is over" {
+  _ = fill(["acme/a"])
+  expect look(Clock.now()) fails OutOfTime {}
+}
