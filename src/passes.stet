@@ -62,6 +62,27 @@ fn Pass.find_missing(self, path: Str) -> Finding {
   :hidden
 }
 
+// Each folder directly in the inbox is a bidder's, and so may be what couldn't be examined there.
+pub fn Pass.bidders(self) -> List<Text> {
+  @entries.filter_map((path, entry) => {
+    is_bidder = not path.is_empty() and not is_in_a_bid(path) and entry is :folder(_, _) | :unknown
+    if is_bidder { copy path } else { none }
+  })
+}
+
+// Returns the paths that a bidder should hear about. A folder that couldn't be read ends in a
+// slash.
+pub fn Pass.reportable_paths(self) -> List<Text> {
+  @entries.filter_map((path, entry) => match entry {
+    :folder(_, some(_)) => none
+    :folder(_, none) => "{path}/"
+    :unknown if not is_in_a_bid(path) => "{path}/"
+    :file(_, _) | :special(_) | :unknown => if is_in_a_bid(path) { copy path } else { none }
+  })
+}
+
+pub fn is_in_a_bid(path: Str) -> Bool { path.has('/') }
+
 pub fn parent(path: Str) -> Str {
   (before, after) = path.cut_last('/')
   if after is none { "" } else { before }

@@ -1,0 +1,86 @@
+import ./passes { Entry }
+import ./verdicts { Sighting }
+
+const noon = Moment.from_seconds(1_800_000_000)
+const morning = noon - 3h
+
+fn version(size: Int, changed: Moment = morning) -> Stamp { Stamp { inode: 1, size, changed } }
+
+fn file(stamp: Stamp, activity: Activity = :at_rest) -> Entry {
+  :file(Sighting { stamp, activity }, morning)
+}
+
+// A pass of one second, over an inbox in which acme's folder has only just changed.
+fn pass_at(started: Moment, found: [(Str, Entry)]) -> Pass {
+  var entries = Map<Text, Entry>()
+  entries[""] = :folder(morning, morning)
+  entries["acme"] = :folder(morning, started + 1ms)
+  for (path, entry) in found { entries[path] = entry }
+  Pass { started, ended: started + 1s, entries }
+}
+
+// A ledger that has a provisional copy of acme/bid, as number 1.
+fn with_one_copy() -> Ledger {
+  var ledger = Ledger.new(noon)
+  ledger.add_pass(pass_at(noon - 1h, [("acme/bid", file(version(5)))]))
+  ledger.add_copy("acme/bid", StoredCopy { number: 1, stamp: version(5), sha256: "" })
+  ledger
+}
+
+test "finished files are wanted, smallest first, and only once" {
+  var ledger = with_one_copy()
+  ledger.add_pass(pass_at(noon - 1m, [
+    ("acme/bid", file(version(5))),
+    ("acme/large", file(version(900))),
+    ("acme/open", file(version(1), :being_written)),
+    ("acme/fresh", file(version(1), :just_changed)),
+    ("acme/future", file(version(1, noon + 24h))),
+    ("bolt/small", file(version(2))),
+    ("loose", file(version(1))),
+  ]))
+  expect ledger.wanted().map(wanted => wanted.path) == ["bolt/small", "acme/large"]
+}
+
+test "a file that's seen to be gone loses its copy" {
+  var ledger = with_one_copy()
+  ledger.add_pass(pass_at(noon - 1m, []))
+  expect ledger.copy_numbers().is_empty()
+  ledger.add_pass(pass_at(noon, []))
+  expect ledger.verdict("acme/bid") == Verdict { reason: :withdrawn }
+}
+
+test "a pass that straddles the deadline, or can't see a file, withdraws nothing" {
+  var ledger = with_one_copy()
+  ledger.add_pass(pass_at(noon - 1m, [("acme", :folder(morning, none))]))
+  ledger.add_pass(pass_at(noon - 1s, []))
+  expect not ledger.is_closed()
+  ledger.add_pass(pass_at(noon, []))
+  expect ledger.verdict("acme/bid") is some(Verdict { reason: :vanished, sealed: some(_), .. })
+}
+
+test "the earlier copy stands until the one that was there at the deadline is made" {
+  var ledger = with_one_copy()
+  revised = version(6, noon - 5s)
+  ledger.add_pass(pass_at(noon, [
+    ("acme/bid", file(revised)),
+    ("acme/late", file(version(1, noon))),
+  ]))
+  expect ledger.wanted() == [Wanted { path: "acme/bid", stamp: revised }]
+  expect ledger.verdict("acme/bid") is some(Verdict { reason: :not_copied, sealed: some(_), .. })
+
+  stored = StoredCopy { number: 2, stamp: revised, sha256: "" }
+  ledger.add_copy("acme/bid", stored)
+  expect ledger.verdict("acme/bid") == Verdict { reason: :unchanged, sealed: stored }
+  expect ledger.wanted().is_empty()
+}
+
+test "receipts cover what was seen, and what couldn't be, but not loose files" {
+  var ledger = with_one_copy()
+  ledger.add_pass(pass_at(noon, [
+    ("acme/locked", :folder(morning, none)),
+    ("mounted", :unknown),
+    ("loose", file(version(1))),
+  ]))
+  expect ledger.bidders == Set<Text>.of(["acme", "mounted"])
+  expect ledger.paths() == ["acme/bid", "acme/locked/", "mounted/"]
+}
