@@ -1,0 +1,129 @@
+// The agency's private folder, which holds the ledger and the copies until they're sealed. The
+// saved ledger only names copies that are safely on the disk, so a run can stop at any point and
+// the next one carries on.
+import bytes { Bytes }
+import error
+import file_details
+import file_trees
+import io
+import ./ledger { Ledger }
+import ./verdicts { StoredCopy }
+
+const ledger_name = "ledger"
+const copies_name = "copies"
+
+// The inode tells the real inbox from, say, its empty mount point, where every file would seem to
+// have been withdrawn.
+data InboxId { path: Text, inode: Int }
+data Saved { inbox: InboxId, ledger: Ledger }
+
+Saved is Bytes { is_saved = true }
+
+pub type Vault {
+  pub ledger: Ledger,
+  pub readonly folder: io.Folder,
+  path: Path,
+  inbox: InboxId,
+  lock: io.Lock,
+  next_number: Size = 0,
+  unsynced: List<Size> = [],
+  last_saved: List<u8> = [],
+}
+
+// Opens the vault, or starts one in a missing or empty folder.
+pub fn open(path: Path, inbox_path: Path, inbox_folder: io.Folder, deadline: Moment) -> Vault {
+  if io.is_within(path, inbox_path) or io.is_within(inbox_path, path) {
+    fail error.other("the inbox and the vault can't be inside one another")
+  }
+
+  io.make_private_folders(path)
+  folder = io.Folder.open_to_edit(path)
+  lock = folder.lock(0s) catch io.Error { reason: :busy, .. } {
+    fail error.other("another run is using the vault")
+  }
+
+  inbox = InboxId {
+    path: io.real_path(inbox_path),
+    inode: file_details.metadata_of(inbox_folder).inode,
+  }
+
+  var vault = Vault { ledger: load(folder, inbox, deadline), folder, path, inbox, lock }
+
+  // Even an old ledger is saved again, since the run that wrote it may not have lived to sync it.
+  vault.save()
+  vault.folder.make_folders(copies_name, mode: 0o700)
+  if vault.stored_numbers().max() is some(last) { vault.next_number = last + 1 }
+  vault
+}
+
+fn load(folder: io.Folder, inbox: InboxId, deadline: Moment) -> Ledger {
+  contents = folder.read(ledger_name) catch io.Error { reason: :missing, .. } {
+    if not folder.list_names().all(name => file_trees.is_unfinished(name)) {
+      fail error.other("the vault has to be a new or empty folder")
+    }
+
+    return Ledger.new(deadline)
+  }
+
+  saved = bytes.try_decode<Saved>(contents) else fail error.other("the vault's ledger is damaged")
+  if saved.ledger.deadline != deadline {
+    fail error.other("the vault is for another deadline, {saved.ledger.deadline}")
+  }
+
+  if saved.inbox != inbox {
+    fail error.other("the vault is for another inbox, which was at {saved.inbox.path}")
+  }
+
+  saved.ledger
+}
+
+fn Vault.stored_numbers(self) -> List<Size> {
+  names = @folder.list_names(copies_name) catch io.Error { reason: :missing, .. } { [] }
+  names.filter_map(name => Size.of(try name.parse_digits(10)))
+}
+
+// Returns where a copy is, below the vault.
+pub fn copy_path(number: Size) -> Text { "{copies_name}/{number}" }
+
+// Creates the file for a new copy, which is read-only from the start.
+pub fn Vault.create_copy(edit self) -> (Size, io.File) {
+  number = @next_number
+  @next_number += 1
+  (number, @folder.create_new(copy_path(number), none, mode: 0o400))
+}
+
+pub fn Vault.add_copy(edit self, path: Str, stored: StoredCopy) {
+  @ledger.add_copy(path, stored)
+  @unsynced.push(stored.number)
+}
+
+// After a failure, other than by running out of time, the copies may be lost though they still read
+// back. So the run has to end without saving.
+pub fn Vault.sync_copies(edit self) {
+  if @unsynced.is_empty() { return }
+  var paths: List<Path> = ["{@path}/copies"]
+  for number in @unsynced { paths.push("{@path}/copies/{number}") }
+  io.sync_all(paths)
+  @unsynced.clear()
+}
+
+// Saves the ledger if it has changed, and then removes the copies that it no longer names. The
+// removals stop at `give_up_at`, and the next save takes them up.
+pub fn Vault.save(edit self, give_up_at: Moment? = none) {
+  require @unsynced.is_empty()
+
+  contents = bytes.encode(Saved { inbox: @inbox, ledger: @ledger })
+  if contents == @last_saved { return }
+  @last_saved.clear()  // A save that fails may still have replaced the file.
+  io.save_private("{@path}/ledger", contents)
+  @last_saved = contents
+
+  needed = @ledger.copy_numbers()
+  for number in @stored_numbers() {
+    if give_up_at is some(limit) and Clock.now() >= limit { return }
+    if not needed.has(number) { @folder.remove(copy_path(number), durable: false) }
+  }
+}
+
+// For when the sealed bids have links to all the copies that matter.
+pub fn Vault.remove_copies(self) { @folder.remove_tree(copies_name) }

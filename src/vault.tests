@@ -1,0 +1,76 @@
+import system { FakeDisk }
+import ./passes { Entry, Pass }
+import ./stamps { Stamp }
+import ./verdicts { Sighting }
+
+with Fs, Disk, FileInfo, FileControl = FakeDisk.new()
+
+const noon = Moment.from_seconds(1_900_000_000)
+const stamp = Stamp { inode: 1, size: 2, changed: noon - 3h }
+
+fn open_at(path: Path, deadline: Moment = noon) -> Vault {
+  open(path, "inbox", io.Folder.open_or_create("inbox"), deadline)
+}
+
+fn refusal(path: Path, deadline: Moment = noon) -> Text {
+  _ = open_at(path, deadline) catch e { return "{e}" }
+  "it opened"
+}
+
+fn see(edit vault: Vault, has_bid: Bool) {
+  var entries = Map<Text, Entry>()
+  entries[""] = :folder(noon - 2h, noon - 2h)
+  if has_bid {
+    entries["acme/bid"] = :file(Sighting { stamp, activity: :at_rest }, noon - 2h)
+  }
+
+  vault.ledger.add_pass(Pass { started: noon - 1h, ended: noon - 1h, entries })
+}
+
+fn store_bid(edit vault: Vault) {
+  see(edit vault, true)
+  (number, file) = vault.create_copy()
+  file.add("99")
+  vault.add_copy("acme/bid", StoredCopy { number, stamp, sha256: "" })
+  vault.sync_copies()
+  vault.save()
+}
+
+test "a saved copy survives a power cut, and one that wasn't saved is cleared away" {
+  var first = open_at("vault")
+  store_bid(edit first)
+  _ = first.create_copy()
+  _ = take first
+  Disk.restart(each(0..10))
+
+  second = open_at("vault")
+  expect second.ledger.copy_numbers() == Set<Int>.of([0])
+  expect io.list_names("vault/copies") == ["0"]
+  expect io.read_text("vault/copies/0") == "99"
+}
+
+test "a withdrawn file's copy is removed" {
+  var vault = open_at("vault")
+  store_bid(edit vault)
+  see(edit vault, false)
+  vault.save()
+  expect io.list_names("vault/copies").is_empty()
+}
+
+test "a vault has one run at a time, one deadline and one inbox" {
+  first = open_at("vault")
+  expect refusal("vault").contains("another run")
+  _ = take first
+  expect refusal("vault", noon + 1s).contains("another deadline")
+  io.rename("inbox", "moved")
+  expect refusal("vault").contains("another inbox")
+}
+
+test "a vault isn't started among other files, or over a damaged ledger" {
+  expect refusal("inbox/vault").contains("inside one another")
+  expect refusal(".").contains("inside one another")
+  Fs.files["home/letter"] = []
+  expect refusal("home").contains("new or empty")
+  Fs.files["old/ledger"] = [1, 2, 3]
+  expect refusal("old").contains("damaged")
+}
