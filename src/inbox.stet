@@ -13,6 +13,10 @@ const max_path_bytes = 4095
 
 pub data OutOfTime {}
 
+pub fn check_time(give_up_at: Moment?) {
+  if give_up_at is some(limit) and Clock.now() >= limit { fail OutOfTime {} }
+}
+
 type Walk { started: Moment, give_up_at: Moment?, entries: Map<Text, Entry> = Map() }
 
 // `known` returns the activity of a version that has been copied, and so needn't be checked again.
@@ -44,7 +48,7 @@ fn Walk.visit(
   @entries[path] = :folder(since, Stamp.of(own).settled())
 
   for (name, metadata) in listing {
-    @check_time()
+    check_time(@give_up_at)
     below = join(path, name)
     stamp = Stamp.of(metadata)
     below_since = passes.in_place_since(since, Stamp.of(own), stamp)
@@ -82,7 +86,7 @@ fn Walk.list(
 ) -> List<(Text, Metadata)> {
   var listing = List<(Text, Metadata)>()
   for name in folder.list_names() {
-    @check_time()
+    check_time(@give_up_at)
     metadata = look_up(folder, path, name) catch e {
       warnings.give("{e}")
       @entries[join(path, name)] = :unknown
@@ -93,10 +97,6 @@ fn Walk.list(
   }
 
   listing
-}
-
-fn Walk.check_time(self) {
-  if @give_up_at is some(limit) and Clock.now() >= limit { fail OutOfTime {} }
 }
 
 fn Walk.activity(

@@ -1,0 +1,75 @@
+// Copies one version of a file into the vault, and makes sure that it's that version throughout.
+import codec
+import file_details
+import io
+import sha256 { Sha256 }
+import ./inbox
+import ./ledger { Wanted }
+import ./stamps { Stamp }
+import ./vault { Vault }
+import ./verdicts { StoredCopy }
+
+const chunk_bytes = 1 << 20
+
+// Copies leave this much of the disk free, so that the ledger and the receipts still fit.
+const reserved_bytes = 64 << 20
+
+// A failure on the bidder's side. A plain io.Error is one on the vault's.
+pub data SourceFailed { cause: io.Error }
+
+// Nothing is added to the ledger if this fails.
+pub fn copy_version(edit store: Vault, top: io.Folder, wanted: Wanted, give_up_at: Moment?) {
+  claim before Vault.add_copy(_, _, _) { write_copy returned _ }
+
+  source = open_version(top, wanted) catch cause { fail SourceFailed { cause } }
+  if Disk.free_space(store.folder.handle) is :ok(free)
+      and free - reserved_bytes < wanted.stamp.size {
+    fail store.folder.error("", :full)
+  }
+
+  (number, target) = store.create_copy()
+  digest = write_copy(source, wanted.stamp, target, give_up_at) catch e {
+    // The next save removes what's left when time is up, since that can take a while.
+    if e is not inbox.OutOfTime(_) { store.folder.remove(vault.copy_path(number), durable: false) }
+    fail e
+  }
+
+  store.add_copy(wanted.path, StoredCopy { number, stamp: wanted.stamp, sha256: digest })
+}
+
+fn open_version(top: io.Folder, wanted: Wanted) -> io.File {
+  source = top.open(wanted.path)
+  check_unchanged(source, wanted.stamp)
+  if file_details.metadata_of(source).device != file_details.metadata_of(top).device {
+    fail source.error(:changed)
+  }
+
+  source
+}
+
+// Returns the SHA-256 of what it wrote.
+fn write_copy(source: io.File, stamp: Stamp, take target: io.File, give_up_at: Moment?) -> Text {
+  var hash = Sha256.new(), buffer = List.filled(min(stamp.size, chunk_bytes), u8(0)), at = 0
+  while at < stamp.size {
+    inbox.check_time(give_up_at)
+    edit chunk = buffer[..min(stamp.size - at, buffer.size)]
+    read_chunk(source, stamp, at, edit chunk) catch cause { fail SourceFailed { cause } }
+    hash.add(chunk)
+    target.write_at(at, chunk)
+    at += chunk.size
+  }
+
+  target.close()
+  codec.hex(hash.digest())
+}
+
+// The kernel stamps a write before it changes any bytes, so a stamp that's the same after a read
+// vouches for what was read.
+fn read_chunk(source: io.File, stamp: Stamp, at: Int, edit chunk: [u8]) {
+  if source.read_at(at, edit chunk) < chunk.size { fail source.error(:changed) }
+  check_unchanged(source, stamp)
+}
+
+fn check_unchanged(source: io.File, stamp: Stamp) {
+  if Stamp.of(file_details.metadata_of(source)) != stamp { fail source.error(:changed) }
+}

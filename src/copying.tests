@@ -1,0 +1,53 @@
+import system { FakeDisk }
+import tasks
+import ./warnings { Warnings }
+
+with Fs, Disk, FileInfo, FileControl = FakeDisk.new()
+
+// Returns a vault that wants a copy of acme/bid, and the inbox.
+fn ready(contents: [u8]) -> (Vault, io.Folder) {
+  top = io.Folder.open_or_create("inbox")
+  top.make_folders("acme")
+  top.save("acme/bid", contents)
+  _ = tasks.sleep(5s)
+  var store = vault.open("vault", "inbox", top, Clock.now() + 1h), notices = Warnings.new()
+  store.ledger.add_pass(inbox.make_pass(top, none, edit notices, (_, _) => none))
+  (store, top)
+}
+
+fn copy_next(edit store: Vault, top: io.Folder, give_up_at: Moment? = none) {
+  [wanted] = store.ledger.wanted() else panic("one file is wanted")
+  copy_version(edit store, top, wanted, give_up_at)
+}
+
+test "a copy has the file's bytes" {
+  contents = List.filled_by(each(0, 3, chunk_bytes + 1), at => u8(at % 251))
+  var (store, top) = ready(contents)
+  copy_next(edit store, top)
+  expect io.read("vault/copies/0") == contents
+  expect store.ledger.wanted().is_empty()
+}
+
+test "a file that's rewritten and backdated isn't taken for the version that was seen" {
+  var (store, top) = ready("100")
+  seen = file_details.metadata("inbox/acme/bid", false) else panic("it's there")
+  source = top.open("acme/bid")
+  io.open_to_write("inbox/acme/bid").write_at(0, "099")
+  file_details.set_times("inbox/acme/bid", seen.modified, seen.accessed)
+  expect copy_next(edit store, top) fails SourceFailed { cause: io.Error { reason: :changed, .. } }
+
+  // The same holds if it was already open.
+  expect write_copy(source, Stamp.of(seen), io.create_new("out", none), none) fails SourceFailed {
+    ..,
+  }
+
+  expect store.ledger.copy_numbers().is_empty()
+}
+
+test "a copy isn't begun if it would fill the disk, or finished once time is up" {
+  var (store, top) = ready("100")
+  expect copy_next(edit store, top, Clock.now()) fails inbox.OutOfTime {}
+  Fs.free_bytes = reserved_bytes + 2
+  expect copy_next(edit store, top) fails io.Error { reason: :full, .. }
+  expect store.ledger.copy_numbers().is_empty()
+}
