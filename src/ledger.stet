@@ -151,3 +151,8 @@ pub fn Ledger.verdict(self, path: Str) -> Verdict? {
   pass = try @closing
   verdicts.judge(@deadline, @history(path), pass.find(path), @closing_copies.get(path))
 }
+
+// Returns the stamp of the file that the closing pass found.
+pub fn Ledger.closing_stamp(self, path: Str) -> Stamp? {
+  if (try @closing).find(path) is :file(sighting, _) { sighting.stamp } else { none }
+}

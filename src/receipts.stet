@@ -1,0 +1,80 @@
+// One receipt for each bidder. The sealed tree is built from it too, so the two can't disagree.
+import system
+import ./ledger { Ledger }
+import ./stamps { Stamp }
+import ./verdicts { Status, StoredCopy, Verdict }
+
+// `path` starts at the bidder's folder, and `found` is what the closing pass saw there.
+pub data Line { path: Text, verdict: Verdict, found: Stamp? }
+pub data Receipt { bidder: Text, deadline: Moment, lines: List<Line> = [] }
+
+// Returns the receipts in order of name.
+pub fn write_up(evidence: Ledger) -> List<Receipt> {
+  require evidence.is_closed()
+
+  var receipts = Map<Text, Receipt>()
+  for bidder in evidence.bidders.keys().sorted() {
+    receipts[bidder] = Receipt { bidder, deadline: evidence.deadline }
+  }
+
+  for path in evidence.paths() {
+    (bidder, some(below)) = path.cut('/') else panic("every path is in a bid")
+    edit receipt = receipts.get(bidder) else panic("every bid has a bidder")
+    verdict = evidence.verdict(path) else panic("the ledger is closed")
+    receipt.lines.push(Line { path: below, verdict, found: evidence.closing_stamp(path) })
+  }
+
+  receipts.values()
+}
+
+pub fn Receipt.totals(self) -> Text {
+  Status.all
+    .map(status => "{@lines.count(line => line.verdict.reason.status == status)} {status.name}")
+    .join(", ")
+}
+
+pub fn Receipt.text(self) -> Text {
+  var text = "Receipt for {quote(@bidder)}\nDeadline: {@deadline}\nFiles: {@totals()}\n"
+  for line in @lines { text.add("\n{line.text()}") }
+  text
+}
+
+fn Line.text(self) -> Text {
+  reason = @verdict.reason
+  var text = "{reason.status.name} {quote(if @path.is_empty() { "./" } else { @path })}\n"
+  text.add("  {reason.text}\n")
+  if @found is some(stamp) and reason.status != :timely {
+    text.add("  Found at the close: {describe_stamp(stamp)}\n")
+  }
+
+  match @verdict.sealed {
+    some(stored) if reason.status == :timely => text.add("  Sealed: {describe(stored)}\n")
+    some(stored) => text.add("  Sealed, from an earlier copy: {describe(stored)}\n")
+    none => text.add("  Not in the sealed bid.\n")
+  }
+
+  if @verdict.set_aside is some(stored) { text.add("  Set aside: {describe(stored)}\n") }
+  text
+}
+
+fn describe(stored: StoredCopy) -> Text {
+  "{describe_stamp(stored.stamp)}, SHA-256 {stored.sha256}"
+}
+
+fn describe_stamp(stamp: Stamp) -> Text {
+  "{stamp.size.with_noun("byte", "bytes")}, last changed {stamp.changed}"
+}
+
+// Bidders choose their files' names, so a name mustn't be able to pass for a line of a receipt.
+pub fn quote(name: Str) -> Text {
+  var text = "\""
+  for char in name.chars {
+    if char.is_unsafe_to_print() or char is '"' | '\\' {
+      for byte in system.raw_name_bytes("{char}") { text.add("\\x{Int(byte).hex(2)}") }
+    } else {
+      text.push_char(char)
+    }
+  }
+
+  text + "\""
+}

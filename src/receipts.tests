@@ -1,0 +1,81 @@
+import ./passes { Entry, Pass }
+import ./verdicts { Sighting }
+
+const noon = Moment.from_seconds(1_799_323_200)
+const morning = noon - 3h
+
+fn version(changed: Moment) -> Stamp { Stamp { inode: 1, size: 5, changed } }
+
+fn pass_at(started: Moment, files: [(Str, Moment)]) -> Pass {
+  var entries = Map<Text, Entry>()
+  for folder in ["", "bolt", "acme"] { entries[folder] = :folder(morning, morning) }
+  for (path, changed) in files {
+    entries[path] = :file(Sighting { stamp: version(changed), activity: :at_rest }, morning)
+  }
+
+  Pass { started, ended: started, entries }
+}
+
+test "a receipt accounts for each of one bidder's files" {
+  var evidence = Ledger.new(noon)
+  evidence.add_pass(pass_at(noon - 1m, [
+    ("acme/a", morning),
+    ("acme/b", morning),
+    ("acme/c", morning),
+  ]))
+  evidence.add_copy("acme/a", StoredCopy { number: 0, stamp: version(morning), sha256: "aa" })
+  evidence.add_copy("acme/b", StoredCopy { number: 1, stamp: version(morning), sha256: "bb" })
+  evidence.add_pass(pass_at(noon, [
+    ("acme/sub/e", noon - 1ms),
+    ("acme/a", morning),
+    ("acme/b", noon + 2ms),
+    ("acme/d", noon + 1ms),
+  ]))
+  evidence.add_copy("acme/sub/e", StoredCopy {
+    number: 2,
+    stamp: version(noon - 1ms),
+    sha256: "ee",
+  })
+
+  [acme, bolt] = write_up(evidence) else panic("there are two bidders")
+  expect bolt.totals() == "0 timely, 0 late, 0 unproven, 0 withdrawn"
+  expect acme.text() == """
+    Receipt for "acme"
+    Deadline: 2027-01-07T12:00:00.000Z
+    Files: 1 timely, 1 late, 2 unproven, 1 withdrawn
+
+    timely "a"
+      It was in place, and unchanged since before the deadline.
+      Sealed: 5 bytes, last changed 2027-01-07T09:00:00.000Z, SHA-256 aa
+
+    unproven "b"
+      It changed after the deadline, so what it held at the deadline isn't known.
+      Found at the close: 5 bytes, last changed 2027-01-07T12:00:00.002Z
+      Sealed, from an earlier copy: 5 bytes, last changed 2027-01-07T09:00:00.000Z, SHA-256 bb
+
+    withdrawn "c"
+      It was removed before the deadline.
+      Not in the sealed bid.
+
+    late "d"
+      It arrived or changed after the deadline, and no finished version was seen before.
+      Found at the close: 5 bytes, last changed 2027-01-07T12:00:00.001Z
+      Not in the sealed bid.
+
+    unproven "sub/e"
+      It changed too close to the deadline for the system's clock to tell.
+      Found at the close: 5 bytes, last changed 2027-01-07T11:59:59.999Z
+      Not in the sealed bid.
+      Set aside: 5 bytes, last changed 2027-01-07T11:59:59.999Z, SHA-256 ee
+
+    """
+}
+
+expect quote("Société 1.pdf") == `"Société 1.pdf"`
+expect quote("x\"\ntimely \\") == `"x\x22\x0atimely \x5c"`
+expect quote(system.decode_file_name([0xff, 'a'])) == `"\xffa"`
+
+test "no name can break out of its quotes" (name: List<u8>) {
+  quoted = quote(system.decode_file_name(name))
+  expect quoted.count("\"") == 2 and not quoted.char_list().any(char => char.is_unsafe_to_print())
+}
