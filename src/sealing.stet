@@ -1,0 +1,61 @@
+// Turns receipts into read-only trees. They're built in a draft folder, which one rename puts in
+// place, so every bid is sealed or none is.
+import file_details
+import io
+import ./passes
+import ./receipts { Receipt }
+import ./vault
+import ./verdicts { StoredCopy }
+
+const sealed_name = "sealed"
+const draft_name = "sealing"
+
+pub fn is_sealed(top: io.Folder) -> Bool { top.exists(sealed_name) }
+
+// `top` is the vault's folder. Bids that are already sealed are left as they are.
+pub fn seal(top: io.Folder, all: [Receipt]) {
+  claim before io.Folder.rename_new(_, _, _, _, _) { io.Folder.sync_tree returned _ }
+
+  // The run that sealed them may not have lived to sync the rename.
+  if is_sealed(top) { return top.sync() }
+
+  if top.exists(draft_name) {
+    set_folder_modes(top.subfolder(draft_name), 0o700)
+    top.remove_tree(draft_name)
+  }
+
+  top.make_folders(draft_name, mode: 0o700, durable: false)
+  for receipt in all { add_bid(top, receipt) }
+  set_folder_modes(top.subfolder(draft_name), 0o500)
+  top.sync_tree(draft_name)
+  top.rename_new(draft_name, sealed_name)
+}
+
+fn add_bid(top: io.Folder, receipt: Receipt) {
+  home = "{draft_name}/{receipt.bidder}"
+  top.make_folders("{home}/bid", durable: false)
+  for line in receipt.lines {
+    if line.verdict.sealed is some(stored) { link(top, stored, "{home}/bid/{line.path}") }
+    if line.verdict.set_aside is some(stored) { link(top, stored, "{home}/set-aside/{line.path}") }
+  }
+
+  file = top.create_new("{home}/receipt.txt", none, mode: 0o400)
+  file.add(receipt.text())
+  file.close()
+}
+
+// The link is to the vault's own copy, never to the bidder's file.
+fn link(top: io.Folder, stored: StoredCopy, path: Str) {
+  top.make_folders(passes.parent(path), durable: false)
+  file_details.make_hard_link_in(top, vault.copy_path(stored.number), path)
+}
+
+// Sets the mode of a folder, and of every folder below it.
+fn set_folder_modes(folder: io.Folder, mode: Int) fails io.Error {
+  require 0 <= mode <= 0o777
+
+  file_details.set_metadata(folder, mode: mode)
+  for entry in folder.list() {
+    if entry.stat.kind == :folder { set_folder_modes(folder.subfolder(entry.name), mode) }
+  }
+}

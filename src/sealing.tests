@@ -1,0 +1,70 @@
+import system { FakeDisk }
+import ./receipts { Line }
+import ./stamps { Stamp }
+import ./verdicts { Verdict }
+
+with Fs, Disk, FileInfo, FileControl = FakeDisk.new()
+
+fn store(top: io.Folder, number: Size, contents: Str) -> StoredCopy {
+  top.make_folders("copies")
+  top.save(vault.copy_path(number), contents, mode: 0o400)
+  StoredCopy { number, stamp: Stamp { inode: 1, size: 1, changed: Moment.epoch() }, sha256: "" }
+}
+
+fn sample(top: io.Folder) -> List<Receipt> {
+  doubtful = Verdict {
+    reason: :too_close,
+    sealed: store(top, 0, "old"),
+    set_aside: store(top, 1, "new"),
+  }
+
+  lines: List<Line> = [
+    Line { path: "plans/a", verdict: doubtful, found: none },
+    Line { path: "late", verdict: Verdict { reason: :arrived_late }, found: none },
+  ]
+  [
+    Receipt { bidder: "acme", deadline: Moment.epoch(), lines },
+    Receipt { bidder: "bolt", deadline: Moment.epoch() },
+  ]
+}
+
+fn modes(top: io.Folder) -> List<Text> {
+  top.walk("sealed", _ => true).map(entry => {
+    metadata = file_details.metadata_in(top, "sealed/{entry.name}") else panic("it was listed")
+    "{metadata.mode.to_radix(8, 3)} {entry.name}"
+  })
+}
+
+test "each bidder gets a read-only tree, even after a failed attempt" {
+  top = io.Folder.open_or_create("vault")
+  all = sample(top)
+  Fs.failing_changes = [each(0..40)]
+  seal(top, all) catch _ {}
+  Fs.failing_changes = []
+  seal(top, all)
+
+  expect top.list_names() == ["copies", "sealed"]
+  expect modes(top) == [
+    "500 acme",
+    "500 acme/bid",
+    "500 acme/bid/plans",
+    "400 acme/bid/plans/a",
+    "400 acme/receipt.txt",
+    "500 acme/set-aside",
+    "500 acme/set-aside/plans",
+    "400 acme/set-aside/plans/a",
+    "500 bolt",
+    "500 bolt/bid",
+    "400 bolt/receipt.txt",
+  ]
+  expect top.read_text("sealed/acme/bid/plans/a") == "old"
+  expect top.read_text("sealed/acme/set-aside/plans/a") == "new"
+  expect top.read_text("sealed/acme/receipt.txt") == all[0].text()
+}
+
+test "sealed bids are never rebuilt" {
+  top = io.Folder.open_or_create("vault")
+  seal(top, sample(top))
+  seal(top, [])
+  expect top.list_names("sealed") == ["acme", "bolt"]
+}
