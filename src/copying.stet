@@ -17,6 +17,11 @@ const reserved_bytes = 64 << 20
 // A failure on the bidder's side. A plain io.Error is one on the vault's.
 pub data SourceFailed { cause: io.Error }
 
+// Whether the file has changed, gone or been locked away, as opposed to a fault of the machine's.
+pub fn SourceFailed.is_final(self) -> Bool {
+  @cause.reason is :changed | :missing | :denied | :link | :not_file | :not_folder | :is_folder
+}
+
 // Nothing is added to the ledger if this fails.
 pub fn copy_version(edit store: Vault, top: io.Folder, wanted: Wanted, give_up_at: Moment?) {
   claim before Vault.add_copy(_, _, _) { write_copy returned _ }

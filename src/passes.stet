@@ -70,6 +70,13 @@ pub fn Pass.bidders(self) -> List<Text> {
   })
 }
 
+// Returns the names in the inbox that belong to no bidder.
+pub fn Pass.strays(self) -> List<Text> {
+  @entries.filter_map((path, entry) => {
+    if not is_in_a_bid(path) and entry is :file(_, _) | :special(_) { copy path } else { none }
+  })
+}
+
 // Returns the paths that a bidder should hear about. A folder that couldn't be read ends in a
 // slash.
 pub fn Pass.reportable_paths(self) -> List<Text> {

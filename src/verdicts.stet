@@ -134,7 +134,7 @@ fn judge_early_stamp(
 }
 
 // Returns why an early stamp doesn't prove that this version was at its path at the deadline.
-pub fn doubt(deadline: Moment, history: History, sighting: Sighting, since: Moment) -> Reason? {
+fn doubt(deadline: Moment, history: History, sighting: Sighting, since: Moment) -> Reason? {
   if sighting.stamp.settled() > deadline or sighting.activity == :just_changed { return :too_close }
   if since > deadline { return :folder_changed }
 

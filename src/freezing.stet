@@ -1,0 +1,151 @@
+// The timetable: provisional rounds until the deadline, then the closing pass, the last copies and
+// the seal. The closing pass only reads metadata, and covers every bidder before anything more is
+// copied, so that it's over moments after the deadline.
+import clock
+import error
+import io
+import tasks
+import ./copying { SourceFailed }
+import ./inbox { OutOfTime }
+import ./receipts { Receipt }
+import ./sealing
+import ./vault { Vault }
+import ./warnings { Warnings }
+
+type Run { top: io.Folder, store: Vault, notices: Warnings }
+
+// Returns the receipts, once the bids are sealed. A run that was stopped is taken up again.
+pub fn freeze(
+  inbox_path: Path,
+  vault_path: Path,
+  deadline: Moment,
+  interval: Duration,
+) -> List<Receipt> {
+  top = io.Folder.open_to_read(inbox_path)
+  store = vault.open(vault_path, inbox_path, top, deadline)
+  var run = Run { top, store, notices: Warnings.new() }
+  if not run.store.ledger.is_closed() { run.watch_until_closed(interval) }
+  if not sealing.is_sealed(run.store.folder) { run.copy_the_rest() }
+
+  all = receipts.write_up(run.store.ledger)
+  sealing.seal(run.store.folder, all)
+  run.store.remove_copies()
+  all
+}
+
+fn Run.watch_until_closed(edit self, interval: Duration) {
+  deadline = @store.ledger.deadline
+  if Clock.now() < deadline {
+    Log.line("bidfreeze: making provisional copies until {deadline}")
+  } else {
+    @notices.give("the deadline has passed, so a file that has changed since can't be timely")
+  }
+
+  while not @store.ledger.is_closed() {
+    now = Clock.now()
+    if now >= deadline {
+      @make_pass(none)
+    } else {
+      @provisional_round(interval) catch OutOfTime(_) {}
+      if clock.sleep_until(min(now + interval, deadline), check_every: 1s) is not :woke {
+        fail error.other("the wait for the deadline was interrupted")
+      }
+    }
+  }
+
+  @store.sync_copies()
+  @store.save()
+}
+
+fn Run.make_pass(edit self, give_up_at: Moment?) {
+  pass = inbox.make_pass(@top, give_up_at, edit @notices, (path, stamp) => {
+    @store.ledger.known_activity(path, stamp)
+  })
+
+  for name in pass.strays() {
+    @notices.give("{receipts.quote(name)} isn't a bidder's folder, and is ignored")
+  }
+
+  @store.ledger.add_pass(pass)
+}
+
+// Everything here stops at the deadline. Trouble is only a warning, since the next round may do
+// better, and giving up would cost every bidder a prompt closing pass.
+fn Run.provisional_round(edit self, interval: Duration) {
+  deadline = @store.ledger.deadline
+  started = Clock.now()
+  @make_pass(deadline) catch io.Error(e) { return @notices.give("{e}") }
+
+  // A withdrawal is saved at once, so that a crash can't bring the file back.
+  @checkpoint()
+
+  // However slow the passes are, copying gets at least as much time.
+  ended = Clock.now()
+  next_pass = ended + max(interval, ended - started)
+  for wanted in @store.ledger.wanted() {
+    inbox.check_time(deadline)
+    if Clock.now() >= next_pass { break }
+    copying.copy_version(edit @store, @top, wanted, deadline) catch e {
+      match e {
+        OutOfTime(_) => fail OutOfTime {}
+        SourceFailed(failure) => @warn_unless_changed(failure)
+        io.Error(cause) => @warn_not_copied(wanted.path, cause)
+      }
+    }
+  }
+
+  @checkpoint()
+}
+
+// A slow disk mustn't delay the closing pass, so this stops waiting for it at the deadline.
+fn Run.checkpoint(edit self) {
+  deadline = @store.ledger.deadline
+  inbox.check_time(deadline)
+  tasks.limit_waits(deadline - Clock.now(), () => {
+    @store.sync_copies() catch e {
+      if e.reason is :busy | :canceled and tasks.is_canceled() { fail OutOfTime {} }
+      fail error.other("the copies may not have reached the disk: {e}")
+    }
+
+    @store.save(deadline) catch e {
+      if tasks.is_canceled() { fail OutOfTime {} }
+      @notices.give("the ledger wasn't saved: {e}")
+    }
+  })
+}
+
+// Copies what the closing pass found and the provisional rounds hadn't copied. If the agency's own
+// machine is why a file can't be, this copies the others and then fails, so that no bid is sealed
+// short of a file that another try could save.
+fn Run.copy_the_rest(edit self) {
+  var left = 0
+  for wanted in @store.ledger.wanted() {
+    copying.copy_version(edit @store, @top, wanted, none) catch e {
+      match e {
+        OutOfTime(_) => panic("closing copies have no time limit")
+        SourceFailed(failure) if failure.is_final() => @warn_unless_changed(failure)
+        SourceFailed(SourceFailed { cause }) | io.Error(cause) => {
+          @warn_not_copied(wanted.path, cause)
+          left += 1
+        }
+      }
+    }
+  }
+
+  @store.sync_copies()
+  @store.save()
+  if left > 0 {
+    fail error.other(
+      "nothing is sealed yet, with {left} left to copy: mend that, and run this again"
+    )
+  }
+}
+
+// Files are expected to change, and the receipt says so where it matters.
+fn Run.warn_unless_changed(edit self, failure: SourceFailed) {
+  if failure.cause.reason is not :changed | :missing { @notices.give("{failure.cause}") }
+}
+
+fn Run.warn_not_copied(edit self, path: Str, cause: io.Error) {
+  @notices.give("{receipts.quote(path)} wasn't copied: {cause.reason}")
+}

@@ -1,0 +1,49 @@
+// Helpers for tests that play a tender against the real main, on a simulated machine.
+import clock
+import io
+import server/scenarios { HostProcess, main_host, read_file, start_command }
+
+// A simulated run starts at nine o'clock.
+pub const deadline = Moment.from_seconds(1_803_891_630)
+pub const command = "inbox vault --deadline 2027-03-01T09:00:30Z"
+
+// Waits until this long after the deadline.
+pub fn wait_until(offset: Duration) { _ = clock.sleep_until(deadline + offset) }
+
+// Changes the inbox, as a bidder would.
+pub fn act<E>(change: fn(io.Folder) fails E | io.Error) {
+  main_host().run_function(() => {
+    change(io.Folder.open_or_create("inbox")) catch _ { panic("a bidder's change failed") }
+  })
+}
+
+// Writes a file in place.
+pub fn upload(path: Str, contents: Str) {
+  act(top => {
+    (folder, _) = path.cut_last('/')
+    if path.has('/') { top.make_folders(folder, durable: false) }
+    file = top.open_to_write(path, durable: false)
+    file.resize(0)
+    file.add(contents)
+  })
+}
+
+// Runs the program until a few seconds before the deadline, and kills it.
+pub fn watch_and_crash() {
+  process = start_command(command)
+  wait_until(-5s)
+  process.signal(:kill)
+}
+
+pub fn sealed(path: Str) -> Text? {
+  (bidder, some(below)) = path.cut('/') else panic("the path is in a bid")
+  read_file("vault/sealed/{bidder}/bid/{below}")
+}
+
+// Returns how the receipt marks a file, and what the sealed bid has there.
+pub fn outcome(path: Str) -> (Text, Text?) {
+  (bidder, some(below)) = path.cut('/') else panic("the path is in a bid")
+  receipt = read_file("vault/sealed/{bidder}/receipt.txt") else ""
+  mark = receipt.lines().filter_map(line => line.strip_suffix(" \"{below}\"")).join(" and ")
+  (mark, sealed(path))
+}
