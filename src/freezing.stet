@@ -6,6 +6,7 @@ import error
 import io
 import tasks
 import ./copying { SourceFailed }
+import ./file_systems
 import ./inbox { OutOfTime }
 import ./receipts { Receipt }
 import ./sealing
@@ -22,8 +23,10 @@ pub fn freeze(
   interval: Duration,
 ) -> List<Receipt> {
   top = io.Folder.open_to_read(inbox_path)
+  var notices = Warnings.new()
+  file_systems.check(top, edit notices)
   store = vault.open(vault_path, inbox_path, top, deadline)
-  var run = Run { top, store, notices: Warnings.new() }
+  var run = Run { top, store, notices }
   if not run.store.ledger.is_closed() { run.watch_until_closed(interval) }
   if not sealing.is_sealed(run.store.folder) { run.copy_the_rest() }
 
