@@ -57,13 +57,9 @@ fn Walk.visit(
       warnings.give("{folder.name_of(name)} is on another file system, and won't be read")
       @entries[below] = :unknown
     } else if metadata.kind == :folder {
-      @visit(
-        open_same(folder, name, metadata),
-        below,
-        below_since,
-        edit warnings,
-        known,
-      ) catch io.Error(e) {
+      try_twice(() => {
+        @visit(open_same(folder, name, metadata), below, below_since, edit warnings, known)
+      }) catch io.Error(e) {
         warnings.give("{e}")
         @entries[below] = :folder(below_since, none)
       }
@@ -87,7 +83,7 @@ fn Walk.list(
   var listing = List<(Text, Metadata)>()
   for name in folder.list_names() {
     check_time(@give_up_at)
-    metadata = look_up(folder, path, name) catch e {
+    metadata = try_twice(() => look_up(folder, path, name)) catch e {
       warnings.give("{e}")
       @entries[join(path, name)] = :unknown
       continue
@@ -106,7 +102,7 @@ fn Walk.activity(
   stamp: Stamp,
   edit warnings: Warnings,
 ) -> Activity {
-  is_open = folder.is_open_for_writing(name) catch e {
+  is_open = try_twice(() => folder.is_open_for_writing(name)) catch e {
     warnings.give("{e}")
     none
   }
@@ -116,6 +112,11 @@ fn Walk.activity(
   if is_open == false { return :at_rest }
   warnings.give("can't tell which files are still being written: run as root, or as their owner")
   :unchecked
+}
+
+// There's only one closing pass, so a passing fault of the disk's mustn't spoil it for a bidder.
+fn try_twice<T: Owned, E>(f: fn() -> T fails E | io.Error) -> T {
+  f() catch io.Error(_) { f() }
 }
 
 fn look_up(folder: io.Folder, path: Str, name: Str) -> Metadata? {

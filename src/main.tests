@@ -1,8 +1,12 @@
 // These tests run the real main on a simulated machine.
 import file_details
+import io
+import sim
 import system { FileTime }
-import server/scenarios { read_file, run_command, start_command }
-import ./tender { act, command, deadline, outcome, upload, wait_until, watch_and_crash }
+import server/scenarios {
+  main_host, power_loss, read_file, run_command, set_disk_fault, start_command,
+}
+import ./tender { act, command, deadline, outcome, sealed, upload, wait_until, watch_and_crash }
 
 fn with_tool(scene: fn()) { scenarios.run(main, autostart: false, scene) }
 
@@ -107,5 +111,122 @@ test "mistakes are refused" with scenarios {
     missing = run_command(command)
     expect (missing.exit_code, missing.stderr)
       == (1, "bidfreeze: \"inbox\": no such file or folder\n")
+  })
+}
+
+// Leaves one file with a provisional copy that has changed late, and one that still needs copying.
+fn crash_and_pass_the_deadline() {
+  upload("acme/price", "100")
+  watch_and_crash()
+  upload("bolt/plans/price", "200")
+  wait_until(1s)
+  upload("acme/price", "90")
+  act(top => top.sync_tree())
+  act(_ => io.sync_parent("inbox"))
+}
+
+const last_operation = 350
+
+test "a crash at any point of the close loses nothing" with scenarios {
+  set_time_limit(120s)
+  with_tool(() => {
+    crash_and_pass_the_deadline()
+    operation = each(1..=last_operation)
+    is_power_cut = each(false, true)
+    process = start_command(command)
+    (_, crash) = sim.pause_at_file_operation(
+      operation,
+      1m,
+      () => process.wait_for_exit(1m),
+      _ => {
+        if is_power_cut { power_loss() } else { process.signal(:kill) }
+      },
+    )
+    if operation == last_operation { expect crash is none }
+
+    // Both bids are sealed, or neither.
+    expect (sealed("acme/price"), sealed("bolt/plans/price")) is (none, none)
+      | (some("100"), some("200"))
+    expect run_command(command).exit_code == 0
+    power_loss()
+    expect outcome("acme/price") == ("unproven", "100")
+    expect outcome("bolt/plans/price") == ("timely", "200")
+  })
+}
+
+test "a change at any point of the close doesn't get in" with scenarios {
+  set_time_limit(120s)
+  with_tool(() => {
+    crash_and_pass_the_deadline()
+    operation = each(1..=last_operation)
+    (run, change) = sim.pause_at_file_operation(
+      operation,
+      1m,
+      () => run_command(command),
+      _ => { upload("bolt/plans/price", "199") },
+    )
+    if operation == last_operation { expect change is none }
+    expect run.exit_code == 0
+    expect outcome("bolt/plans/price") is ("late", none)
+      | ("unproven", none)
+      | ("timely", some("200"))
+  })
+}
+
+test "a disk error at any point of the close costs nobody a timely file" with scenarios {
+  set_time_limit(120s)
+  with_tool(() => {
+    crash_and_pass_the_deadline()
+    call = each(0..=last_operation)
+    main_host().edit_disk(disk => disk.failing_calls = [call])
+    _ = run_command(command)
+    was_reached = main_host().edit_disk(disk => replace(edit disk.failing_calls, []).is_empty())
+    if call == last_operation { expect not was_reached }
+    expect run_command(command).exit_code == 0
+    expect outcome("acme/price") == ("unproven", "100")
+    expect outcome("bolt/plans/price") == ("timely", "200")
+  })
+}
+
+test "a full vault delays the seal, and the closing pass still stands" with scenarios {
+  with_tool(() => {
+    crash_and_pass_the_deadline()
+    upload("bolt/plans/late", "1")
+    main_host().edit_disk(disk => disk.free_bytes = 1 << 20)
+    refused = run_command(command)
+    expect refused.exit_code == 1 and refused.stderr.contains("\"bolt/plans/price\" wasn't copied")
+    expect sealed("acme/price") is none
+
+    main_host().edit_disk(disk => disk.free_bytes = 1 << 30)
+    upload("bolt/late", "1")
+    expect run_command(command).exit_code == 0
+    expect outcome("bolt/plans/price") == ("timely", "200")
+  })
+}
+
+test "a slow disk doesn't delay the closing pass" with scenarios {
+  with_tool(() => {
+    upload("acme/price", "100")
+    process = start_command(command)
+    wait_until(-3s)
+    set_disk_fault(:slow(20s))
+    upload("bolt/price", "200")
+    wait_until(1s)
+    upload("acme/price", "90")
+    expect process.wait_for_exit(1h) == 0
+    expect outcome("acme/price") == ("timely", "100")
+    expect outcome("bolt/price") == ("timely", "200")
+  })
+}
+
+test "a second run gives way to the first" with scenarios {
+  with_tool(() => {
+    upload("acme/price", "100")
+    first = start_command(command)
+    wait_until(-10s)
+    second = run_command(command)
+    expect second.exit_code == 1 and second.stderr.contains("another run")
+    expect first.wait_for_exit(1m) == 0
+    expect outcome("acme/price") == ("timely", "100")
   })
 }

@@ -13,7 +13,12 @@ pub fn wait_until(offset: Duration) { _ = clock.sleep_until(deadline + offset) }
 // Changes the inbox, as a bidder would.
 pub fn act<E>(change: fn(io.Folder) fails E | io.Error) {
   main_host().run_function(() => {
-    change(io.Folder.open_or_create("inbox")) catch _ { panic("a bidder's change failed") }
+    {
+      io.make_folders("inbox", durable: false)
+      change(io.Folder.open_to_edit("inbox"))
+    } catch _ {
+      panic("a bidder's change failed")
+    }
   })
 }
 
