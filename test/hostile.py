@@ -1,0 +1,120 @@
+#!/usr/bin/env python3
+# Tries the tricks that only a real kernel can show, on the built program, $PROGRAM.
+import datetime, hashlib, mmap, os, re, subprocess, time
+
+
+def write(path, contents):
+    os.makedirs(os.path.dirname(path), exist_ok=True)
+    with open(path, "wb") as file:
+        file.write(contents)
+
+
+def read(path):
+    with open(path, "rb") as file:
+        return file.read()
+
+
+def freeze(inbox, vault, deadline, *options):
+    when = datetime.datetime.fromtimestamp(deadline, datetime.timezone.utc).isoformat()
+    return subprocess.Popen([os.environ["PROGRAM"], inbox, vault, "--deadline", when, *options])
+
+
+def outcome(vault, bidder, name):
+    """Returns a file's mark on the receipt, and what's sealed, which has to match the receipt."""
+    home = f"{vault}/sealed/{bidder}"
+    receipt = read(f"{home}/receipt.txt").decode()
+    [(mark, details)] = re.findall(rf'^(\w+) "{re.escape(name)}"\n((?:  .*\n)*)', receipt, re.M)
+    sealed = read(f"{home}/bid/{name}") if os.path.lexists(f"{home}/bid/{name}") else None
+    digests = re.findall(r"Sealed.*SHA-256 (\w+)", details)
+    assert digests == ([] if sealed is None else [hashlib.sha256(sealed).hexdigest()])
+    return mark, sealed
+
+
+def wait_until(moment):
+    time.sleep(max(0, moment - time.time()))
+
+
+def tricks_after_the_deadline():
+    write("tricks/acme/honest", b"100")
+    write("tricks/acme/mapped", b"100")
+    write("tricks/acme/touched", b"100")
+    write("tricks/bolt/annex/old", b"100")
+    write(b"tricks/bolt/\xff\ntimely", b"100")
+    os.symlink("../acme/honest", "tricks/bolt/link")
+    os.mkfifo("tricks/bolt/pipe")
+    write("elsewhere/spare/old", b"100")
+
+    # Once a page is dirty, writes through the mapping leave the change time alone.
+    with open("tricks/acme/mapped", "r+b") as file:
+        mapping = mmap.mmap(file.fileno(), 3)
+    mapping[:] = b"101"
+
+    deadline = time.time() + 1.5
+    wait_until(deadline + 0.1)
+    mapping[:] = b"099"
+    write("tricks/acme/touched", b"099")
+    os.utime("tricks/acme/touched", (1e9, 1e9))
+    os.rename("elsewhere/spare", "tricks/bolt/spare")
+    assert freeze("tricks", "vault1", deadline).wait() == 0
+
+    assert outcome("vault1", "acme", "honest") == ("timely", b"100")
+    assert outcome("vault1", "acme", "mapped") == ("unproven", None)
+    assert outcome("vault1", "acme", "touched") == ("late", None)
+    assert outcome("vault1", "bolt", "annex/old") == ("timely", b"100")
+    assert outcome("vault1", "bolt", "spare/old") == ("unproven", None)
+    assert outcome("vault1", "bolt", "link") == ("unproven", None)
+    assert outcome("vault1", "bolt", "pipe") == ("unproven", None)
+    assert read(b"vault1/sealed/bolt/bid/\xff\ntimely") == b"100"
+
+
+def writers_race_the_deadline():
+    """Each bidder keeps writing the time into its file, and stops at a different moment."""
+    bidders = [f"bidder{number:02}" for number in range(40)]
+    for bidder in bidders:
+        write(f"race/{bidder}/price", b"0")
+    time.sleep(0.2)
+    deadline = round(time.time() + 4, 3)
+    stops = {bidder: deadline - 0.2 + 0.01 * number for number, bidder in enumerate(bidders)}
+    # With one provisional pass, no writer is seen before the deadline, so the outcome is exact.
+    process = freeze("race", "vault2", deadline, "--interval", "1h")
+    wait_until(deadline - 0.5)
+    writes = {bidder: [(0.0, 0.0)] for bidder in bidders}
+    while time.time() < max(stops.values()):
+        for bidder in bidders:
+            if (began := time.time()) < stops[bidder]:
+                write(f"race/{bidder}/price", repr(began).encode())
+                writes[bidder].append((began, time.time()))
+    assert process.wait() == 0
+
+    for bidder in bidders:
+        mark, sealed = outcome("vault2", bidder, "price")
+        assert sealed is None or float(sealed) < deadline, bidder
+        last_in_time = max(began for began, ended in writes[bidder] if ended < deadline)
+        if mark == "timely":
+            assert float(sealed) >= last_in_time, bidder
+        if writes[bidder][-1][1] < deadline - 0.05:
+            assert mark == "timely", bidder
+
+
+def endless_nesting_spoils_only_itself():
+    write("deep/acme/price", b"100")
+    write("deep/bolt/price", b"200")
+    folder = os.open("deep/acme", os.O_RDONLY)
+    for _ in range(2200):
+        os.mkdir("d", dir_fd=folder)
+        folder, above = os.open("d", os.O_RDONLY, dir_fd=folder), folder
+        os.close(above)
+    write("deep/acme/" + "d/" * 900 + "price", b"101")
+    time.sleep(0.2)
+    assert freeze("deep", "vault3", time.time()).wait() == 0
+    assert outcome("vault3", "acme", "d/" * 900 + "price") == ("timely", b"101")
+    assert b"\nunproven \"d/d/" in read("vault3/sealed/acme/receipt.txt")
+    assert outcome("vault3", "bolt", "price") == ("timely", b"200")
+
+
+try:
+    tricks_after_the_deadline()
+    writers_race_the_deadline()
+    endless_nesting_spoils_only_itself()
+finally:
+    subprocess.run("chmod -R u+rwx . && rm -rf deep vault3", shell=True, check=True)
