@@ -3,6 +3,7 @@ import codec
 import file_details
 import io
 import sha256 { Sha256 }
+import tasks
 import ./inbox
 import ./ledger { Wanted }
 import ./stamps { Stamp }
@@ -22,11 +23,18 @@ pub fn SourceFailed.is_final(self) -> Bool {
   @cause.reason is :changed | :missing | :denied | :link | :not_file | :not_folder | :is_folder
 }
 
-// Nothing is added to the ledger if this fails.
-pub fn copy_version(edit store: Vault, top: io.Folder, wanted: Wanted, give_up_at: Moment?) {
+// Nothing is added to the ledger if this fails. `lease_wait` is how long to wait for a process that
+// holds a lease on the file.
+pub fn copy_version(
+  edit store: Vault,
+  top: io.Folder,
+  wanted: Wanted,
+  give_up_at: Moment?,
+  lease_wait: Duration = 0s,
+) {
   claim before Vault.add_copy(_, _, _) { write_copy returned _ }
 
-  source = open_version(top, wanted) catch cause { fail SourceFailed { cause } }
+  source = open_version(top, wanted, lease_wait) catch cause { fail SourceFailed { cause } }
   if Disk.free_space(store.folder.handle) is :ok(free)
       and free - reserved_bytes < wanted.stamp.size {
     fail store.folder.error("", :full)
@@ -42,8 +50,8 @@ pub fn copy_version(edit store: Vault, top: io.Folder, wanted: Wanted, give_up_a
   store.add_copy(wanted.path, StoredCopy { number, stamp: wanted.stamp, sha256: digest })
 }
 
-fn open_version(top: io.Folder, wanted: Wanted) -> io.File {
-  source = top.open(wanted.path)
+fn open_version(top: io.Folder, wanted: Wanted, lease_wait: Duration) -> io.File {
+  source = tasks.limit_waits(lease_wait, () => top.open(wanted.path))
   check_unchanged(source, wanted.stamp)
   if file_details.metadata_of(source).device != file_details.metadata_of(top).device {
     fail source.error(:changed)

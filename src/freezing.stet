@@ -121,9 +121,24 @@ fn Run.checkpoint(edit self) {
 // machine is why a file can't be, this copies the others and then fails, so that no bid is sealed
 // short of a file that another try could save.
 fn Run.copy_the_rest(edit self) {
+  // A file that's under a lease goes to the back of the queue. The kernel breaks one after 45 s.
+  var left = @copy_wanted(lease_wait: 0s)
+  if left > 0 { left = @copy_wanted(lease_wait: 1m) }
+
+  @store.sync_copies()
+  @store.save()
+  if left > 0 {
+    fail error.other(
+      "nothing is sealed yet, with {left} left to copy: mend that, and run this again"
+    )
+  }
+}
+
+// Returns how many files are worth another try.
+fn Run.copy_wanted(edit self, lease_wait: Duration) -> Int {
   var left = 0
   for wanted in @store.ledger.wanted() {
-    copying.copy_version(edit @store, @top, wanted, none) catch e {
+    copying.copy_version(edit @store, @top, wanted, none, lease_wait) catch e {
       match e {
         OutOfTime(_) => panic("closing copies have no time limit")
         SourceFailed(failure) if failure.is_final() => @warn_unless_changed(failure)
@@ -135,13 +150,7 @@ fn Run.copy_the_rest(edit self) {
     }
   }
 
-  @store.sync_copies()
-  @store.save()
-  if left > 0 {
-    fail error.other(
-      "nothing is sealed yet, with {left} left to copy: mend that, and run this again"
-    )
-  }
+  left
 }
 
 // Files are expected to change, and the receipt says so where it matters.
@@ -150,5 +159,5 @@ fn Run.warn_unless_changed(edit self, failure: SourceFailed) {
 }
 
 fn Run.warn_not_copied(edit self, path: Str, cause: io.Error) {
-  @notices.give("{receipts.quote(path)} wasn't copied: {cause.reason}")
+  @notices.give("{receipts.quote(path)} couldn't be copied yet: {cause.reason}")
 }

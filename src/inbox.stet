@@ -2,6 +2,7 @@
 // folders and follows no link. What it can't examine is recorded, and doesn't stop the pass.
 import file_details
 import io
+import tasks
 import unix { Metadata }
 import ./passes { Entry, Pass }
 import ./stamps { Stamp }
@@ -102,7 +103,7 @@ fn Walk.activity(
   stamp: Stamp,
   edit warnings: Warnings,
 ) -> Activity {
-  is_open = try_twice(() => folder.is_open_for_writing(name)) catch e {
+  is_open = try_twice(() => has_writer(folder, name)) catch e {
     warnings.give("{e}")
     none
   }
@@ -117,6 +118,16 @@ fn Walk.activity(
 // There's only one closing pass, so a passing fault of the disk's mustn't spoil it for a bidder.
 fn try_twice<T: Owned, E>(f: fn() -> T fails E | io.Error) -> T {
   f() catch io.Error(_) { f() }
+}
+
+// The holder of a write lease counts as a writer. Waiting for it would stall the pass for 45 s.
+fn has_writer(folder: io.Folder, name: Str) -> Bool? {
+  tasks.limit_waits(
+    0s,
+    () => folder.is_open_for_writing(name),
+  ) catch io.Error { reason: :busy, .. } {
+    true
+  }
 }
 
 fn look_up(folder: io.Folder, path: Str, name: Str) -> Metadata? {

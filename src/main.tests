@@ -194,7 +194,7 @@ test "a full vault delays the seal, and the closing pass still stands" with scen
     upload("bolt/plans/late", "1")
     main_host().edit_disk(disk => disk.free_bytes = 1 << 20)
     refused = run_command(command)
-    expect refused.exit_code == 1 and refused.stderr.contains("\"bolt/plans/price\" wasn't copied")
+    expect refused.exit_code == 1 and refused.stderr.contains("\"bolt/plans/price\" couldn't be")
     expect sealed("acme/price") is none
 
     main_host().edit_disk(disk => disk.free_bytes = 1 << 30)

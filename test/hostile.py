@@ -1,6 +1,6 @@
 #!/usr/bin/env python3
 # Tries the tricks that only a real kernel can show, on the built program, $PROGRAM.
-import datetime, hashlib, mmap, os, re, subprocess, time
+import datetime, fcntl, hashlib, mmap, os, re, signal, subprocess, time
 
 
 def write(path, contents):
@@ -96,6 +96,22 @@ def writers_race_the_deadline():
             assert mark == "timely", bidder
 
 
+def a_lease_holds_up_nobody_else():
+    write("lease/acme/price", b"100")
+    write("lease/bolt/price", b"2000")
+    signal.signal(signal.SIGIO, signal.SIG_IGN)
+    with open("lease/acme/price", "r+b") as leased:
+        fcntl.fcntl(leased, fcntl.F_SETLEASE, fcntl.F_WRLCK)
+        deadline = time.time() + 2
+        process = freeze("lease", "vault4", deadline)
+        wait_until(deadline + 5)
+        write("lease/bolt/price", b"1999")
+    assert process.wait() == 0
+    assert outcome("vault4", "acme", "price") == ("unproven", None)
+    assert read("vault4/sealed/acme/set-aside/price") == b"100"
+    assert outcome("vault4", "bolt", "price") == ("timely", b"2000")
+
+
 def endless_nesting_spoils_only_itself():
     write("deep/acme/price", b"100")
     write("deep/bolt/price", b"200")
@@ -115,6 +131,7 @@ def endless_nesting_spoils_only_itself():
 try:
     tricks_after_the_deadline()
     writers_race_the_deadline()
+    a_lease_holds_up_nobody_else()
     endless_nesting_spoils_only_itself()
 finally:
     subprocess.run("chmod -R u+rwx . && rm -rf deep vault3", shell=True, check=True)
