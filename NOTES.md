@@ -20,3 +20,26 @@
 6. A file that was finished in time, and left alone in a folder that provably stayed put, is sealed as
    timely.
 7. A sealed bid is whole, read-only, matches its receipt, and holds nothing of anybody else's.
+
+## Other rules
+- A change in the last 50 ms before the deadline is unproven, for everyone, since the kernel's clock
+  may be that far behind. On a disk that keeps whole seconds, so is one in the last second.
+- A file that's open for writing, or under a write lease, gets no provisional copy. If it was so in
+  the last provisional pass or the closing pass, that version is unproven.
+- Any change counts, even `chmod` or a new hard link.
+- A file that's missing at the close is withdrawn if a pass saw it gone, or if its folder hadn't
+  changed since before the deadline. Otherwise its earlier copy is sealed as unproven.
+- Files are copied smallest first, across all bidders. No pass is made in the middle of a copy, but
+  the deadline cuts one short.
+- Links, pipes, devices, hard links to a file whose owner isn't its folder's, other mounts, and paths
+  of over 4,095 bytes are listed as unproven, and never opened.
+- Anything directly in the inbox that isn't a folder is ignored, with a warning.
+- Every folder that was ever seen in the inbox gets a receipt, even if it's empty, late or gone.
+- A sealed bid keeps names and bytes, but not empty folders, owners, modes or times. Only the vault's
+  owner can read it. Handing it out is the agency's job.
+- Copies leave 64 MiB of the vault's disk free. If a file won't fit at the close, or a disk fails,
+  nothing is sealed. The saved closing pass stands, and the next run finishes once there's room or the
+  file has been removed from the inbox, which makes it unproven.
+- A vault is for one inbox and one deadline. An extended deadline needs a new vault.
+- Receipts give times in UTC, and write quotes, backslashes, control characters and bytes that aren't
+  UTF-8 in a name as `\xNN`.
