@@ -6,6 +6,7 @@ import error
 import file_details
 import file_trees
 import io
+import sha256
 import ./ledger { Ledger }
 import ./verdicts { StoredCopy }
 
@@ -18,6 +19,19 @@ data InboxId { path: Text, inode: Int }
 data Saved { inbox: InboxId, ledger: Ledger }
 
 Saved is Bytes { is_saved = true }
+
+// The file starts with a checksum, since a flipped bit in a time or a name would still decode.
+fn encode(saved: Saved) -> List<u8> {
+  body = bytes.encode(saved)
+  concat([sha256.sha256(body), body])
+}
+
+fn decode(contents: [u8]) -> Saved? {
+  checksum = try contents.slice(0, 32)
+  body = contents[32..]
+  if checksum != sha256.sha256(body)[..] { return none }
+  bytes.try_decode<Saved>(body)
+}
 
 pub type Vault {
   pub ledger: Ledger,
@@ -65,7 +79,7 @@ fn load(folder: io.Folder, inbox: InboxId, deadline: Moment) -> Ledger {
     return Ledger.new(deadline)
   }
 
-  saved = bytes.try_decode<Saved>(contents) else fail error.other("the vault's ledger is damaged")
+  saved = decode(contents) else fail error.other("the vault's ledger is damaged")
   if saved.ledger.deadline != deadline {
     fail error.other("the vault is for another deadline, {saved.ledger.deadline}")
   }
@@ -112,7 +126,7 @@ pub fn Vault.sync_copies(edit self) {
 pub fn Vault.save(edit self, give_up_at: Moment? = none) {
   require @unsynced.is_empty()
 
-  contents = bytes.encode(Saved { inbox: @inbox, ledger: @ledger })
+  contents = encode(Saved { inbox: @inbox, ledger: @ledger })
   if contents == @last_saved { return }
   @last_saved.clear()  // A save that fails may still have replaced the file.
   io.save_private("{@path}/ledger", contents)

@@ -74,3 +74,16 @@ test "a vault isn't started among other files, or over a damaged ledger" {
   Fs.files["old/ledger"] = [1, 2, 3]
   expect refusal("old").contains("damaged")
 }
+
+test "a ledger with any byte changed is refused" {
+  var vault = open_at("vault")
+  store_bid(edit vault)
+  _ = take vault
+  intact = io.read("vault/ledger")
+  for at in 0..intact.size {
+    var damaged = copy intact
+    damaged[at] ^= 1
+    io.save("vault/ledger", damaged)
+    expect refusal("vault").contains("damaged")
+  }
+}
