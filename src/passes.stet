@@ -37,6 +37,15 @@ pub fn Pass.find(self, path: Str) -> Finding {
     result == Finding.file(sighting, since)
   }
 
+  claim if result is :special(since) { @entries.get(path) == Entry.special(since) }
+
+  // A file is known to have been missing at a time just when what's nearest to its path was already
+  // in place then, and already left no room for it.
+  claim every time: Moment {
+    (result is :absent(since) and since <= time)
+      == (@nearest(path) is some(holder) and rules_out(@entries[holder], holder == path, time))
+  }
+
   match @entries.get(path) else return @find_missing(path) {
     :file(sighting, since) => :file(sighting, since)
     :special(since) => :special(since)
@@ -49,17 +58,51 @@ pub fn Pass.find(self, path: Str) -> Finding {
 fn Pass.find_missing(self, path: Str) -> Finding {
   claim result is :absent(_) | :hidden
 
-  var above = path
-  while not above.is_empty() {
-    above = parent(above)
-    match @entries.get(above) else continue {
-      :folder(since, some(names_since)) => return :absent(max(since, names_since))
-      :file(_, since) | :special(since) => return :absent(since)
-      :folder(_, none) | :unknown => return :hidden
+  holder = @nearest(path) else return :hidden
+  match @entries[holder] {
+    :folder(since, some(names_since)) => :absent(max(since, names_since))
+    :file(_, since) | :special(since) => :absent(since)
+    :folder(_, none) | :unknown => :hidden
+  }
+}
+
+// Whether an entry at a path, or else the nearest one above it, shows that no file was there.
+spec fn rules_out(entry: Entry, is_at_path: Bool, time: Moment) -> Bool {
+  match entry {
+    :folder(since, names_since) => {
+      since <= time and (is_at_path or (names_since is some(listed) and listed <= time))
+    }
+    :file(_, since) | :special(since) => not is_at_path and since <= time
+    :unknown => false
+  }
+}
+
+// Returns the path itself if it has an entry, and otherwise the nearest one above it that has.
+pub fn Pass.nearest(self, path: Str) -> Str? {
+  claim if result is some(holder) { @entries.has(holder) and is_within(path, holder) }
+  claim every other: Text {
+    if @entries.has(other) and is_within(path, other) {
+      result is some(holder) and holder.size >= other.size
     }
   }
 
-  :hidden
+  var above = path
+  while not @entries.has(above) {
+    invariant is_within(path, above)
+    invariant every other: Text {
+      if @entries.has(other) and is_within(path, other) { above.size >= other.size }
+    }
+
+    if above.is_empty() { return none }
+    above = parent(above)
+  }
+
+  above
+}
+
+// Whether `path` is `top`, or is below it.
+pub spec fn is_within(path: [u8], top: [u8]) -> Bool {
+  path.starts_with(top) and (top.size == 0 or top.size == path.size or path[top.size] == '/')
 }
 
 // Each folder directly in the inbox is a bidder's, and so may be what couldn't be examined there.

@@ -85,6 +85,13 @@ pub fn judge(
 
   claim if result.sealed is not none { result.reason.status is :timely | :unproven }
 
+  // A file is withdrawn just when it's known to have gone in time, and isn't seen to be back.
+  claim (result.reason.status == :withdrawn) == match finding {
+    :absent(since) => since <= deadline or history == :withdrawn
+    :hidden => history == :withdrawn
+    :file(_, _) | :special(_) => false
+  }
+
   // Nobody is called late without a stamp that shows it.
   claim if result.reason.status == :late {
     finding is :file(sighting, _) and sighting.stamp.changed >= deadline
