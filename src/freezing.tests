@@ -1,7 +1,8 @@
 // Plays generated tenders, and compares what's sealed with what really was in the inbox.
 import file_details
+import sim
 import system { FileTime }
-import server/scenarios { main_host, run_command, start_command, wait }
+import server/scenarios { HostProcess, main_host, run_command, start_command, wait }
 import ./main
 import ./tender { act, command, deadline, outcome, upload, wait_until }
 
@@ -55,15 +56,80 @@ fn files_in(folder: Path) -> State {
 }
 
 // Takes the steps, and returns the state of the inbox after each.
-fn play(steps: Steps, label: Str) -> List<State> {
+fn play(steps: Steps, label: Str, gap: Duration = 400ms) -> List<State> {
   var states = List<State>()
   for index, step in steps {
     take_step(step, "{label}{index}")
     states.push(files_in("inbox"))
-    wait(400ms)
+    wait(gap)
   }
 
   states
+}
+
+// What the inbox really held. `last_seen` is as of the last provisional pass.
+data Truth { first: State, in_time: List<State>, last_seen: State, at_deadline: State }
+
+// Plays a tender until just before the deadline. No pass sees the `unwatched` steps.
+fn open_tender(watched: Steps, unwatched: Steps, is_stopped: Bool) -> (HostProcess, Truth) {
+  for path in ["acme/a/x", "acme/b", "bolt/a"] { upload(path, path.first_bytes(1) + "{path.size}") }
+
+  first = files_in("inbox")
+  var in_time: List<State> = [first]
+  wait_until(-15s)
+  process = start_command(command)
+  wait(2s)
+  in_time += play(watched, "w")
+  wait_until(-800ms)
+  if is_stopped { process.signal(:kill) }
+  last_seen = files_in("inbox")
+  in_time += play(unwatched, "u", gap: 100ms)
+  (process, Truth { first, in_time, last_seen, at_deadline: files_in("inbox") })
+}
+
+// These hold whenever the late steps were taken.
+fn check_outcome(truth: Truth, had_late_steps: Bool) {
+  for name, _ in files_in("vault/sealed") {
+    (bidder, rest) = name.cut('/')
+    below = rest?.strip_prefix("bid/") else continue
+    path = "{bidder}/{below}"
+    (mark, contents) = outcome(path)
+
+    // It was in that place in time. If it was withdrawn in plain sight, it was put back in time.
+    expect truth.in_time.any(state => state.get(path) == contents)
+    if mark != "timely" {
+      expect (mark, truth.last_seen.get(path)) == ("unproven", contents)
+    }
+
+    if mark == "timely" or not had_late_steps { expect truth.at_deadline.get(path) == contents }
+  }
+
+  for path, contents in truth.at_deadline {
+    if not had_late_steps { expect outcome(path) == ("timely", contents) }
+    if truth.last_seen.get(path) == contents { expect outcome(path).1 == contents }
+  }
+
+  for path in every_path() {
+    (mark, contents) = outcome(path)
+    was_seen = truth.last_seen.has(path)
+    was_there = truth.at_deadline.has(path)
+    if mark == "late" { expect had_late_steps and not was_seen and contents is none }
+    if mark == "withdrawn" {
+      expect truth.in_time.any(state => state.has(path)) and not (was_seen and was_there)
+      expect contents is none
+    }
+
+    if (was_seen or truth.first.has(path)) and not was_there and not had_late_steps {
+      expect mark == "withdrawn"
+    }
+  }
+}
+
+// The places in either bidder's folder, and those that moving a folder most often leads to.
+fn every_path() -> List<Text> {
+  ["acme", "bolt"].flat_map(bidder => {
+    ["a", "b", "a/x", "b/x", "a/x/x", "b/x/x"].map(below => "{bidder}/{below}")
+  })
 }
 
 test "what's sealed agrees with what really happened" (
@@ -73,40 +139,52 @@ test "what's sealed agrees with what really happened" (
 ) with scenarios {
   set_time_limit(120s)
   scenarios.run(main.main, autostart: false, () => {
-    for path in ["acme/a/x", "acme/b", "bolt/a"] {
-      upload(path, path.first_bytes(1) + "{path.size}")
-    }
-
-    var in_time = [files_in("inbox")] + List<State>()
-    wait_until(-15s)
-    process = start_command(command)
-    wait(2s)
-    in_time += play(watched, "w")
-    wait_until(-5s)
-    process.signal(:kill)
-    last_seen = files_in("inbox")
-    in_time += play(unwatched, "u")
-    at_deadline = files_in("inbox")
+    (_, truth) = open_tender(watched, unwatched, is_stopped: true)
     wait_until(1ms)
     _ = play(late, "l")
     expect run_command(command).exit_code == 0
+    check_outcome(truth, not late.is_empty())
 
-    sealed = files_in("vault/sealed")
-    for name, _ in sealed {
-      (bidder, rest) = name.cut('/')
-      below = rest?.strip_prefix("bid/") else continue
-      path = "{bidder}/{below}"
-      (mark, contents) = outcome(path)
-
-      // It was in that place in time. If it was withdrawn in plain sight, it was put back in time.
-      expect in_time.any(state => state.get(path) == contents)
-      if mark != "timely" { expect (mark, last_seen.get(path)) == ("unproven", contents) }
-      if mark == "timely" or late.is_empty() { expect at_deadline.get(path) == contents }
+    // The closing pass came after all the late steps, so it has to account for them. The first is
+    // so early that the disk's clock, which lags, may stamp it as before the deadline.
+    at_close = files_in("inbox")
+    for path, contents in at_close {
+      if contents.starts_with("l") and contents != "l0" {
+        expect outcome(path).0 == if truth.last_seen.has(path) { "unproven" } else { "late" }
+      }
     }
 
-    for path, contents in at_deadline {
-      if late.is_empty() { expect outcome(path) == ("timely", contents) }
-      if last_seen.get(path) == contents { expect outcome(path).1 == contents }
+    for path, _ in truth.first {
+      if not truth.last_seen.has(path) and not at_close.has(path) {
+        expect outcome(path).0 == "withdrawn"
+      }
     }
+  })
+}
+
+// Each file operation of the closing pass, and the first of those that follow it.
+type Operation = Int where 1 <= it <= 80
+
+test "that holds too if the program is running, and bidders act in the middle of the close" (
+  watched: Steps,
+  unwatched: Steps,
+  late: Steps,
+  operation: Operation,
+) with scenarios {
+  set_time_limit(120s)
+  scenarios.run(main.main, autostart: false, () => {
+    (process, truth) = open_tender(watched, unwatched, is_stopped: false)
+    wait_until(-5ms)
+    (exit_code, states) = sim.pause_at_file_operation(
+      operation,
+      1m,
+      () => process.wait_for_exit(1m),
+      _ => {
+        wait_until(1ms)
+        play(late, "l")
+      },
+    )
+    expect exit_code == 0 and states is not none
+    check_outcome(truth, not late.is_empty())
   })
 }
