@@ -1,8 +1,9 @@
 // All the evidence about one tender: what the passes saw, and which versions have been copied.
 import bytes { Bytes }
 import ./passes { Pass }
+import ./rechecks { Recheck }
 import ./stamps { Stamp }
-import ./verdicts { Activity, History, StoredCopy, Verdict }
+import ./verdicts { Activity, Finding, History, StoredCopy, Verdict }
 
 pub type Ledger {
   pub readonly deadline: Moment,
@@ -10,6 +11,7 @@ pub type Ledger {
   histories: Map<Text, History> = Map(),
   closing: Pass? = none,
   closing_copies: Map<Text, StoredCopy> = Map(),
+  recheck: Recheck? = none,
 }
   claim every _, history in @histories {
     if history is :seen(_, some(stored)) { stored.stamp.changed < @deadline }
@@ -66,6 +68,21 @@ fn Ledger.add_provisional(edit self, pass: Pass) {
   }
 }
 
+// Records the second look, which comes straight after the closing pass and before any more copies.
+pub fn Ledger.add_recheck(edit self, take recheck: Recheck) {
+  require @is_closed() and @recheck is none
+  claim @deadline == old @deadline and identical(@histories, old @histories)
+
+  @bidders.extend(recheck.pass.bidders())
+  @recheck = recheck
+}
+
+// Returns what was at a path at the close, or none until then.
+fn Ledger.finding(self, path: Str) -> Finding? {
+  pass = try @closing
+  if @recheck is some(recheck) { recheck.find(pass, path) } else { pass.find(path) }
+}
+
 // Returns the activity of a version that was copied before the deadline.
 pub fn Ledger.known_activity(self, path: Str, stamp: Stamp) -> Activity? {
   history = @history(path)
@@ -76,7 +93,7 @@ pub fn Ledger.known_activity(self, path: Str, stamp: Stamp) -> Activity? {
 // Returns the versions to copy next. The smallest come first, whoever they belong to, so neither a
 // bidder's name nor a rival's huge file decides who gets copied in time.
 pub fn Ledger.wanted(self) -> List<Wanted> {
-  versions = if @closing is some(pass) { @wanted_at_close(pass) } else { @wanted_early() }
+  versions = if @is_closed() { @wanted_at_close() } else { @wanted_early() }
   versions.sorted_by(version => (version.stamp.size, version.stamp.changed))
 }
 
@@ -88,11 +105,9 @@ fn Ledger.wanted_early(self) -> List<Wanted> {
   })
 }
 
-fn Ledger.wanted_at_close(self, pass: Pass) -> List<Wanted> {
-  pass.entries.filter_map((path, entry) => {
-    :file(sighting, _) = entry else return none
-    if not passes.is_in_a_bid(path) or @closing_copies.has(path) { return none }
-    @want(path, sighting.stamp)
+fn Ledger.wanted_at_close(self) -> List<Wanted> {
+  @paths().filter_map(path => {
+    if @closing_copies.has(path) { none } else { @want(path, try @closing_stamp(path)) }
   })
 }
 
@@ -132,15 +147,23 @@ pub fn Ledger.copy_numbers(self) -> Set<Int> {
 // Returns every path that belongs on a receipt, sorted.
 pub fn Ledger.paths(self) -> List<Text> {
   var paths = Set.of(@histories.keys())
-  if @closing is some(pass) { paths.extend(pass.reportable_paths()) }
+  if @closing is some(pass) {
+    // What had gone by the second look would have been missed if the pass had come to it later.
+    paths.extend(pass.reportable_paths().filter(path => @finding(path) is not some(:absent(_))))
+  }
+
+  if @recheck is some(recheck) {
+    paths.extend(recheck.pass.reportable_paths().filter(path => recheck.changes.affect(path)))
+  }
+
   paths.keys().sorted()
 }
 
 // Returns none until the closing pass has been made.
 pub fn Ledger.verdict(self, path: Str) -> Verdict? {
   claim (result is not none) == @is_closed()
-  claim if @closing is some(pass) {
-    result == verdicts.judge(@deadline, @history(path), pass.find(path), @closing_copies.get(path))
+  claim if @finding(path) is some(finding) {
+    result == verdicts.judge(@deadline, @history(path), finding, @closing_copies.get(path))
   }
 
   // Whatever the passes saw, no version that's stamped from the deadline on is ever sealed.
@@ -148,11 +171,10 @@ pub fn Ledger.verdict(self, path: Str) -> Verdict? {
     stored.stamp.changed < @deadline
   }
 
-  pass = try @closing
-  verdicts.judge(@deadline, @history(path), pass.find(path), @closing_copies.get(path))
+  verdicts.judge(@deadline, @history(path), try @finding(path), @closing_copies.get(path))
 }
 
-// Returns the stamp of the file that the closing pass found.
+// Returns the stamp of the file that was found at the close.
 pub fn Ledger.closing_stamp(self, path: Str) -> Stamp? {
-  if (try @closing).find(path) is :file(sighting, _) { sighting.stamp } else { none }
+  if @finding(path) is some(:file(sighting, _)) { sighting.stamp } else { none }
 }

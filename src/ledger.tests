@@ -1,4 +1,5 @@
 import ./passes { Entry }
+import ./rechecks { Changes }
 import ./verdicts { Sighting }
 
 const noon = Moment.from_seconds(1_800_000_000)
@@ -83,4 +84,28 @@ test "receipts cover what was seen, and what couldn't be, but not loose files" {
   ]))
   expect ledger.bidders == Set<Text>.of(["acme", "mounted"])
   expect ledger.paths() == ["acme/bid", "acme/locked/", "mounted/"]
+}
+
+test "what changed during the closing pass is judged by the second look" {
+  var ledger = with_one_copy()
+  ledger.add_pass(pass_at(noon, [
+    ("acme/bid", file(version(5))),
+    ("acme/kept", file(version(6))),
+    ("acme/removed", file(version(7))),
+  ]))
+  late = file(version(5, noon + 1s))
+  ledger.add_recheck(Recheck {
+    changes: Changes { touched: Set<Text>.of(["acme/bid", "acme/removed", "bolt"]) },
+    pass: pass_at(noon + 1s, [
+      ("acme/bid", late),
+      ("bolt", :folder(noon + 1s, noon + 1s)),
+      ("bolt/bid", late),
+    ]),
+  })
+
+  expect ledger.bidders == Set<Text>.of(["acme", "bolt"])
+  expect ledger.paths() == ["acme/bid", "acme/kept", "bolt/bid"]
+  expect ledger.wanted().map(wanted => wanted.path) == ["acme/kept"]
+  expect ledger.verdict("acme/bid") is some(Verdict { reason: :changed_late, sealed: some(_), .. })
+  expect ledger.verdict("bolt/bid") == Verdict { reason: :arrived_late }
 }

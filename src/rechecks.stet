@@ -1,0 +1,74 @@
+// The closing pass takes a moment, and comes to some bidders before others. So whatever changes in
+// that moment is looked at again afterwards, and everyone is judged as if the pass had come to them
+// last.
+import bytes { Bytes }
+import ./passes { Pass }
+import ./verdicts { Finding }
+
+// What the kernel reported from just before the deadline until the end of the closing pass.
+pub data Changes { touched: Set<Text> = Set() }
+
+// `pass` only has the paths that the changes affect, and the folders that lead to them.
+pub data Recheck { changes: Changes, pass: Pass }
+
+pub Changes is Bytes
+pub Recheck is Bytes
+
+// Whether the path, or a folder above it, was touched.
+pub fn Changes.affect(self, path: Str) -> Bool {
+  claim result == any top in @touched { not top.is_empty() and passes.is_within(path, top) }
+
+  var above = path
+  while not above.is_empty() {
+    invariant passes.is_within(path, above)
+    invariant every top in @touched {
+      if passes.is_within(path, top) { top.size <= above.size }
+    }
+
+    if @touched.has(above) { return true }
+    above = passes.parent(above)
+  }
+
+  false
+}
+
+// Returns what the two looks show about a path, where `first` is the closing pass.
+pub fn Recheck.find(self, first: Pass, path: Str) -> Finding {
+  // The second look casts doubt on other files, but never lifts one.
+  claim if not @changes.affect(path) and result is :file(sighting, since) {
+    first.find(path) is :file(seen, seen_since) and seen == sighting and seen_since <= since
+  }
+
+  if @changes.affect(path) or @pass.entries.get(path) is some(:folder(_, _)) {
+    return @pass.find(path)
+  }
+
+  match first.find(path) {
+    :file(sighting, since) => :file(sighting, @in_place_since(path, since))
+    :special(since) => :special(@in_place_since(path, since))
+    :absent(since) => :absent(@missing_since(first, path, @in_place_since(path, since)))
+    :hidden => :hidden
+  }
+}
+
+// A change beside a path stamps the folders that lead to it, which may leave them in doubt.
+fn Recheck.in_place_since(self, path: Str, since: Moment) -> Moment {
+  holder = @pass.nearest(path) else return since
+  match @pass.entries[holder] {
+    :folder(later, _) | :file(_, later) | :special(later) => max(since, later)
+    :unknown => since
+  }
+}
+
+// A change in the folder that a path is missing from hides when that path went.
+fn Recheck.missing_since(self, first: Pass, path: Str, since: Moment) -> Moment {
+  holder = first.nearest(path) else return since
+  if @pass.entries.get(holder) is some(:folder(_, some(later))) { max(since, later) } else { since }
+}
+
+// The harm: a bidder who changes a file late does better for having been seen before the change.
+pub proof fn being_seen_first_is_no_help(recheck: Recheck, before: Pass, after: Pass, path: Text) {
+  require recheck.changes.affect(path)
+
+  claim recheck.find(before, path) == recheck.find(after, path)
+}
