@@ -1,7 +1,6 @@
 // The timetable: provisional rounds until the deadline, then the closing pass, the last copies and
 // the seal. The closing pass only reads metadata, and covers every bidder before anything more is
 // copied, so that it's over moments after the deadline.
-import clock
 import error
 import io
 import tasks
@@ -10,8 +9,10 @@ import ./file_systems
 import ./inbox { OutOfTime }
 import ./receipts { Receipt }
 import ./sealing
+import ./stamps
 import ./vault { Vault }
 import ./warnings { Warnings }
+import ./watching { InboxWatch }
 
 type Run { top: io.Folder, store: Vault, notices: Warnings }
 
@@ -27,7 +28,7 @@ pub fn freeze(
   file_systems.check(top, edit notices)
   store = vault.open(vault_path, inbox_path, top, deadline)
   var run = Run { top, store, notices }
-  if not run.store.ledger.is_closed() { run.watch_until_closed(interval) }
+  if not run.store.ledger.is_closed() { run.watch_until_closed(inbox_path, interval) }
   if not sealing.is_sealed(run.store.folder) { run.copy_the_rest() }
 
   all = receipts.write_up(run.store.ledger)
@@ -36,7 +37,7 @@ pub fn freeze(
   all
 }
 
-fn Run.watch_until_closed(edit self, interval: Duration) {
+fn Run.watch_until_closed(edit self, inbox_path: Path, interval: Duration) {
   deadline = @store.ledger.deadline
   if Clock.now() < deadline {
     Log.line("bidfreeze: making provisional copies until {deadline}")
@@ -44,18 +45,23 @@ fn Run.watch_until_closed(edit self, interval: Duration) {
     @notices.give("the deadline has passed, so a file that has changed since can't be timely")
   }
 
+  // Changes from here on are too close to the deadline to be timely, so the watch can keep them
+  // all.
+  last_call = deadline - stamps.clock_lag
+  var watch = InboxWatch.new(inbox_path)
   while not @store.ledger.is_closed() {
     now = Clock.now()
-    if now >= deadline {
-      @make_pass(none)
+    watch.clear(edit @notices)
+    if now < last_call {
+      @provisional_round(interval, last_call) catch OutOfTime(_) {}
+      watch.wait_until(min(now + interval, last_call), edit @notices)
     } else {
-      @provisional_round(interval) catch OutOfTime(_) {}
-      if clock.sleep_until(min(now + interval, deadline), check_every: 1s) is not :woke {
-        fail error.other("the wait for the deadline was interrupted")
-      }
+      watching.sleep_until(deadline)
+      @make_pass(none)
     }
   }
 
+  @store.ledger.add_recheck(inbox.recheck(@top, watch.changes(edit @notices), edit @notices))
   @store.sync_copies()
   @store.save()
 }
@@ -72,23 +78,22 @@ fn Run.make_pass(edit self, give_up_at: Moment?) {
   @store.ledger.add_pass(pass)
 }
 
-// Everything here stops at the deadline. Trouble is only a warning, since the next round may do
+// Everything here stops at `last_call`. Trouble is only a warning, since the next round may do
 // better, and giving up would cost every bidder a prompt closing pass.
-fn Run.provisional_round(edit self, interval: Duration) {
-  deadline = @store.ledger.deadline
+fn Run.provisional_round(edit self, interval: Duration, last_call: Moment) {
   started = Clock.now()
-  @make_pass(deadline) catch io.Error(e) { return @notices.give("{e}") }
+  @make_pass(last_call) catch io.Error(e) { return @notices.give("{e}") }
 
   // A withdrawal is saved at once, so that a crash can't bring the file back.
-  @checkpoint()
+  @checkpoint(last_call)
 
   // However slow the passes are, copying gets at least as much time.
   ended = Clock.now()
   next_pass = ended + max(interval, ended - started)
   for wanted in @store.ledger.wanted() {
-    inbox.check_time(deadline)
+    inbox.check_time(last_call)
     if Clock.now() >= next_pass { break }
-    copying.copy_version(edit @store, @top, wanted, deadline) catch e {
+    copying.copy_version(edit @store, @top, wanted, last_call) catch e {
       match e {
         OutOfTime(_) => fail OutOfTime {}
         SourceFailed(failure) => @warn_unless_changed(failure)
@@ -97,20 +102,19 @@ fn Run.provisional_round(edit self, interval: Duration) {
     }
   }
 
-  @checkpoint()
+  @checkpoint(last_call)
 }
 
-// A slow disk mustn't delay the closing pass, so this stops waiting for it at the deadline.
-fn Run.checkpoint(edit self) {
-  deadline = @store.ledger.deadline
-  inbox.check_time(deadline)
-  tasks.limit_waits(deadline - Clock.now(), () => {
+// A slow disk mustn't delay the closing pass, so this stops waiting for it at `last_call`.
+fn Run.checkpoint(edit self, last_call: Moment) {
+  inbox.check_time(last_call)
+  tasks.limit_waits(last_call - Clock.now(), () => {
     @store.sync_copies() catch e {
       if e.reason is :busy | :canceled and tasks.is_canceled() { fail OutOfTime {} }
       fail error.other("the copies may not have reached the disk: {e}")
     }
 
-    @store.save(deadline) catch e {
+    @store.save(last_call) catch e {
       if tasks.is_canceled() { fail OutOfTime {} }
       @notices.give("the ledger wasn't saved: {e}")
     }

@@ -1,10 +1,9 @@
 // Plays generated tenders, and compares what's sealed with what really was in the inbox.
 import file_details
-import sim
 import system { FileTime }
 import server/scenarios { HostProcess, main_host, run_command, start_command, wait }
 import ./main
-import ./tender { act, command, deadline, outcome, upload, wait_until }
+import ./tender { act, close_around, command, deadline, outcome, upload, wait_until }
 
 // Any of these may be a file or a folder.
 table Place | path: Str {
@@ -174,17 +173,7 @@ test "that holds too if the program is running, and bidders act in the middle of
   set_time_limit(120s)
   scenarios.run(main.main, autostart: false, () => {
     (process, truth) = open_tender(watched, unwatched, is_stopped: false)
-    wait_until(-5ms)
-    (exit_code, states) = sim.pause_at_file_operation(
-      operation,
-      1m,
-      () => process.wait_for_exit(1m),
-      _ => {
-        wait_until(1ms)
-        play(late, "l")
-      },
-    )
-    expect exit_code == 0 and states is not none
+    close_around(process, operation, () => { _ = play(late, "l") })
     check_outcome(truth, not late.is_empty())
   })
 }

@@ -5,12 +5,13 @@ import io
 import tasks
 import unix { Metadata }
 import ./passes { Entry, Pass }
+import ./rechecks { Changes, Recheck }
 import ./stamps { Stamp }
 import ./verdicts { Activity, Sighting }
 import ./warnings { Warnings }
 
 // Linux's own limit on a path. Without it, one bidder's endless nesting would hold up everyone.
-const max_path_bytes = 4095
+pub const max_path_bytes = 4095
 
 pub data OutOfTime {}
 
@@ -18,7 +19,14 @@ pub fn check_time(give_up_at: Moment?) {
   if give_up_at is some(limit) and Clock.now() >= limit { fail OutOfTime {} }
 }
 
-type Walk { started: Moment, give_up_at: Moment?, entries: Map<Text, Entry> = Map() }
+type Scope = everything | affected(Changes, folders_above: Set<Text>)
+
+type Walk {
+  started: Moment,
+  give_up_at: Moment? = none,
+  scope: Scope = :everything,
+  entries: Map<Text, Entry> = Map(),
+}
 
 // `known` returns the activity of a version that has been copied, and so needn't be checked again.
 // Fails with OutOfTime if it's still going at `give_up_at`.
@@ -31,6 +39,23 @@ pub fn make_pass(
   var walk = Walk { started: Clock.now(), give_up_at }
   walk.visit(inbox, "", Moment.epoch(), edit warnings, known)
   Pass { started: walk.started, ended: Clock.now(), entries: take walk.entries }
+}
+
+// Looks again at just what the changes affect.
+pub fn recheck(inbox: io.Folder, changes: Changes, edit warnings: Warnings) -> Recheck {
+  var walk = Walk { started: Clock.now(), scope: :affected(changes, changes.folders_above()) }
+  if not changes.touched.is_empty() {
+    walk.visit(inbox, "", Moment.epoch(), edit warnings, (_, _) => none)
+  }
+
+  pass = Pass { started: walk.started, ended: Clock.now(), entries: take walk.entries }
+  Recheck { changes, pass }
+}
+
+fn Scope.has(self, folder: Str, name: Str) -> Bool {
+  :affected(changes, folders_above) = self else return true
+  path = join(folder, name)
+  folders_above.has(path) or changes.affect(path)
 }
 
 // Records a folder and all that's below it. An io.Error means that this folder can't be listed.
@@ -84,6 +109,7 @@ fn Walk.list(
   var listing = List<(Text, Metadata)>()
   for name in folder.list_names() {
     check_time(@give_up_at)
+    if not @scope.has(path, name) { continue }
     metadata = try_twice(() => look_up(folder, path, name)) catch e {
       warnings.give("{e}")
       @entries[join(path, name)] = :unknown

@@ -32,6 +32,17 @@ pub fn Changes.affect(self, path: Str) -> Bool {
   false
 }
 
+// Returns the folders that the second look has to go through.
+pub fn Changes.folders_above(self) -> Set<Text> {
+  var folders = Set<Text>()
+  for path in @touched {
+    var above = passes.parent(path)
+    while folders.add(above) { above = passes.parent(above) }
+  }
+
+  folders
+}
+
 // Returns what the two looks show about a path, where `first` is the closing pass.
 pub fn Recheck.find(self, first: Pass, path: Str) -> Finding {
   // The second look casts doubt on other files, but never lifts one.

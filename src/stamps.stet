@@ -5,7 +5,7 @@ import unix { Metadata }
 
 // The kernel stamps a change from a clock that only moves once a tick, which is 10 ms at most. So a
 // change just after the deadline can carry a stamp from just before it.
-const clock_lag = 50ms
+pub const clock_lag = 50ms
 
 // Names one version of a file. It leaves out the device, whose number can change at a reboot.
 pub data Stamp { inode: Int, size: Int, changed: Moment }

@@ -1,6 +1,7 @@
 // Helpers for tests that play a tender against the real main, on a simulated machine.
 import clock
 import io
+import sim
 import server/scenarios { HostProcess, main_host, read_file, start_command }
 
 // A simulated run starts at nine o'clock.
@@ -38,6 +39,22 @@ pub fn watch_and_crash() {
   process = start_command(command)
   wait_until(-5s)
   process.signal(:kill)
+}
+
+// Holds the program up at one of the file operations of the close, while bidders act, and then lets
+// it finish.
+pub fn close_around(process: HostProcess, operation: Int, late_steps: concurrent fn()) {
+  wait_until(-5ms)
+  (exit_code, acted) = sim.pause_at_file_operation(
+    operation,
+    1m,
+    () => process.wait_for_exit(1m),
+    _ => {
+      wait_until(10ms)
+      late_steps()
+    },
+  )
+  expect exit_code == 0 and acted is not none
 }
 
 pub fn sealed(path: Str) -> Text? {

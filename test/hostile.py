@@ -1,37 +1,7 @@
 #!/usr/bin/env python3
 # Tries the tricks that only a real kernel can show, on the built program, $PROGRAM.
-import datetime, fcntl, hashlib, mmap, os, re, signal, subprocess, time
-
-
-def write(path, contents):
-    os.makedirs(os.path.dirname(path), exist_ok=True)
-    with open(path, "wb") as file:
-        file.write(contents)
-
-
-def read(path):
-    with open(path, "rb") as file:
-        return file.read()
-
-
-def freeze(inbox, vault, deadline, *options):
-    when = datetime.datetime.fromtimestamp(deadline, datetime.timezone.utc).isoformat()
-    return subprocess.Popen([os.environ["PROGRAM"], inbox, vault, "--deadline", when, *options])
-
-
-def outcome(vault, bidder, name):
-    """Returns a file's mark on the receipt, and what's sealed, which has to match the receipt."""
-    home = f"{vault}/sealed/{bidder}"
-    receipt = read(f"{home}/receipt.txt").decode()
-    [(mark, details)] = re.findall(rf'^(\w+) "{re.escape(name)}"\n((?:  .*\n)*)', receipt, re.M)
-    sealed = read(f"{home}/bid/{name}") if os.path.lexists(f"{home}/bid/{name}") else None
-    digests = re.findall(r"Sealed.*SHA-256 (\w+)", details)
-    assert digests == ([] if sealed is None else [hashlib.sha256(sealed).hexdigest()])
-    return mark, sealed
-
-
-def wait_until(moment):
-    time.sleep(max(0, moment - time.time()))
+import fcntl, mmap, os, signal, subprocess, time
+from tenders import freeze, outcome, read, wait_until, write
 
 
 def tricks_after_the_deadline():

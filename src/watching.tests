@@ -1,0 +1,99 @@
+// Bidders act while the real main is closing the tender, on a simulated machine.
+import file_details
+import system { FileTime }
+import server/scenarios { HostProcess, start_command, wait }
+import ./main
+import ./passes
+import ./tender { act, close_around, command, deadline, outcome, upload, wait_until }
+
+const twins: List<Text> = ["acme", "bolt"]
+
+// Any of these may be a file or a folder.
+table Spot | path: Str {
+  a        | "a"
+  b        | "b"
+  a_x      | "a/x"
+  a_y      | "a/y"
+  b_x      | "b/x"
+}
+
+// There's no step for a hard link, which Linux doesn't report under the file's old name.
+type Step = write(Spot) | backdate(Spot) | remove(Spot) | move(Spot, Spot)
+type Steps = List<Step> where it.size <= 4
+
+// Each of the twins takes the steps in its own folder. One that the system refuses does nothing.
+fn play(steps: [Step], label: Str) {
+  for index, step in steps {
+    act(
+      top => for bidder in twins {
+        home = top.subfolder(bidder)
+        match step {
+          :write(spot) => {
+            top.make_folders(passes.parent("{bidder}/{spot.path}"), durable: false)
+            home.open_to_write(spot.path, durable: false).write_at(0, "{label}{index}")
+          }
+          :backdate(spot) => {
+            file_details.set_metadata(home, spot.path, modified: FileTime.of(deadline - 1h))
+          }
+          :remove(spot) => home.remove_tree(spot.path, durable: false)
+          :move(from, to) => home.rename(from.path, to.path, durable: false)
+        } catch _ {}
+      }
+    )
+  }
+}
+
+fn open_tender() -> HostProcess {
+  for bidder in twins {
+    for path in ["a/x", "a/y", "b"] { upload("{bidder}/{path}", "ok") }
+  }
+
+  start_command(command)
+}
+
+// The closing pass takes fewer file operations than this, so the last come after it.
+const last_operation = 30
+
+type Operation = Int where 1 <= it <= last_operation
+
+test "a rewrite during the closing pass costs the first bidder what it costs the last"
+    with scenarios {
+  scenarios.run(main.main, autostart: false, () => {
+    operation = each(1..=last_operation)
+    close_around(open_tender(), operation, () => play([:write(:b)], "l"))
+    expect outcome("acme/b") == outcome("bolt/b")
+    if operation == 1 { expect outcome("acme/b") == ("unproven", "ok") }
+    if operation == last_operation { expect outcome("acme/b") == ("timely", "ok") }
+    expect outcome("acme/a/x") == ("timely", "ok")
+  })
+}
+
+test "bidders who act alike during the close fare alike" (
+  watched: Steps,
+  withdrawn: Spot?,
+  late: Steps,
+  operation: Operation,
+) with scenarios {
+  set_time_limit(120s)
+  scenarios.run(main.main, autostart: false, () => {
+    process = open_tender()
+    wait(2s)
+    play(watched, "w")
+    wait_until(-500ms)
+    if withdrawn is some(spot) { play([:remove(spot)], "u") }
+    close_around(process, operation, () => play(late, "l"))
+    for spot in Spot.all {
+      expect outcome("acme/{spot.path}") == outcome("bolt/{spot.path}")
+    }
+  })
+}
+
+test "without a watch, the bids are still sealed, with a warning" with scenarios {
+  scenarios.run(main.main, autostart: false, () => {
+    scenarios.main_host().edit_disk(disk => disk.max_watches = each(0, 2))
+    process = open_tender()
+    expect process.wait_for_exit(1m) == 0
+    expect process.stderr().count("the inbox can't be watched") == 1
+    expect outcome("acme/b") == ("timely", "ok")
+  })
+}

@@ -1,0 +1,74 @@
+#!/usr/bin/env python3
+# Has bidders act in the middle of the closing pass, on a real kernel. The program is suspended
+# meanwhile, so the outcome doesn't depend on who's quicker.
+import glob, os, signal, subprocess, time
+from tenders import freeze, outcome, wait_until, write
+
+
+class Mistimed(Exception):
+    """A busy machine kept the scene from being set. It says nothing about the outcome."""
+
+
+def stage(scene):
+    for attempt in range(5):
+        try:
+            return scene(f"{scene.__name__}{attempt}")
+        except Mistimed as reason:
+            print(f"{scene.__name__}: {reason}")
+    raise AssertionError(f"{scene.__name__} couldn't be staged")
+
+
+def add_slow_bidder(inbox):
+    """Its name is between "first" and "last", and its links take a while to list."""
+    os.makedirs(f"{inbox}/hold")
+    for number in range(30_000):
+        os.symlink("nowhere", f"{inbox}/hold/{number}")
+
+
+def suspend_in_closing_pass(process, deadline):
+    """Returns once the pass is done with the names before "hold", and has yet to see those after."""
+    wait_until(deadline)
+    while True:
+        os.kill(process.pid, signal.SIGSTOP)
+        if os.waitid(os.P_PID, process.pid, os.WSTOPPED | os.WEXITED).si_code != os.CLD_STOPPED:
+            raise Mistimed("the closing pass was missed")
+        held = [os.readlink(handle) for handle in glob.glob(f"/proc/{process.pid}/fd/*")]
+        if any(path.endswith("/inbox/hold") for path in held):
+            return
+        os.kill(process.pid, signal.SIGCONT)
+        time.sleep(0.001)
+
+
+def finish(process):
+    os.kill(process.pid, signal.SIGCONT)
+    assert process.wait() == 0
+
+
+def a_late_change_costs_everyone_the_same(home):
+    inbox, vault = f"{home}/inbox", f"{home}/vault"
+    add_slow_bidder(inbox)
+    for bidder in ["first", "last"]:
+        for name in ["kept", "rewritten", "removed"]:
+            write(f"{inbox}/{bidder}/{name}", b"100")
+    time.sleep(0.2)
+    deadline = time.time() + 3
+    process = freeze(inbox, vault, deadline)
+    suspend_in_closing_pass(process, deadline)
+    wait_until(deadline + 0.05)
+    for bidder in ["first", "last"]:
+        write(f"{inbox}/{bidder}/rewritten", b"099")
+        write(f"{inbox}/{bidder}/new", b"099")
+        os.remove(f"{inbox}/{bidder}/removed")
+    finish(process)
+
+    for bidder in ["first", "last"]:
+        assert outcome(vault, bidder, "kept") == ("timely", b"100"), bidder
+        assert outcome(vault, bidder, "rewritten") == ("unproven", b"100"), bidder
+        assert outcome(vault, bidder, "removed") == ("unproven", b"100"), bidder
+        assert outcome(vault, bidder, "new") == ("late", None), bidder
+
+
+try:
+    stage(a_late_change_costs_everyone_the_same)
+finally:
+    subprocess.run(["chmod", "-R", "u+rwx", "."], check=True)
