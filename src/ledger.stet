@@ -171,6 +171,11 @@ pub fn Ledger.verdict(self, path: Str) -> Verdict? {
     stored.stamp.changed < @deadline
   }
 
+  // A file that the kernel reported as written to during the close is never timely.
+  claim if @recheck is some(recheck) and recheck.changes.written.has(path) {
+    result?.reason.status != :timely
+  }
+
   verdicts.judge(@deadline, @history(path), try @finding(path), @closing_copies.get(path))
 }
 

@@ -3,10 +3,13 @@
 // last.
 import bytes { Bytes }
 import ./passes { Pass }
-import ./verdicts { Finding }
+import ./verdicts { Finding, Sighting }
 
 // What the kernel reported from just before the deadline until the end of the closing pass.
-pub data Changes { touched: Set<Text> = Set() }
+pub data Changes {
+  touched: Set<Text> = Set(),
+  written: Set<Text> = Set(),  // Those of them at which a write ended, or a writer closed the file.
+}
 
 // `pass` only has the paths that the changes affect, and the folders that lead to them.
 pub data Recheck { changes: Changes, pass: Pass }
@@ -47,9 +50,26 @@ pub fn Changes.folders_above(self) -> Set<Text> {
 pub fn Recheck.find(self, first: Pass, path: Str) -> Finding {
   // The second look casts doubt on other files, but never lifts one.
   claim if not @changes.affect(path) and result is :file(sighting, since) {
-    first.find(path) is :file(seen, seen_since) and seen == sighting and seen_since <= since
+    first.find(path) is :file(seen, seen_since)
+      and sighting.stamp == seen.stamp
+      and (sighting.activity == seen.activity or sighting.activity == :being_written)
+      and since >= seen_since
   }
 
+  // A write is stamped as it begins, so only the kernel's report shows that it ran on.
+  claim if @changes.written.has(path) and result is :file(sighting, _) {
+    sighting.activity == :being_written
+  }
+
+  found = @find_by_stamps(first, path)
+  if found is :file(sighting, since) and @changes.written.has(path) {
+    return :file(Sighting { ..sighting, activity: :being_written }, since)
+  }
+
+  found
+}
+
+fn Recheck.find_by_stamps(self, first: Pass, path: Str) -> Finding {
   if @changes.affect(path) or @pass.entries.get(path) is some(:folder(_, _)) {
     return @pass.find(path)
   }

@@ -64,7 +64,12 @@ pub fn InboxWatch.changes(edit self, edit notices: Warnings) -> Changes {
 
   var changes = Changes {}
   for report in reports {
-    if not report.name.is_empty() { changes.touched.add(system.decode_file_name(report.name)) }
+    if report.name.is_empty() { continue }
+    path = system.decode_file_name(report.name)
+    changes.touched.add(path)
+    if report.kind is :written | :closed_after_write and not report.was_listed {
+      changes.written.add(path)
+    }
   }
 
   changes

@@ -68,6 +68,25 @@ test "a rewrite during the closing pass costs the first bidder what it costs the
   })
 }
 
+// The fake disk's writes take no time. But the end of a long one looks just like this: a writer
+// closes the file after the deadline, and its stamp is from before.
+test "a write that ends during the closing pass is unproven, for the first bidder and the last"
+    with scenarios {
+  scenarios.run(main.main, autostart: false, () => {
+    process = open_tender()
+    wait_until(-200ms)
+    play([:write(:b)], "u")
+    close_around(process, each(1..=20), () => {
+      act(top => for bidder in twins { top.open_to_write("{bidder}/b", durable: false).close() })
+    })
+
+    for bidder in twins {
+      expect outcome("{bidder}/b") == ("unproven", "ok")
+      expect scenarios.read_file("vault/sealed/{bidder}/set-aside/b") == "u0"
+    }
+  })
+}
+
 test "bidders who act alike during the close fare alike" (
   watched: Steps,
   withdrawn: Spot?,

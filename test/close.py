@@ -1,7 +1,7 @@
 #!/usr/bin/env python3
 # Has bidders act in the middle of the closing pass, on a real kernel. The program is suspended
 # meanwhile, so the outcome doesn't depend on who's quicker.
-import glob, os, signal, subprocess, time
+import glob, mmap, os, signal, subprocess, time
 from tenders import freeze, outcome, wait_until, write
 
 
@@ -68,7 +68,33 @@ def a_late_change_costs_everyone_the_same(home):
         assert outcome(vault, bidder, "new") == ("late", None), bidder
 
 
+def a_writer_is_caught_though_it_has_gone_by_its_turn(home):
+    """Once a page is dirty, writes through a mapping leave the change time alone."""
+    inbox, vault = f"{home}/inbox", f"{home}/vault"
+    add_slow_bidder(inbox)
+    for bidder in ["first", "last"]:
+        write(f"{inbox}/{bidder}/price", b"100")
+    time.sleep(0.2)
+    deadline = time.time() + 3
+    process = freeze(inbox, vault, deadline, "--interval", "1h")
+    wait_until(deadline - 0.5)
+    mappings = []
+    for bidder in ["first", "last"]:
+        with open(f"{inbox}/{bidder}/price", "r+b") as file:
+            mappings.append(mmap.mmap(file.fileno(), 3))
+        mappings[-1][:] = b"101"
+    suspend_in_closing_pass(process, deadline)
+    for mapping in mappings:
+        mapping[:] = b"099"
+        mapping.close()
+    finish(process)
+
+    for bidder in ["first", "last"]:
+        assert outcome(vault, bidder, "price") == ("unproven", b"100"), bidder
+
+
 try:
     stage(a_late_change_costs_everyone_the_same)
+    stage(a_writer_is_caught_though_it_has_gone_by_its_turn)
 finally:
     subprocess.run(["chmod", "-R", "u+rwx", "."], check=True)
