@@ -61,7 +61,12 @@ fn Run.watch_until_closed(edit self, inbox_path: Path, interval: Duration) {
     }
   }
 
-  @store.ledger.add_recheck(inbox.recheck(@top, watch.changes(edit @notices), edit @notices))
+  changes = watch.changes(deadline)
+  @store.ledger.add_recheck(inbox.recheck(@top, changes, edit @notices))
+  if not changes.is_complete {
+    @notices.give("the close wasn't fully watched, so a large file that's new may be unproven")
+  }
+
   @store.sync_copies()
   @store.save()
 }

@@ -26,6 +26,11 @@ type Walk {
   give_up_at: Moment? = none,
   scope: Scope = :everything,
   entries: Map<Text, Entry> = Map(),
+  linked: Set<Text> = Set(),
+}
+
+fn Walk.finish(take self) -> Pass {
+  Pass { started: @started, ended: Clock.now(), entries: take @entries, linked: take @linked }
 }
 
 // `known` returns the activity of a version that has been copied, and so needn't be checked again.
@@ -38,7 +43,7 @@ pub fn make_pass(
 ) -> Pass {
   var walk = Walk { started: Clock.now(), give_up_at }
   walk.visit(inbox, "", Moment.epoch(), edit warnings, known)
-  Pass { started: walk.started, ended: Clock.now(), entries: take walk.entries }
+  walk.finish()
 }
 
 // Looks again at just what the changes affect.
@@ -48,8 +53,7 @@ pub fn recheck(inbox: io.Folder, changes: Changes, edit warnings: Warnings) -> R
     walk.visit(inbox, "", Moment.epoch(), edit warnings, (_, _) => none)
   }
 
-  pass = Pass { started: walk.started, ended: Clock.now(), entries: take walk.entries }
-  Recheck { changes, pass }
+  Recheck { changes, pass: walk.finish() }
 }
 
 fn Scope.has(self, folder: Str, name: Str) -> Bool {
@@ -92,6 +96,7 @@ fn Walk.visit(
     } else if is_own_file(metadata, own) {
       activity = known(below, stamp) else @activity(folder, name, stamp, edit warnings)
       @entries[below] = :file(Sighting { stamp, activity }, below_since)
+      if metadata.links > 1 { @linked.add(below) }
     } else {
       // It may have been an ordinary file until its last change, as when a link is added.
       @entries[below] = :special(max(below_since, stamp.settled()))

@@ -83,6 +83,10 @@ fn Ledger.finding(self, path: Str) -> Finding? {
   if @recheck is some(recheck) { recheck.find(pass, path) } else { pass.find(path) }
 }
 
+fn Ledger.was_watched(self, path: Str) -> Bool {
+  @closing is some(pass) and @recheck is some(recheck) and recheck.was_watched(pass, path)
+}
+
 // Returns the activity of a version that was copied before the deadline.
 pub fn Ledger.known_activity(self, path: Str, stamp: Stamp) -> Activity? {
   history = @history(path)
@@ -163,7 +167,13 @@ pub fn Ledger.paths(self) -> List<Text> {
 pub fn Ledger.verdict(self, path: Str) -> Verdict? {
   claim (result is not none) == @is_closed()
   claim if @finding(path) is some(finding) {
-    result == verdicts.judge(@deadline, @history(path), finding, @closing_copies.get(path))
+    result == verdicts.judge(
+      @deadline,
+      @history(path),
+      finding,
+      @closing_copies.get(path),
+      @was_watched(path),
+    )
   }
 
   // Whatever the passes saw, no version that's stamped from the deadline on is ever sealed.
@@ -176,7 +186,13 @@ pub fn Ledger.verdict(self, path: Str) -> Verdict? {
     result?.reason.status != :timely
   }
 
-  verdicts.judge(@deadline, @history(path), try @finding(path), @closing_copies.get(path))
+  verdicts.judge(
+    @deadline,
+    @history(path),
+    try @finding(path),
+    @closing_copies.get(path),
+    @was_watched(path),
+  )
 }
 
 // Returns the stamp of the file that was found at the close.

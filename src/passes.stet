@@ -11,7 +11,12 @@ pub type Entry =
   | folder(since: Moment, names_since: Moment?)  // The second is none if it couldn't be listed.
   | unknown
 
-pub data Pass { started: Moment, ended: Moment, entries: Map<Text, Entry> }
+pub data Pass {
+  started: Moment,
+  ended: Moment,
+  entries: Map<Text, Entry>,
+  linked: Set<Text> = Set(),  // The files that have another name too.
+}
 
 pub Entry is Bytes
 pub Pass is Bytes

@@ -9,6 +9,7 @@ import ./verdicts { Finding, Sighting }
 pub data Changes {
   touched: Set<Text> = Set(),
   written: Set<Text> = Set(),  // Those of them at which a write ended, or a writer closed the file.
+  is_complete: Bool = false,   // Nothing from the deadline on was lost, or thrown away.
 }
 
 // `pass` only has the paths that the changes affect, and the folders that lead to them.
@@ -80,6 +81,12 @@ fn Recheck.find_by_stamps(self, first: Pass, path: Str) -> Finding {
     :absent(since) => :absent(@missing_since(first, path, @in_place_since(path, since)))
     :hidden => :hidden
   }
+}
+
+// Whether a write that ran past the deadline would have been reported under this path. One that's
+// made through another name isn't, and nor is one in a folder that came too late to be watched.
+pub fn Recheck.was_watched(self, first: Pass, path: Str) -> Bool {
+  @changes.is_complete and not first.linked.has(path) and not @changes.affect(path)
 }
 
 // A change beside a path stamps the folders that lead to it, which may leave them in doubt.

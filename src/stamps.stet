@@ -7,6 +7,11 @@ import unix { Metadata }
 // change just after the deadline can carry a stamp from just before it.
 pub const clock_lag = 50ms
 
+// One write is stamped as it begins, however long it takes. Linux cuts it off at 2 GiB, and it's
+// taken to run at 10 MB/s or more, which is far below the speed of any local disk.
+const max_write_bytes = 2 << 30
+const min_bytes_per_ms = 10_000
+
 // Names one version of a file. It leaves out the device, whose number can change at a reboot.
 pub data Stamp { inode: Int, size: Int, changed: Moment }
 
@@ -26,6 +31,13 @@ pub fn Stamp.settled(self) -> Moment {
   @changed + (rounding + clock_lag)
 }
 
+// Returns the latest time at which the stamped change can have ended, if it was one long write.
+pub fn Stamp.finished(self) -> Moment {
+  claim result >= @settled()
+
+  @settled() + Duration.from_ms(@size.clamp(0, max_write_bytes) / min_bytes_per_ms)
+}
+
 pub proof fn modification_time_is_ignored(honest: Metadata, backdated: Metadata) {
   require backdated == Metadata { ..honest, modified: backdated.modified }
 
@@ -36,3 +48,6 @@ fn stamp_at(ms: Int) -> Stamp { Stamp { inode: 1, size: 1, changed: Moment.from_
 
 expect stamp_at(7_001).settled() == Moment.from_ms(7_051)
 expect stamp_at(7_000).settled() == Moment.from_ms(8_050)
+expect stamp_at(7_001).finished() == Moment.from_ms(7_051)
+expect Stamp { ..stamp_at(1), size: 400_000_000 }.finished() == Moment.from_ms(40_051)
+expect Stamp { ..stamp_at(1), size: 1 << 50 }.finished() == Moment.from_ms(214_799)

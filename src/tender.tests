@@ -31,6 +31,7 @@ pub fn upload(path: Str, contents: Str) {
     file = top.open_to_write(path, durable: false)
     file.resize(0)
     file.add(contents)
+    file.close()  // The fake disk only reports a dropped file as closed at its next call.
   })
 }
 

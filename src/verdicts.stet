@@ -40,6 +40,7 @@ pub table Reason | status: Status | text: Str {
   too_close      | :unproven      | "It changed too close to the deadline for the system's clock to tell."
   folder_changed | :unproven      | "A folder above it may have been moved into place after the deadline."
   still_open     | :unproven      | "It was open for writing around the deadline."
+  long_write     | :unproven      | "Its last write began before the deadline, but may have ended after it."
   not_copied     | :unproven      | "It was there at the deadline, but changed or couldn't be read before it was copied."
   vanished       | :unproven      | "It was gone after the deadline, and may have been removed before or after it."
   not_a_file     | :unproven      | "It's a link or a special file, and wasn't opened."
@@ -60,17 +61,20 @@ pub fn History.copy_of(self, stamp: Stamp) -> StoredCopy? {
   if @earlier_copy() is some(stored) and stored.stamp == stamp { stored } else { none }
 }
 
-// `finding` is from the closing pass, and `closing_copy` was made after that.
+// `finding` is from the closing pass, and `closing_copy` was made after that. `was_watched` is
+// whether the kernel would have reported a write to the file that ran past the deadline.
 pub fn judge(
   deadline: Moment,
   history: History,
   finding: Finding,
   closing_copy: StoredCopy?,
+  was_watched: Bool = false,
 ) -> Verdict {
   // A file is timely just when it's known to have been there, and that version was copied.
   claim (result.reason.status == :timely)
     == (finding is :file(sighting, since)
       and was_there(deadline, history, sighting, since)
+      and (was_watched or had_finished(deadline, history, sighting.stamp))
       and (is_of(last_copy(history), sighting.stamp) or is_of(closing_copy, sighting.stamp)))
   claim if result.reason.status == :timely {
     finding is :file(sighting, _)
@@ -108,7 +112,10 @@ pub fn judge(
       reason = if was_finished or earlier is not none { Reason.changed_late } else { :arrived_late }
       Verdict { reason, sealed: earlier }
     }
-    :file(sighting, since) => judge_early_stamp(deadline, history, sighting, since, closing_copy)
+    :file(sighting, since) => {
+      reason = doubt(deadline, history, sighting, since, was_watched)
+      judge_early_stamp(history, sighting, reason, closing_copy)
+    }
     :special(since) if since <= deadline => Verdict { reason: :not_a_file }
     :special(_) => Verdict { reason: :not_a_file, sealed: earlier }
     :absent(since) if since <= deadline => Verdict { reason: :withdrawn }
@@ -120,15 +127,14 @@ pub fn judge(
 
 // Judges a file whose stamp is from before the deadline.
 fn judge_early_stamp(
-  deadline: Moment,
   history: History,
   sighting: Sighting,
-  since: Moment,
+  reason_to_doubt: Reason?,
   closing_copy: StoredCopy?,
 ) -> Verdict {
   stamp = sighting.stamp
   new_copy = if closing_copy is some(made) and made.stamp == stamp { closing_copy } else { none }
-  if doubt(deadline, history, sighting, since) is some(reason) {
+  if reason_to_doubt is some(reason) {
     return Verdict { reason, sealed: history.earlier_copy(), set_aside: new_copy }
   }
 
@@ -141,7 +147,13 @@ fn judge_early_stamp(
 }
 
 // Returns why an early stamp doesn't prove that this version was at its path at the deadline.
-fn doubt(deadline: Moment, history: History, sighting: Sighting, since: Moment) -> Reason? {
+fn doubt(
+  deadline: Moment,
+  history: History,
+  sighting: Sighting,
+  since: Moment,
+  was_watched: Bool,
+) -> Reason? {
   if sighting.stamp.settled() > deadline or sighting.activity == :just_changed { return :too_close }
   if since > deadline { return :folder_changed }
 
@@ -150,7 +162,15 @@ fn doubt(deadline: Moment, history: History, sighting: Sighting, since: Moment) 
   was_open = history is :seen(before, _)
     and before.stamp == sighting.stamp
     and before.activity == :being_written
-  if was_open or sighting.activity == :being_written { :still_open } else { none }
+  if was_open or sighting.activity == :being_written { return :still_open }
+
+  was_at_rest =
+    history is :seen(before, _) and before.stamp == sighting.stamp and before.activity == :at_rest
+  if was_watched or was_at_rest or sighting.stamp.finished() <= deadline {
+    none
+  } else {
+    :long_write
+  }
 }
 
 pub spec fn last_copy(history: History) -> StoredCopy? {
@@ -173,6 +193,14 @@ spec fn was_there(deadline: Moment, history: History, sighting: Sighting, since:
       and before == Sighting { stamp: sighting.stamp, activity: :being_written })
 }
 
+spec fn had_finished(deadline: Moment, history: History, stamp: Stamp) -> Bool {
+  stamp.finished() <= deadline or was_seen_at_rest(history, stamp)
+}
+
+spec fn was_seen_at_rest(history: History, stamp: Stamp) -> Bool {
+  history is :seen(before, _) and before == Sighting { stamp, activity: :at_rest }
+}
+
 spec fn had_gone(deadline: Moment, finding: Finding) -> Bool {
   finding is :absent(since) | :special(since) and since <= deadline
 }
@@ -186,8 +214,28 @@ pub proof fn a_late_change_is_never_timely(
   sighting: Sighting,
   since: Moment,
   closing_copy: StoredCopy?,
+  was_watched: Bool,
 ) {
   require really_changed > deadline, really_changed <= sighting.stamp.changed + 50ms
+
+  claim judge(deadline, history, :file(sighting, since), closing_copy, was_watched).reason.status
+    != :timely
+}
+
+// The harm: one write begins in time and ends late, and passes as timely since nobody was watching.
+// No provisional pass can have seen it at rest, as it was still going then.
+pub proof fn a_write_that_ran_late_is_never_timely(
+  deadline: Moment,
+  began: Moment,
+  took_ms: u32,
+  history: History,
+  sighting: Sighting,
+  since: Moment,
+  closing_copy: StoredCopy?,
+) {
+  require began <= sighting.stamp.changed + 50ms, began + Duration.from_ms(took_ms) > deadline
+  require Int(took_ms) * 10_000 <= min(sighting.stamp.size, 1 << 31)  // It ran at 10 MB/s or more.
+  require not was_seen_at_rest(history, sighting.stamp)
 
   claim judge(deadline, history, :file(sighting, since), closing_copy).reason.status != :timely
 }
@@ -197,10 +245,11 @@ pub proof fn a_withdrawn_file_stays_out(
   deadline: Moment,
   finding: Finding,
   closing_copy: StoredCopy?,
+  was_watched: Bool,
 ) {
   require not (finding is :file(sighting, since)
     and sighting.stamp.changed < deadline
     and since <= deadline)
 
-  claim judge(deadline, :withdrawn, finding, closing_copy).sealed is none
+  claim judge(deadline, :withdrawn, finding, closing_copy, was_watched).sealed is none
 }

@@ -54,6 +54,23 @@ test "a writer leaves a doubt, whichever side of the deadline it was seen on" {
     == expected
 }
 
+test "a large file needs more than its stamp to show that its last write had ended" {
+  stamp = Stamp { inode: 7, size: 400_000_000, changed: noon - 70ms }
+  (sighting, stored) =
+    (Sighting { stamp, activity: :at_rest }, StoredCopy { number: 1, stamp, sha256: "" })
+  found = Finding.file(sighting, long_before)
+  doubtful = Verdict { reason: :long_write, set_aside: stored }
+  expect judge(noon, :unseen, found, stored) == doubtful
+  expect judge(noon, :seen(Sighting { stamp, activity: :unchecked }, none), found, stored)
+    == doubtful
+  expect judge(noon + 39s, :unseen, found, stored) == doubtful
+
+  timely = Verdict { reason: :unchanged, sealed: stored }
+  expect judge(noon + 40s, :unseen, found, stored) == timely
+  expect judge(noon, :seen(sighting, none), found, stored) == timely
+  expect judge(noon, :unseen, found, stored, was_watched: true) == timely
+}
+
 test "a missing file is withdrawn only if it's known to have gone in time" {
   expect judge(noon, seen_early(), :absent(noon - 1s), none) == Verdict { reason: :withdrawn }
   expect judge(noon, :withdrawn, :absent(noon + 1s), none) == Verdict { reason: :withdrawn }

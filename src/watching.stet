@@ -21,7 +21,7 @@ const listen_for = 5ms
 const clear_every = 200ms
 
 // Trouble with the watch is only a warning, since the passes can do without it.
-pub type InboxWatch { path: Path, tree: TreeWatch? = none }
+pub type InboxWatch { path: Path, tree: TreeWatch? = none, cleared: Moment = Moment.epoch() }
 
 pub fn InboxWatch.new(path: Path) -> InboxWatch { InboxWatch { path } }
 
@@ -33,6 +33,7 @@ pub fn InboxWatch.clear(edit self, edit notices: Warnings) {
     }
 
     if edit @tree is some(tree) { _ = read_reports(edit tree) }
+    @cleared = Clock.now()
   } catch e {
     @tree = none
     notices.give("the inbox can't be watched: {e.reason}")
@@ -55,14 +56,11 @@ pub fn sleep_until(moment: Moment) {
 }
 
 // Returns what has been reported since the last `clear`.
-pub fn InboxWatch.changes(edit self, edit notices: Warnings) -> Changes {
+pub fn InboxWatch.changes(edit self, deadline: Moment) -> Changes {
   edit tree = @tree else return Changes {}
-  reports = read_reports(edit tree) catch _ { [Change { id: -1, kind: :events_lost }] }
-  if reports.any(report => report.kind is :events_lost | :watch_ended) {
-    notices.give("some changes during the close may not have been reported")
-  }
-
-  var changes = Changes {}
+  reports = read_reports(edit tree) catch _ { return Changes {} }
+  has_gap = reports.any(report => report.kind is :events_lost | :watch_ended)
+  var changes = Changes { is_complete: @cleared <= deadline and not has_gap }
   for report in reports {
     if report.name.is_empty() { continue }
     path = system.decode_file_name(report.name)

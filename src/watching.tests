@@ -30,7 +30,9 @@ fn play(steps: [Step], label: Str) {
         match step {
           :write(spot) => {
             top.make_folders(passes.parent("{bidder}/{spot.path}"), durable: false)
-            home.open_to_write(spot.path, durable: false).write_at(0, "{label}{index}")
+            file = home.open_to_write(spot.path, durable: false)
+            file.write_at(0, "{label}{index}")
+            file.close()
           }
           :backdate(spot) => {
             file_details.set_metadata(home, spot.path, modified: FileTime.of(deadline - 1h))
@@ -104,6 +106,43 @@ test "bidders who act alike during the close fare alike" (
     for spot in Spot.all {
       expect outcome("acme/{spot.path}") == outcome("bolt/{spot.path}")
     }
+  })
+}
+
+// What may keep a write's end from being reported.
+type Mishap = nothing | stopped | suspended | no_watches | hard_link
+
+test "a large file that came just in time is timely only if its last write was watched"
+    with scenarios {
+  scenarios.run(main.main, autostart: false, () => {
+    mishap = each(Mishap.all)
+    if mishap == :no_watches {
+      scenarios.main_host().edit_disk(disk => disk.max_watches = 0)
+    }
+
+    var process = open_tender()
+    large = "x".repeat(5_000_000)
+    wait_until(-300ms)
+    upload("acme/large", large)
+    upload("acme/small", "ok")
+    match mishap {
+      :nothing | :no_watches => {}
+      :stopped => {
+        process.signal(:kill)
+        wait_until(1s)
+        process = start_command(command)
+      }
+      :suspended => scenarios.main_host().pause(1s)
+      :hard_link => act(top => file_details.make_hard_link_in(top, "acme/large", "elsewhere"))
+    }
+
+    expect process.wait_for_exit(1m) == 0
+    (mark, contents) = outcome("acme/large")
+    expect (mark, contents?.size)
+      == if mishap == :nothing { ("timely", large.size) } else { ("unproven", none) }
+    expect outcome("acme/small") == ("timely", "ok")
+    expect process.stderr().contains("wasn't fully watched")
+      == (mishap is not :nothing | :hard_link)
   })
 }
 

@@ -1,7 +1,7 @@
 #!/usr/bin/env python3
 # Has bidders act in the middle of the closing pass, on a real kernel. The program is suspended
 # meanwhile, so the outcome doesn't depend on who's quicker.
-import glob, mmap, os, signal, subprocess, time
+import concurrent.futures, glob, mmap, os, signal, subprocess, tempfile, time
 from tenders import freeze, outcome, wait_until, write
 
 
@@ -93,8 +93,50 @@ def a_writer_is_caught_though_it_has_gone_by_its_turn(home):
         assert outcome(vault, bidder, "price") == ("unproven", b"100"), bidder
 
 
+def write_slowly(path, size, start):
+    """Makes a single write, from a mapping that's read a page at a time. Returns when it ended."""
+    with tempfile.TemporaryFile(dir=".") as source:
+        source.truncate(size)
+        with mmap.mmap(source.fileno(), size) as zeros, open(path, "wb", buffering=0) as file:
+            zeros.madvise(mmap.MADV_RANDOM)
+            wait_until(start)
+            assert file.write(zeros) == size
+            return time.time()
+
+
+def one_long_write_spans_the_deadline(home):
+    """It's stamped in time, and has ended when the pass comes to it. One run is awake at the
+    deadline, and the other only starts afterwards."""
+    inbox = f"{home}/inbox"
+    add_slow_bidder(inbox)
+    for bidder in ["first", "last"]:
+        write(f"{inbox}/{bidder}/price", b"100")
+    began = time.time()
+    bytes_per_second = 20_000_000 / (write_slowly(f"{home}/trial", 20_000_000, began) - began)
+    size = int(bytes_per_second * 0.2)
+
+    deadline = time.time() + 2
+    awake = freeze(inbox, f"{home}/awake", deadline, "--interval", "1h")
+    paths = [f"{inbox}/{bidder}/large" for bidder in ["first", "last"]]
+    wait_until(deadline - 0.5)
+    with concurrent.futures.ThreadPoolExecutor() as pool:
+        uploads = pool.map(lambda path: write_slowly(path, size, deadline - 0.07), paths)
+        suspend_in_closing_pass(awake, deadline)
+        ends = list(uploads)
+    finish(awake)
+    if max(map(os.path.getctime, paths)) >= deadline - 0.05 or min(ends) < deadline + 0.01:
+        raise Mistimed("the writes didn't span the deadline")
+    assert freeze(inbox, f"{home}/asleep", deadline).wait() == 0
+
+    for vault in [f"{home}/awake", f"{home}/asleep"]:
+        for bidder in ["first", "last"]:
+            assert outcome(vault, bidder, "large") == ("unproven", None), (vault, bidder)
+            assert outcome(vault, bidder, "price") == ("timely", b"100"), (vault, bidder)
+
+
 try:
     stage(a_late_change_costs_everyone_the_same)
     stage(a_writer_is_caught_though_it_has_gone_by_its_turn)
+    stage(one_long_write_spans_the_deadline)
 finally:
     subprocess.run(["chmod", "-R", "u+rwx", "."], check=True)
