@@ -46,6 +46,22 @@ pub fn Ledger.add_pass(edit self, take pass: Pass) {
     }
   }
 
+  // Nothing else costs a file its copy: not a change, and not being out of sight.
+  claim every path: Text {
+    if (old pass).find(path) is :file(_, _) | :hidden {
+      verdicts.last_copy(@history(path)) == verdicts.last_copy((old self).history(path))
+    }
+  }
+
+  // A provisional pass notes every file that it finds in a bid.
+  claim if not @is_closed() and (old pass).ended < @deadline {
+    every path, entry in (old pass).entries {
+      if entry is :file(sighting, _) and passes.is_in_a_bid(path) {
+        @history(path) is :seen(noted, _) and noted == sighting
+      }
+    }
+  }
+
   if @is_closed() { return }
   if pass.started >= @deadline {
     @bidders.extend(pass.bidders())
@@ -97,6 +113,28 @@ pub fn Ledger.known_activity(self, path: Str, stamp: Stamp) -> Activity? {
 // Returns the versions to copy next. The smallest come first, whoever they belong to, so neither a
 // bidder's name nor a rival's huge file decides who gets copied in time.
 pub fn Ledger.wanted(self) -> List<Wanted> {
+  claim every version in result { version.stamp.changed < @deadline }
+  claim every i in 1..result.size { result[i - 1].stamp.size <= result[i].stamp.size }
+
+  // Until the close, every finished version that has no copy is wanted.
+  claim if not @is_closed() {
+    every path, history in @histories {
+      if history is :seen(sighting, stored)
+          and sighting.activity is :at_rest | :unchecked
+          and sighting.stamp.changed < @deadline
+          and stored?.stamp != sighting.stamp {
+        result.has(Wanted { path, stamp: sighting.stamp })
+      }
+    }
+  }
+
+  // After it, so is every version that only needs a copy to be timely.
+  claim every path: Text {
+    if passes.is_in_a_bid(path) and @verdict(path)?.reason == :not_copied {
+      @closing_stamp(path) is some(stamp) and result.has(Wanted { path, stamp })
+    }
+  }
+
   versions = if @is_closed() { @wanted_at_close() } else { @wanted_early() }
   versions.sorted_by(version => (version.stamp.size, version.stamp.changed))
 }
@@ -111,7 +149,8 @@ fn Ledger.wanted_early(self) -> List<Wanted> {
 
 fn Ledger.wanted_at_close(self) -> List<Wanted> {
   @paths().filter_map(path => {
-    if @closing_copies.has(path) { none } else { @want(path, try @closing_stamp(path)) }
+    stamp = try @closing_stamp(path)
+    if @closing_copies.get(path)?.stamp == stamp { none } else { @want(path, stamp) }
   })
 }
 
@@ -124,6 +163,17 @@ fn Ledger.want(self, path: Str, stamp: Stamp) -> Wanted? {
 pub fn Ledger.add_copy(edit self, path: Str, stored: StoredCopy) {
   require stored.stamp.changed < @deadline
   claim @deadline == old @deadline
+
+  // The copy is kept, and one that's made after the close doesn't displace the earlier one.
+  claim if @is_closed() {
+    @closing_copies.get(path) == stored and identical(@histories, old @histories)
+  } else {
+    verdicts.last_copy(@history(path)) == stored
+  }
+
+  claim every other: Text {
+    other == path or @history(other) == (old self).history(other)
+  }
 
   // Copying one file has no bearing on any other, so the order can't matter.
   claim every other: Text {
@@ -139,6 +189,13 @@ pub fn Ledger.add_copy(edit self, path: Str, stored: StoredCopy) {
 }
 
 pub fn Ledger.copy_numbers(self) -> Set<Int> {
+  // The vault removes any other, so this has to have each copy that could still be sealed.
+  claim every _, history in @histories {
+    if verdicts.last_copy(history) is some(stored) { result.has(stored.number) }
+  }
+
+  claim every _, stored in @closing_copies { result.has(stored.number) }
+
   var numbers = Set<Int>()
   for _, history in @histories {
     if history.earlier_copy() is some(stored) { numbers.add(stored.number) }
@@ -150,14 +207,24 @@ pub fn Ledger.copy_numbers(self) -> Set<Int> {
 
 // Returns every path that belongs on a receipt, sorted.
 pub fn Ledger.paths(self) -> List<Text> {
-  var paths = Set.of(@histories.keys())
-  if @closing is some(pass) {
-    // What had gone by the second look would have been missed if the pass had come to it later.
-    paths.extend(pass.reportable_paths().filter(path => @finding(path) is not some(:absent(_))))
+  claim every path, _ in @histories { result.has(path) }
+  claim every path: Text {
+    if passes.is_in_a_bid(path) and @finding(path) is some(:file(_, _) | :special(_)) {
+      result.has(path)
+    }
   }
 
-  if @recheck is some(recheck) {
-    paths.extend(recheck.pass.reportable_paths().filter(path => recheck.changes.affect(path)))
+  claim every path in result { result.count(other => other == path) == 1 }
+
+  var paths = Set.of(@histories.keys())
+  if @closing is some(pass) {
+    paths.extend(
+      if @recheck is some(recheck) {
+        recheck.reportable_paths(pass)
+      } else {
+        pass.reportable_paths()
+      }
+    )
   }
 
   paths.keys().sorted()

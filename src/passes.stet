@@ -128,6 +128,10 @@ pub fn Pass.strays(self) -> List<Text> {
 // Returns the paths that a bidder should hear about. A folder that couldn't be read ends in a
 // slash.
 pub fn Pass.reportable_paths(self) -> List<Text> {
+  claim every path, entry in @entries {
+    if is_in_a_bid(path) and entry is :file(_, _) | :special(_) | :unknown { result.has(path) }
+  }
+
   @entries.filter_map((path, entry) => match entry {
     :folder(_, some(_)) => none
     :folder(_, none) => "{path}/"

@@ -57,6 +57,32 @@ pub fn Recheck.find(self, first: Pass, path: Str) -> Finding {
       and since >= seen_since
   }
 
+  claim if result is :file(_, _) | :special(_) {
+    source = if @changes.affect(path) { @pass.entries.get(path) } else { first.entries.get(path) }
+    source is some(:file(_, _) | :special(_))
+  }
+
+  // It leaves a file alone if that wasn't touched, and nor was the way to it.
+  claim if first.find(path) is :file(sighting, since)
+      and not @changes.affect(path)
+      and not @changes.written.has(path)
+      and not @pass.entries.has(path) {
+    if @pass.nearest(path) is some(holder) {
+      if @pass.entries[holder] is :folder(later, _) {
+        result == Finding.file(sighting, max(since, later))
+      }
+    } else {
+      result == Finding.file(sighting, since)
+    }
+  }
+
+  // A file is only missing since a time that one of the looks vouches for. If it was touched, that
+  // has to be the second.
+  claim if result is :absent(since) {
+    result == @pass.find(path)
+      or (not @changes.affect(path) and first.find(path) is :absent(seen) and since >= seen)
+  }
+
   // A write is stamped as it begins, so only the kernel's report shows that it ran on.
   claim if @changes.written.has(path) and result is :file(sighting, _) {
     sighting.activity == :being_written
@@ -81,6 +107,19 @@ fn Recheck.find_by_stamps(self, first: Pass, path: Str) -> Finding {
     :absent(since) => :absent(@missing_since(first, path, @in_place_since(path, since)))
     :hidden => :hidden
   }
+}
+
+// Returns the paths that a bidder should hear about. One may be there twice.
+pub fn Recheck.reportable_paths(self, first: Pass) -> List<Text> {
+  claim every path: Text {
+    if passes.is_in_a_bid(path) and @find(first, path) is :file(_, _) | :special(_) {
+      result.has(path)
+    }
+  }
+
+  // What had gone by the second look would have been missed if the pass had come to it later.
+  kept = first.reportable_paths().filter(path => @find(first, path) is not :absent(_))
+  kept + @pass.reportable_paths().filter(path => @changes.affect(path))
 }
 
 // Whether a write that ran past the deadline would have been reported under this path. One that's

@@ -96,6 +96,13 @@ pub fn judge(
     :file(_, _) | :special(_) => false
   }
 
+  // A file that would be timely if it had been copied says so.
+  claim (result.reason == :not_copied)
+    == (result.reason.status != :timely
+      and finding is :file(sighting, since)
+      and was_there(deadline, history, sighting, since)
+      and (was_watched or had_finished(deadline, history, sighting.stamp)))
+
   // Nobody is called late without a stamp that shows it.
   claim if result.reason.status == :late {
     finding is :file(sighting, _) and sighting.stamp.changed >= deadline
