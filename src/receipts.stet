@@ -12,12 +12,36 @@ pub data Receipt { bidder: Text, deadline: Moment, lines: List<Line> = [] }
 pub fn write_up(evidence: Ledger) -> List<Receipt> {
   require evidence.is_closed()
 
+  // Each bidder gets one receipt.
+  claim every bidder in evidence.bidders {
+    any receipt in result { receipt.bidder == bidder }
+  }
+
+  claim every i in 0..result.size {
+    every j in 0..i { result[i].bidder != result[j].bidder }
+  }
+
+  // It has a line for each of that bidder's paths, with that path's verdict, and no others.
+  claim every receipt in result {
+    receipt.deadline == evidence.deadline
+      and receipt.lines
+        == evidence.paths().filter_map(path => line_on(receipt.bidder, evidence, path))
+  }
+
   var receipts = Map<Text, Receipt>()
   for bidder in evidence.bidders.keys().sorted() {
     receipts[bidder] = Receipt { bidder, deadline: evidence.deadline }
   }
 
-  for path in evidence.paths() {
+  paths = evidence.paths()
+  for at, path in paths {
+    invariant every bidder in evidence.bidders { receipts.has(bidder) }
+    invariant every bidder, receipt in receipts {
+      receipt.bidder == bidder
+        and receipt.deadline == evidence.deadline
+        and receipt.lines == paths[..at].filter_map(done => line_on(bidder, evidence, done))
+    }
+
     (bidder, some(below)) = path.cut('/') else panic("every path is in a bid")
     edit receipt = receipts.get(bidder) else panic("every bid has a bidder")
     verdict = evidence.verdict(path) else panic("the ledger is closed")
@@ -25,6 +49,20 @@ pub fn write_up(evidence: Ledger) -> List<Receipt> {
   }
 
   receipts.values()
+}
+
+// The line that a path has on a bidder's receipt, or none if it's somebody else's.
+spec fn line_on(bidder: Str, evidence: Ledger, path: Str) -> Line? {
+  (owner, below) = path.cut('/')
+  if owner != bidder { return none }
+  Line { path: try below, verdict: try evidence.verdict(path), found: evidence.closing_stamp(path) }
+}
+
+// The harm: a bidder's receipt, and so its sealed bid, gets a file from a rival's folder.
+pub proof fn a_line_is_from_its_bidders_folder(bidder: Text, evidence: Ledger, path: Text) {
+  claim if line_on(bidder, evidence, path) is some(line) {
+    path.bytes == bidder.bytes + ['/'] + line.path.bytes and not bidder.has('/')
+  }
 }
 
 pub fn Receipt.totals(self) -> Text {
