@@ -15,6 +15,9 @@ pub fn is_sealed(top: io.Folder) -> Bool { top.exists(sealed_name) }
 // `top` is the vault's folder. Bids that are already sealed are left as they are.
 pub fn seal(top: io.Folder, all: [Receipt]) {
   claim before io.Folder.rename_new(_, _, _, _, _) { io.Folder.sync_tree returned _ }
+  claim before io.Folder.rename_new(_, _, _, _, _) {
+    every receipt in all { add_bid(_, receipt) returned _ }
+  }
 
   // The run that sealed them may not have lived to sync the rename.
   if is_sealed(top) { return top.sync() }
@@ -32,6 +35,23 @@ pub fn seal(top: io.Folder, all: [Receipt]) {
 }
 
 fn add_bid(top: io.Folder, receipt: Receipt) {
+  // Each copy that the receipt names is put in its place in this bidder's tree, and no other is.
+  claim before link(_, stored, place) {
+    any line in receipt.lines {
+      (line.verdict.sealed == stored and place == "sealing/{receipt.bidder}/bid/{line.path}")
+        or (line.verdict.set_aside == stored
+          and place == "sealing/{receipt.bidder}/set-aside/{line.path}")
+    }
+  }
+
+  claim if succeeds {
+    every line in receipt.lines {
+      if line.verdict.sealed is some(stored) {
+        link(_, stored, "sealing/{receipt.bidder}/bid/{line.path}") returned _
+      }
+    }
+  }
+
   home = "{draft_name}/{receipt.bidder}"
   top.make_folders("{home}/bid", durable: false)
   for line in receipt.lines {
