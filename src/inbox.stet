@@ -143,7 +143,10 @@ fn Walk.activity(
   if stamp.settled() > @started { return :just_changed }
   if is_open == false { return :at_rest }
   warnings.give("can't tell which files are still being written: run as root, or as their owner")
-  :unchecked
+
+  // A provisional copy that's made in the middle of one long write would be part old and part new.
+  is_provisional = @give_up_at is not none
+  if is_provisional and stamp.finished() > @started { :just_changed } else { :unchecked }
 }
 
 // There's only one closing pass, so a passing fault of the disk's mustn't spoil it for a bidder.

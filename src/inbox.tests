@@ -50,6 +50,20 @@ test "a file is at rest once it's closed and its stamp has settled" {
   expect look().find("acme/a") is :file(Sighting { activity: :at_rest, .. }, _)
 }
 
+test "if the system won't report writers, a large file is given time for its write to end" {
+  _ = fill(["acme/small"])
+  io.open_to_write("inbox/acme/large").resize(20_000_000)
+  for name in ["small", "large"] { file_details.chown("inbox/acme/{name}", 1001, none) }
+  Fs.user = 1000
+  _ = tasks.sleep(1s)
+  early = look(Clock.now() + 1h)
+  expect early.find("acme/small") is :file(Sighting { activity: :unchecked, .. }, _)
+  expect early.find("acme/large") is :file(Sighting { activity: :just_changed, .. }, _)
+  pause()
+  expect look(Clock.now() + 1h).find("acme/large")
+    is :file(Sighting { activity: :unchecked, .. }, _)
+}
+
 test "links, pipes and mounts aren't entered" {
   _ = fill(["acme/a", "bolt/b", "bolt/own", "bolt/disk/c"])
   file_details.make_symlink("../bolt", "inbox/acme/link")

@@ -74,7 +74,7 @@ pub fn judge(
   claim (result.reason.status == :timely)
     == (finding is :file(sighting, since)
       and was_there(deadline, history, sighting, since)
-      and (was_watched or had_finished(deadline, history, sighting.stamp))
+      and had_finished(deadline, history, sighting, was_watched)
       and (is_of(last_copy(history), sighting.stamp) or is_of(closing_copy, sighting.stamp)))
   claim if result.reason.status == :timely {
     finding is :file(sighting, _)
@@ -101,7 +101,7 @@ pub fn judge(
     == (result.reason.status != :timely
       and finding is :file(sighting, since)
       and was_there(deadline, history, sighting, since)
-      and (was_watched or had_finished(deadline, history, sighting.stamp)))
+      and had_finished(deadline, history, sighting, was_watched))
 
   // Nobody is called late without a stamp that shows it.
   claim if result.reason.status == :late {
@@ -173,11 +173,10 @@ fn doubt(
 
   was_at_rest =
     history is :seen(before, _) and before.stamp == sighting.stamp and before.activity == :at_rest
-  if was_watched or was_at_rest or sighting.stamp.finished() <= deadline {
-    none
-  } else {
-    :long_write
-  }
+
+  // The watch only reports a write once it ends, so it says nothing if one may still be going.
+  was_quiet = was_watched and sighting.activity == :at_rest
+  if was_quiet or was_at_rest or sighting.stamp.finished() <= deadline { none } else { :long_write }
 }
 
 pub spec fn last_copy(history: History) -> StoredCopy? {
@@ -200,8 +199,15 @@ spec fn was_there(deadline: Moment, history: History, sighting: Sighting, since:
       and before == Sighting { stamp: sighting.stamp, activity: :being_written })
 }
 
-spec fn had_finished(deadline: Moment, history: History, stamp: Stamp) -> Bool {
-  stamp.finished() <= deadline or was_seen_at_rest(history, stamp)
+spec fn had_finished(
+  deadline: Moment,
+  history: History,
+  sighting: Sighting,
+  was_watched: Bool,
+) -> Bool {
+  sighting.stamp.finished() <= deadline
+    or was_seen_at_rest(history, sighting.stamp)
+    or (was_watched and sighting.activity == :at_rest)
 }
 
 spec fn was_seen_at_rest(history: History, stamp: Stamp) -> Bool {
@@ -229,8 +235,9 @@ pub proof fn a_late_change_is_never_timely(
     != :timely
 }
 
-// The harm: one write begins in time and ends late, and passes as timely since nobody was watching.
-// No provisional pass can have seen it at rest, as it was still going then.
+// The harm: one write begins in time and ends late, and passes as timely since nobody was watching,
+// or could ask for writers. No provisional pass can have seen it at rest, as it was still going
+// then.
 pub proof fn a_write_that_ran_late_is_never_timely(
   deadline: Moment,
   began: Moment,
@@ -239,12 +246,15 @@ pub proof fn a_write_that_ran_late_is_never_timely(
   sighting: Sighting,
   since: Moment,
   closing_copy: StoredCopy?,
+  was_watched: Bool,
 ) {
+  require not was_watched or sighting.activity == :unchecked
   require began <= sighting.stamp.changed + 50ms, began + Duration.from_ms(took_ms) > deadline
   require Int(took_ms) * 10_000 <= min(sighting.stamp.size, 1 << 31)  // It ran at 10 MB/s or more.
   require not was_seen_at_rest(history, sighting.stamp)
 
-  claim judge(deadline, history, :file(sighting, since), closing_copy).reason.status != :timely
+  claim judge(deadline, history, :file(sighting, since), closing_copy, was_watched).reason.status
+    != :timely
 }
 
 // The harm: a bidder withdraws in time, and is held to the bid anyway, or gets it back in later.

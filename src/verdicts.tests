@@ -63,6 +63,8 @@ test "a large file needs more than its stamp to show that its last write had end
   expect judge(noon, :unseen, found, stored) == doubtful
   expect judge(noon, :seen(Sighting { stamp, activity: :unchecked }, none), found, stored)
     == doubtful
+  unchecked = Finding.file(Sighting { stamp, activity: :unchecked }, long_before)
+  expect judge(noon, :unseen, unchecked, stored, was_watched: true) == doubtful
   expect judge(noon + 39s, :unseen, found, stored) == doubtful
 
   timely = Verdict { reason: :unchanged, sealed: stored }
