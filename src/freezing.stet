@@ -48,11 +48,13 @@ fn Run.watch_until_closed(edit self, inbox_path: Path, interval: Duration) {
   // Changes from here on are too close to the deadline to be timely, so the watch can keep them
   // all.
   last_call = deadline - stamps.clock_lag
-  var watch = InboxWatch.new(inbox_path)
+  var watch = InboxWatch.new(inbox_path, deadline)
+  watch.start(edit @notices)
   while not @store.ledger.is_closed() {
     now = Clock.now()
     watch.clear(edit @notices)
     if now < last_call {
+      watch.start(edit @notices)
       @provisional_round(interval, last_call) catch OutOfTime(_) {}
       watch.wait_until(min(now + interval, last_call), edit @notices)
     } else {
@@ -61,7 +63,7 @@ fn Run.watch_until_closed(edit self, inbox_path: Path, interval: Duration) {
     }
   }
 
-  changes = watch.changes(deadline)
+  changes = watch.changes(edit @notices)
   @store.ledger.add_recheck(inbox.recheck(@top, changes, edit @notices))
   if not changes.is_complete {
     @notices.give("the close wasn't fully watched, so a large file that's new may be unproven")

@@ -2,7 +2,7 @@
 # Has bidders act in the middle of the closing pass, on a real kernel. The program is suspended
 # meanwhile, so the outcome doesn't depend on who's quicker.
 import concurrent.futures, glob, mmap, os, signal, subprocess, tempfile, time
-from tenders import freeze, outcome, wait_until, write
+from tenders import freeze, outcome, read, wait_until, write
 
 
 class Mistimed(Exception):
@@ -134,9 +134,46 @@ def one_long_write_spans_the_deadline(home):
             assert outcome(vault, bidder, "price") == ("timely", b"100"), (vault, bidder)
 
 
+def a_flood_of_changes_spoils_only_the_watch(home):
+    inbox, vault = f"{home}/inbox", f"{home}/vault"
+    add_slow_bidder(inbox)
+    for bidder in ["first", "last"]:
+        write(f"{inbox}/{bidder}/price", b"100")
+    deadline = time.time() + 2
+    process = freeze(inbox, vault, deadline, stderr=subprocess.PIPE)
+    suspend_in_closing_pass(process, deadline)
+    for number in range(int(read("/proc/sys/fs/inotify/max_queued_events"))):
+        os.rename(f"{inbox}/hold/{number % 30_000}", f"{inbox}/hold/moved")
+        os.rename(f"{inbox}/hold/moved", f"{inbox}/hold/{number % 30_000}")
+    finish(process)
+
+    assert b"wasn't fully watched" in process.stderr.read()
+    for bidder in ["first", "last"]:
+        assert outcome(vault, bidder, "price") == ("timely", b"100"), bidder
+
+
+def a_restless_folder_holds_up_nobody_else(home):
+    """The watch has to read a folder again each time that it's moved."""
+    inbox, vault = f"{home}/inbox", f"{home}/vault"
+    add_slow_bidder(f"{inbox}/restless")
+    write(f"{inbox}/steady/price", b"100")
+    deadline = time.time() + 3
+    process = freeze(inbox, vault, deadline)
+    while process.poll() is None and time.time() < deadline + 20:
+        os.rename(f"{inbox}/restless/hold", f"{inbox}/restless/moved")
+        time.sleep(0.001)
+        os.rename(f"{inbox}/restless/moved", f"{inbox}/restless/hold")
+        time.sleep(0.001)
+    process.kill()
+    assert process.wait() == 0
+    assert outcome(vault, "steady", "price") == ("timely", b"100")
+
+
 try:
     stage(a_late_change_costs_everyone_the_same)
     stage(a_writer_is_caught_though_it_has_gone_by_its_turn)
     stage(one_long_write_spans_the_deadline)
+    stage(a_flood_of_changes_spoils_only_the_watch)
+    stage(a_restless_folder_holds_up_nobody_else)
 finally:
     subprocess.run(["chmod", "-R", "u+rwx", "."], check=True)

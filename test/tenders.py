@@ -13,9 +13,10 @@ def read(path):
         return file.read()
 
 
-def freeze(inbox, vault, deadline, *options):
+def freeze(inbox, vault, deadline, *options, stderr=None):
     when = datetime.datetime.fromtimestamp(deadline, datetime.timezone.utc).isoformat()
-    return subprocess.Popen([os.environ["PROGRAM"], inbox, vault, "--deadline", when, *options])
+    command = [os.environ["PROGRAM"], inbox, vault, "--deadline", when, *options]
+    return subprocess.Popen(command, stderr=stderr)
 
 
 def outcome(vault, bidder, name):
