@@ -22,13 +22,15 @@ def tricks_after_the_deadline():
     deadline = time.time() + 1.5
     wait_until(deadline + 0.1)
     mapping[:] = b"099"
+    # If another program synced the disk meanwhile, the page was clean again, and that was stamped.
+    was_stamped = os.path.getctime("tricks/acme/mapped") >= deadline
     write("tricks/acme/touched", b"099")
     os.utime("tricks/acme/touched", (1e9, 1e9))
     os.rename("elsewhere/spare", "tricks/bolt/spare")
     assert freeze("tricks", "vault1", deadline).wait() == 0
 
     assert outcome("vault1", "acme", "honest") == ("timely", b"100")
-    assert outcome("vault1", "acme", "mapped") == ("unproven", None)
+    assert outcome("vault1", "acme", "mapped") == ("late" if was_stamped else "unproven", None)
     assert outcome("vault1", "acme", "touched") == ("late", None)
     assert outcome("vault1", "bolt", "annex/old") == ("timely", b"100")
     assert outcome("vault1", "bolt", "spare/old") == ("unproven", None)
