@@ -70,6 +70,29 @@ test "a rewrite during the closing pass costs the first bidder what it costs the
   })
 }
 
+test "a late change to a folder only casts doubt on its files if the one above changed too"
+    with scenarios {
+  scenarios.run(main.main, autostart: false, () => {
+    did_both_change = each(false, true)
+    close_around(open_tender(), each(1..=20), () => {
+      play([:backdate(:a)], "l")
+      if did_both_change { play([:remove(:b)], "l") }
+    })
+
+    for bidder in twins {
+      expect outcome("{bidder}/a/x") == (if did_both_change { "unproven" } else { "timely" }, "ok")
+    }
+  })
+}
+
+test "late removals from a folder and the one above cast the same doubt for everyone"
+    with scenarios {
+  scenarios.run(main.main, autostart: false, () => {
+    close_around(open_tender(), each(1..=20), () => play([:remove(:a_y), :remove(:b)], "l"))
+    for bidder in twins { expect outcome("{bidder}/a/x") == ("unproven", "ok") }
+  })
+}
+
 // The fake disk's writes take no time. But the end of a long one looks just like this: a writer
 // closes the file after the deadline, and its stamp is from before.
 test "a write that ends during the closing pass is unproven, for the first bidder and the last"
