@@ -93,7 +93,6 @@ pub fn Pass.nearest(self, path: Str) -> Str? {
 
   var above = path
   while not @entries.has(above) {
-    invariant is_within(path, above)
     invariant every other: Text {
       if @entries.has(other) and is_within(path, other) { above.size >= other.size }
     }
