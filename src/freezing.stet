@@ -1,6 +1,6 @@
-// The timetable: provisional rounds until the deadline, then the closing pass, the last copies and
-// the seal. The closing pass only reads metadata, and covers every bidder before anything more is
-// copied, so that it's over moments after the deadline.
+// The timetable: provisional rounds until the deadline, then the closing pass, a second look at
+// what changed during it, the last copies and the seal. The closing pass only reads metadata, and
+// covers every bidder before anything more is copied, so that it's over moments after the deadline.
 import error
 import io
 import tasks
@@ -45,8 +45,7 @@ fn Run.watch_until_closed(edit self, inbox_path: Path, interval: Duration) {
     @notices.give("the deadline has passed, so a file that has changed since can't be timely")
   }
 
-  // Changes from here on are too close to the deadline to be timely, so the watch can keep them
-  // all.
+  // Changes from here on are too close to the deadline to be timely, so the watch keeps them all.
   last_call = deadline - stamps.clock_lag
   var watch = InboxWatch.new(inbox_path, deadline)
   watch.start(edit @notices)
@@ -63,14 +62,25 @@ fn Run.watch_until_closed(edit self, inbox_path: Path, interval: Duration) {
     }
   }
 
+  @look_again(edit watch)
+  @store.sync_copies()
+  @store.save()
+}
+
+fn Run.look_again(edit self, edit watch: InboxWatch) {
   changes = watch.changes(edit @notices)
-  @store.ledger.add_recheck(inbox.recheck(@top, changes, edit @notices))
+  var recheck = inbox.recheck(@top, changes, edit @notices)
+
+  // A writer that the closing pass found may have gone before the second look came to it.
+  for path in watch.changes(edit @notices).written {
+    if changes.affect(path) { recheck.changes.written.add(path) }
+  }
+
   if not changes.is_complete {
     @notices.give("the close wasn't fully watched, so a large file that's new may be unproven")
   }
 
-  @store.sync_copies()
-  @store.save()
+  @store.ledger.add_recheck(recheck)
 }
 
 fn Run.make_pass(edit self, give_up_at: Moment?) {

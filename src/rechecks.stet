@@ -8,7 +8,7 @@ import ./verdicts { Finding, Sighting }
 // What the kernel reported from just before the deadline until the end of the closing pass.
 pub data Changes {
   touched: Set<Text> = Set(),
-  written: Set<Text> = Set(),  // Those of them at which a write ended, or a writer closed the file.
+  written: Set<Text> = Set(),  // The files at which a write ended, or which a writer closed.
   is_complete: Bool = false,   // Nothing from the deadline on was lost, or thrown away.
 }
 

@@ -71,7 +71,7 @@ pub fn sleep_until(moment: Moment) {
   }
 }
 
-// Returns what has been reported since the last `clear`.
+// Returns what has been reported since the last `clear`, or the last call of this.
 pub fn InboxWatch.changes(edit self, edit notices: Warnings) -> Changes {
   reports = @read_reports(Clock.now() + patience, edit notices)
   has_gap = reports.any(report => report.kind is :events_lost | :watch_ended)

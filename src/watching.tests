@@ -112,6 +112,21 @@ test "a write that ends during the closing pass is unproven, for the first bidde
   })
 }
 
+// Touching the folder has the second look replace all that the closing pass saw there.
+test "a writer can't slip away between the closing pass and the second look" with scenarios {
+  scenarios.run(main.main, autostart: false, () => {
+    process = open_tender()
+    wait_until(-20ms)
+    play([:backdate(:a)], "u")
+    close_around(process, each(1..=last_operation), () => {
+      act(top => top.open_to_write("bolt/a/x", durable: false).close())
+    })
+
+    expect outcome("bolt/a/x") == ("unproven", "ok")
+    expect outcome("bolt/a/y") == ("timely", "ok")
+  })
+}
+
 test "bidders who act alike during the close fare alike" (
   watched: Steps,
   withdrawn: Spot?,
