@@ -4,9 +4,15 @@
 - **Does an unproven file count?** That's the agency's decision. The sealed bid holds the last copy
   known to be from before the deadline, and the receipt says why it's unproven.
 - **Should a folder get the benefit of the doubt?** If a folder and the one above it both change
-  between the deadline and the closing pass, Linux's times can't show that it wasn't moved out before
+  between the deadline and the end of the closing pass, Linux's times can't show that it wasn't moved out before
   the deadline and back after. Its files are then unproven, with their earlier copies sealed. The gap
   is a fraction of a second, unless the program wasn't running at the deadline.
+- **Which wins when rules 1 and 6 can't both be shown?** Rule 1. A write is stamped as it begins. If no
+  provisional pass saw a version at rest, and the watch can't vouch for it, it needs 1 s before the
+  deadline for each 10 MB, up to 215 s. Otherwise it's unproven and set aside, though it may well have
+  been finished in time. The 10 MB/s is a guess at the slowest disk.
+- **Should a change just after the deadline cost a "timely" mark?** It does if it comes before the
+  closing pass ends, for everyone alike. The earlier copy is sealed, as unproven.
 - **Is a bid at 12:00:00 exactly on time?** No: a change at the deadline is late.
 - **Should late files be kept?** They're listed on the receipt and never opened, as a late envelope
   isn't. They stay in the inbox.
@@ -25,12 +31,17 @@
 - A change in the last 50 ms before the deadline is unproven, for everyone, since the kernel's clock
   may be that far behind. On a disk that keeps whole seconds, so is one in the last second.
 - A file that's open for writing, or under a write lease, gets no provisional copy. If it was so in
-  the last provisional pass or the closing pass, that version is unproven.
+  the last provisional pass or the closing pass, that version is unproven. So is one whose writer
+  closes it between the last 50 ms and the end of the closing pass.
+- The watch can't vouch for a file with a second name, or one whose writers Linux won't report. The
+  second kind also waits 1 s for each 10 MB before it gets a provisional copy.
+- Everyone is judged as if the closing pass had come to them last. What changes once it has ended
+  isn't on the receipt, unless that spoils a copy that's still to be made.
 - Any change counts, even `chmod` or a new hard link.
 - A file that's missing at the close is withdrawn if a pass saw it gone, or if its folder hadn't
   changed since before the deadline. Otherwise its earlier copy is sealed as unproven.
 - Files are copied smallest first, across all bidders. No pass is made in the middle of a copy, but
-  the deadline cuts one short.
+  provisional work stops 50 ms before the deadline, even if that cuts one short.
 - Links, pipes, devices, hard links to a file whose owner isn't its folder's, other mounts, and paths
   of over 4,095 bytes are listed as unproven, and never opened.
 - Anything directly in the inbox that isn't a folder is ignored, with a warning.
