@@ -93,6 +93,30 @@ def a_writer_is_caught_though_it_has_gone_by_its_turn(home):
         assert outcome(vault, bidder, "price") == ("unproven", b"100"), bidder
 
 
+def a_writer_that_was_found_is_not_forgotten(home):
+    """The mapping is made through a name that's then removed, so its close isn't reported. Touching
+    the folder brings on a second look, which finds no writer."""
+    inbox, vault = f"{home}/inbox", f"{home}/vault"
+    add_slow_bidder(inbox)
+    write(f"{inbox}/first/price", b"100")
+    time.sleep(0.2)
+    deadline = time.time() + 3
+    process = freeze(inbox, vault, deadline, "--interval", "1h")
+    wait_until(deadline - 0.5)
+    os.link(f"{inbox}/first/price", f"{inbox}/first/other")
+    with open(f"{inbox}/first/other", "r+b") as file:
+        mapping = mmap.mmap(file.fileno(), 3)
+    os.remove(f"{inbox}/first/other")
+    mapping[:] = b"101"
+    suspend_in_closing_pass(process, deadline)
+    os.utime(f"{inbox}/first")
+    mapping[:] = b"099"
+    mapping.close()
+    finish(process)
+
+    assert outcome(vault, "first", "price") == ("unproven", b"100")
+
+
 def write_slowly(path, size, start):
     """Makes a single write, from a mapping that's read a page at a time. Returns when it ended."""
     with tempfile.TemporaryFile(dir=".") as source:
@@ -172,6 +196,7 @@ def a_restless_folder_holds_up_nobody_else(home):
 try:
     stage(a_late_change_costs_everyone_the_same)
     stage(a_writer_is_caught_though_it_has_gone_by_its_turn)
+    stage(a_writer_that_was_found_is_not_forgotten)
     stage(one_long_write_spans_the_deadline)
     stage(a_flood_of_changes_spoils_only_the_watch)
     stage(a_restless_folder_holds_up_nobody_else)
