@@ -253,6 +253,11 @@ pub fn Ledger.verdict(self, path: Str) -> Verdict? {
     result?.reason.status != :timely
   }
 
+  // Nor is one that the closing pass found a writer at, whatever is seen or reported afterwards.
+  claim if @closing is some(pass) and pass.entries.get(path) is some(:file(sighting, _)) {
+    if sighting.activity == :being_written { result?.reason.status != :timely }
+  }
+
   verdicts.judge(
     @deadline,
     @history(path),
