@@ -71,7 +71,7 @@ fn Run.look_again(edit self, edit watch: InboxWatch) {
   changes = watch.changes(edit @notices)
   var recheck = inbox.recheck(@top, changes, edit @notices)
 
-  // A writer that the closing pass found may have gone before the second look came to it.
+  // A writer that was at work during the close may have gone before the second look came to it.
   for path in watch.changes(edit @notices).written {
     if changes.affect(path) { recheck.changes.written.add(path) }
   }

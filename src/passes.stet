@@ -59,6 +59,10 @@ pub fn Pass.find(self, path: Str) -> Finding {
   }
 }
 
+pub fn Pass.found_writer(self, path: Str) -> Bool {
+  @entries.get(path) is some(:file(sighting, _)) and sighting.activity == :being_written
+}
+
 // The nearest entry above a missing path says how long it has been missing.
 fn Pass.find_missing(self, path: Str) -> Finding {
   claim result is :absent(_) | :hidden

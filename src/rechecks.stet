@@ -88,8 +88,10 @@ pub fn Recheck.find(self, first: Pass, path: Str) -> Finding {
     sighting.activity == :being_written
   }
 
+  // A writer that the closing pass found may have left since, without a report.
+  had_writer = @changes.written.has(path) or first.found_writer(path)
   found = @find_by_stamps(first, path)
-  if found is :file(sighting, since) and @changes.written.has(path) {
+  if found is :file(sighting, since) and had_writer {
     return :file(Sighting { ..sighting, activity: :being_written }, since)
   }
 
@@ -144,8 +146,9 @@ fn Recheck.missing_since(self, first: Pass, path: Str, since: Moment) -> Moment 
 }
 
 // The harm: a bidder who changes a file late does better for having been seen before the change.
+// All that's kept from the first look is whether it found a writer.
 pub proof fn being_seen_first_is_no_help(recheck: Recheck, before: Pass, after: Pass, path: Text) {
-  require recheck.changes.affect(path)
+  require recheck.changes.affect(path), before.found_writer(path) == after.found_writer(path)
 
   claim recheck.find(before, path) == recheck.find(after, path)
 }

@@ -67,3 +67,9 @@ test "a file was watched only if no write to it could have gone unreported" {
     "acme/terms",
   )
 }
+
+test "a writer that the first look found still counts once the second finds none" {
+  var open = first()
+  open.entries["acme/price"] = :file(Sighting { ..version(100), activity: :being_written }, at(100))
+  expect sample().find(open, "acme/price") == open.find("acme/price")
+}
