@@ -1,0 +1,43 @@
+#!/usr/bin/env python3
+# Every verdict rests on change times. So where the program accepts an inbox, a file whose bytes are
+# changed after the deadline mustn't come out as timely.
+import mmap, os, subprocess, tempfile, time
+from tenders import freeze, outcome, write
+
+
+def map_read_then_write(file):
+    """Reading first maps the page in, so the write may need no help from the kernel."""
+    with mmap.mmap(file, 3) as mapping:
+        mapping[:] = mapping[:].replace(b"100", b"099")
+
+
+changes = [map_read_then_write]
+
+
+def try_changes(inbox, vault):
+    """Returns false if the inbox is refused."""
+    for change in changes:
+        write(f"{inbox}/acme/{change.__name__}", b"100")
+    time.sleep(0.2)
+    deadline = time.time()
+    time.sleep(0.1)
+    for change in changes:
+        with open(f"{inbox}/acme/{change.__name__}", "r+b", buffering=0) as file:
+            change(file.fileno())
+            assert os.pread(file.fileno(), 3, 0) != b"100", change.__name__
+
+    process = freeze(inbox, vault, deadline, stderr=subprocess.PIPE)
+    if b"can't be relied on" in process.communicate()[1]:
+        assert process.returncode == 1 and not os.path.exists(vault)
+        return False
+    assert process.returncode == 0
+    for change in changes:
+        assert outcome(vault, "acme", change.__name__) == ("late", None), (inbox, change.__name__)
+    return True
+
+
+try:
+    with tempfile.TemporaryDirectory(dir="/dev/shm") as inbox:
+        try_changes(inbox, "vault")
+finally:
+    subprocess.run(["chmod", "-R", "u+rwx", "."], check=True)
