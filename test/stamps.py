@@ -5,13 +5,51 @@ import mmap, os, subprocess, tempfile, time
 from tenders import freeze, outcome, write
 
 
+def overwrite(file):
+    os.pwrite(file, b"099", 0)
+
+
+def overwrite_and_backdate(file):
+    before = os.stat(file)
+    overwrite(file)
+    os.utime(file, ns=(before.st_atime_ns, before.st_mtime_ns))
+
+
+def cut_and_grow(file):
+    os.ftruncate(file, 2)
+    os.ftruncate(file, 3)
+
+
+def copy_in_the_kernel(file):
+    os.copy_file_range(file, file, 1, 1, 0)
+
+
+def splice_from_a_pipe(file):
+    reader, writer = os.pipe()
+    os.write(writer, b"099")
+    os.splice(reader, file, 3)
+
+
+def map_and_write(file):
+    with mmap.mmap(file, 3) as mapping:
+        mapping[:] = b"099"
+
+
 def map_read_then_write(file):
     """Reading first maps the page in, so the write may need no help from the kernel."""
     with mmap.mmap(file, 3) as mapping:
         mapping[:] = mapping[:].replace(b"100", b"099")
 
 
-changes = [map_read_then_write]
+changes = [
+    overwrite,
+    overwrite_and_backdate,
+    cut_and_grow,
+    copy_in_the_kernel,
+    splice_from_a_pipe,
+    map_and_write,
+    map_read_then_write,
+]
 
 
 def try_changes(inbox, vault):
@@ -37,7 +75,12 @@ def try_changes(inbox, vault):
 
 
 try:
-    with tempfile.TemporaryDirectory(dir="/dev/shm") as inbox:
-        try_changes(inbox, "vault")
+    assert try_changes("inbox", "vault")
+
+    # The usual places for temporary files are often on other kinds of file system.
+    for number, place in enumerate(["/dev/shm", "/tmp", "/var/tmp"]):
+        if os.access(place, os.W_OK):
+            with tempfile.TemporaryDirectory(dir=place) as inbox:
+                try_changes(inbox, f"vault{number}")
 finally:
     subprocess.run(["chmod", "-R", "u+rwx", "."], check=True)
