@@ -1,5 +1,6 @@
 // Change times are only evidence if this machine's kernel sets them, and renames move them too. On
-// FAT they follow the modification time, and on NFS or FUSE they're whatever a server says.
+// FAT they follow the modification time, and on NFS or FUSE they're whatever a server says. On
+// tmpfs, a file can be mapped and rewritten without ever being stamped.
 import error
 import io
 import unix { FileInfo }
@@ -9,7 +10,7 @@ pub fn check(top: io.Folder, edit notices: Warnings) {
   kind = kind_of(top)
     else return notices.give("can't tell whether the inbox's file system keeps honest change times")
 
-  if kind is not "ext2" | "ext3" | "ext4" | "xfs" | "btrfs" | "f2fs" | "zfs" | "tmpfs" | "overlay" {
+  if kind is not "ext2" | "ext3" | "ext4" | "xfs" | "btrfs" | "f2fs" | "zfs" | "overlay" {
     fail error.other("the inbox is on {kind}, whose change times can't be relied on")
   }
 }
