@@ -230,3 +230,15 @@ test "a second run gives way to the first" with scenarios {
     expect outcome("acme/price") == ("timely", "100")
   })
 }
+
+test "a copy that the vault has lost isn't replaced by a rival's" with scenarios {
+  with_tool(() => {
+    upload("acme/price", "100")
+    watch_and_crash()
+    main_host().run_function(() => io.remove_tree("vault/copies"))
+    upload("bolt/price", "200")
+    refused = run_command(command)
+    expect sealed("acme/price") is none
+    expect refused.exit_code == 1 and refused.stderr.contains("has lost 1 of its copies")
+  })
+}
