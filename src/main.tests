@@ -242,3 +242,52 @@ test "a copy that the vault has lost isn't replaced by a rival's" with scenarios
     expect refused.exit_code == 1 and refused.stderr.contains("has lost 1 of its copies")
   })
 }
+
+type Damage = removed | cut_short | overwritten | added_to | swapped
+
+fn damage_copy(number: Size, damage: Damage) {
+  main_host().run_function(() => {
+    copies = io.Folder.open_to_edit("vault/copies")
+    name = "{number}"
+    if damage != :removed { file_details.set_metadata(copies, name, mode: 0o600) }
+    match damage {
+      :removed => copies.remove(name)
+      :cut_short => copies.open_to_write(name).resize(1)
+      :overwritten => copies.open_to_write(name).write_at(0, "9")
+      :added_to => copies.open_to_write(name).add("0")
+      :swapped => _ = copies.swap("0", "1")
+    }
+  })
+}
+
+test "whatever befalls the vault's copies, no bid is sealed with other bytes" with scenarios {
+  with_tool(() => {
+    upload("acme/price", "100")
+    upload("bolt/price", "200")
+    var process = start_command(command)
+    wait_until(-10s)
+    is_restarted = each(false, true)
+    if is_restarted { process.signal(:kill) }
+    number = each(0, 1)
+    damage = each(Damage.all)
+    damage_copy(number, damage)
+    upload("cork/price", "300")
+    if is_restarted { process = start_command(command) }
+
+    expect process.wait_for_exit(1m) == 1
+    for bidder in ["acme", "bolt", "cork"] { expect sealed("{bidder}/price") is none }
+
+    // Once the copies are put back, the same command finishes.
+    main_host().run_function(() => {
+      for at, contents in ["100", "200"] {
+        io.remove("vault/copies/{at}")
+        io.save("vault/copies/{at}", contents)
+      }
+    })
+
+    expect run_command(command).exit_code == 0
+    expect outcome("acme/price") == ("timely", "100")
+    expect outcome("bolt/price") == ("timely", "200")
+    expect outcome("cork/price") == ("timely", "300")
+  })
+}
