@@ -51,6 +51,8 @@
 - Copies leave 64 MiB of the vault's disk free. If a file won't fit at the close, or a disk fails,
   nothing is sealed. The saved closing pass stands, and the next run finishes once there's room or the
   file has been removed from the inbox, which makes it unproven.
+- If the ledger is damaged, or a copy is missing or damaged, nothing is sealed until it's put back.
+  A new vault can still seal what hasn't changed since the deadline.
 - A vault is for one inbox and one deadline. An extended deadline needs a new vault.
 - Receipts give times in UTC, and write quotes, backslashes, control characters and bytes that aren't
   UTF-8 in a name as `\xNN`.

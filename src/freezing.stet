@@ -27,9 +27,12 @@ pub fn freeze(
   var notices = Warnings.new()
   file_systems.check(top, edit notices)
   store = vault.open(vault_path, inbox_path, top, deadline)
+  is_sealed = sealing.is_sealed(store.folder)
+  if not is_sealed { store.check_none_lost() }
+
   var run = Run { top, store, notices }
   if not run.store.ledger.is_closed() { run.watch_until_closed(inbox_path, interval) }
-  if not sealing.is_sealed(run.store.folder) { run.copy_the_rest() }
+  if not is_sealed { run.copy_the_rest() }
 
   all = receipts.write_up(run.store.ledger)
   sealing.seal(run.store.folder, all)

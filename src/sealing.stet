@@ -1,5 +1,6 @@
 // Turns receipts into read-only trees. They're built in a draft folder, which one rename puts in
 // place, so every bid is sealed or none is.
+import error
 import file_details
 import io
 import ./passes
@@ -66,6 +67,14 @@ fn add_bid(top: io.Folder, receipt: Receipt) {
 
 // The link is to the vault's own copy, never to the bidder's file.
 fn link(top: io.Folder, stored: StoredCopy, path: Str) {
+  claim before file_details.make_hard_link_in(_, _, _) { vault.is_intact(_, stored) returned true }
+
+  if not vault.is_intact(top, stored) {
+    fail error.other(
+      "the vault's copy number {stored.number} is damaged: put it back, or start a new vault"
+    )
+  }
+
   top.make_folders(passes.parent(path), durable: false)
   file_details.make_hard_link_in(top, vault.copy_path(stored.number), path)
 }

@@ -1,3 +1,5 @@
+import codec
+import sha256
 import system { FakeDisk }
 import ./receipts { Line }
 import ./stamps { Stamp }
@@ -8,7 +10,8 @@ with Fs, Disk, FileInfo, FileControl = FakeDisk.new()
 fn store(top: io.Folder, number: Size, contents: Str) -> StoredCopy {
   top.make_folders("copies")
   top.save(vault.copy_path(number), contents, mode: 0o400)
-  StoredCopy { number, stamp: Stamp { inode: 1, size: 1, changed: Moment.epoch() }, sha256: "" }
+  stamp = Stamp { inode: 1, size: 1, changed: Moment.epoch() }
+  StoredCopy { number, stamp, sha256: codec.hex(sha256.sha256(contents)) }
 }
 
 fn sample(top: io.Folder) -> List<Receipt> {

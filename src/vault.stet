@@ -2,11 +2,12 @@
 // saved ledger only names copies that are safely on the disk, so a run can stop at any point and
 // the next one carries on.
 import bytes { Bytes }
+import codec
 import error
 import file_details
 import file_trees
 import io
-import sha256
+import sha256 { Sha256 }
 import ./ledger { Ledger }
 import ./verdicts { StoredCopy }
 
@@ -94,6 +95,23 @@ fn load(folder: io.Folder, inbox: InboxId, deadline: Moment) -> Ledger {
 fn Vault.stored_numbers(self) -> List<Size> {
   names = @folder.list_names(copies_name) catch io.Error { reason: :missing, .. } { [] }
   names.filter_map(name => Size.of(try name.parse_digits(10)))
+}
+
+// Fails if a copy that the ledger names is missing. Its number could otherwise be given to somebody
+// else's file, and the loss would only come to light at the seal.
+pub fn Vault.check_none_lost(self) {
+  present = Set<Int>.of(@stored_numbers().map(number => Int(number)))
+  lost = @ledger.copy_numbers().difference(present).size
+  if lost > 0 {
+    fail error.other("the vault has lost {lost} of its copies: put them back, or start a new vault")
+  }
+}
+
+// Whether a copy still has the bytes that it was made with. `top` is the vault's folder.
+pub fn is_intact(top: io.Folder, stored: StoredCopy) -> Bool {
+  var hash = Sha256.new()
+  top.open(copy_path(stored.number)).read_with(chunk => hash.add(chunk))
+  codec.hex(hash.digest()) == stored.sha256
 }
 
 // Returns where a copy is, below the vault.
