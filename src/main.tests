@@ -291,3 +291,16 @@ test "whatever befalls the vault's copies, no bid is sealed with other bytes" wi
     expect outcome("cork/price") == ("timely", "300")
   })
 }
+
+test "bids aren't sealed from an inbox that has been replaced" with scenarios {
+  with_tool(() => {
+    upload("acme/price", "100")
+    process = start_command(command)
+    wait_until(-10s)
+    act(_ => io.rename("inbox", "old"))
+    upload("acme/price", "95")
+    expect process.wait_for_exit(1m) == 1
+    expect process.stderr().contains("the inbox has been replaced")
+    expect sealed("acme/price") is none
+  })
+}
