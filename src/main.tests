@@ -304,3 +304,54 @@ test "bids aren't sealed from an inbox that has been replaced" with scenarios {
     expect sealed("acme/price") is none
   })
 }
+
+type Replacement = moved | removed | swapped | relinked
+
+fn replace_inbox(how: Replacement) {
+  act(_ => {
+    io.make_folders("new")
+    match how {
+      :moved => io.rename("inbox", "old")
+      :removed => io.remove_tree("inbox")
+      :swapped => _ = io.swap("inbox", "new")
+      :relinked => {
+        io.remove("inbox")
+        file_details.make_symlink("new", "inbox")
+      }
+    }
+  })
+}
+
+test "however the inbox is replaced before the deadline, nothing stale is sealed" with scenarios {
+  with_tool(() => {
+    how = each(Replacement.all)
+    upload("acme/price", "100")
+    if how == :relinked {
+      act(_ => {
+        io.rename("inbox", "old")
+        file_details.make_symlink("old", "inbox")
+      })
+    }
+
+    process = start_command(command)
+    wait_until(each(-20s, -1500ms, -60ms))
+    replace_inbox(how)
+    upload("acme/price", "95")
+    expect process.wait_for_exit(1m) == 1
+    expect sealed("acme/price") is none
+  })
+}
+
+test "the agency may take the inbox away to close the bidding" with scenarios {
+  with_tool(() => {
+    upload("acme/price", "100")
+    process = start_command(command)
+    wait_until(-10ms)
+    main_host().pause(1s)
+    replace_inbox(:moved)
+    upload("acme/price", "95")
+    expect process.wait_for_exit(1m) == 0
+    expect outcome("acme/price") == ("timely", "100")
+    expect process.stderr().contains("warning: the inbox has been replaced")
+  })
+}
