@@ -53,6 +53,8 @@
   file has been removed from the inbox, which makes it unproven.
 - If the ledger is damaged, or a copy is missing or damaged, nothing is sealed until it's put back.
   A new vault can still seal what hasn't changed since the deadline.
-- A vault is for one inbox and one deadline. An extended deadline needs a new vault.
+- A vault is for one inbox and one deadline. An extended deadline needs a new vault. If another folder
+  takes the inbox's place before the last 50 ms, the run stops. If that's only found afterwards, the
+  bids are sealed from the old one, with a warning.
 - Receipts give times in UTC, and write quotes, backslashes, control characters and bytes that aren't
   UTF-8 in a name as `\xNN`.

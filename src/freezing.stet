@@ -2,6 +2,7 @@
 // what changed during it, the last copies and the seal. The closing pass only reads metadata, and
 // covers every bidder before anything more is copied, so that it's over moments after the deadline.
 import error
+import file_details
 import io
 import tasks
 import ./copying { SourceFailed }
@@ -55,6 +56,10 @@ fn Run.watch_until_closed(edit self, inbox_path: Path, interval: Duration) {
   while not @store.ledger.is_closed() {
     now = Clock.now()
     watch.clear(edit @notices)
+    if Clock.now() < deadline and @is_replaced(inbox_path) {
+      fail error.other("the inbox has been replaced: put it back, or start a new vault")
+    }
+
     if now < last_call {
       watch.start(edit @notices)
       @provisional_round(interval, last_call) catch OutOfTime(_) {}
@@ -68,6 +73,22 @@ fn Run.watch_until_closed(edit self, inbox_path: Path, interval: Duration) {
   @look_again(edit watch)
   @store.sync_copies()
   @store.save()
+
+  // By now, that may be how the agency closes the bidding.
+  if @is_replaced(inbox_path) {
+    @notices.give("the inbox has been replaced, and the bids are sealed from the old one")
+  }
+}
+
+// Whether the inbox's path now leads to another folder than the one that the passes read.
+fn Run.is_replaced(edit self, inbox_path: Path) -> Bool {
+  {
+    file_details.metadata(inbox_path, true) is some(found)
+      and not found.is_same_file(file_details.metadata_of(@top))
+  } catch e {
+    @notices.give("{e}")
+    false
+  }
 }
 
 fn Run.look_again(edit self, edit watch: InboxWatch) {

@@ -334,7 +334,7 @@ test "however the inbox is replaced before the deadline, nothing stale is sealed
     }
 
     process = start_command(command)
-    wait_until(each(-20s, -1500ms, -60ms))
+    wait_until(each(-20s, -1500ms, -100ms))
     replace_inbox(how)
     upload("acme/price", "95")
     expect process.wait_for_exit(1m) == 1
@@ -346,8 +346,9 @@ test "the agency may take the inbox away to close the bidding" with scenarios {
   with_tool(() => {
     upload("acme/price", "100")
     process = start_command(command)
-    wait_until(-10ms)
-    main_host().pause(1s)
+    is_held_up = each(false, true)
+    wait_until(-60ms)  // The fake disk takes long enough that it's replaced in the last 50 ms.
+    if is_held_up { main_host().pause(1s) }
     replace_inbox(:moved)
     upload("acme/price", "95")
     expect process.wait_for_exit(1m) == 0
