@@ -13,10 +13,10 @@ def read(path):
         return file.read()
 
 
-def freeze(inbox, vault, deadline, *options, stderr=None):
+def freeze(inbox, vault, deadline, *options, **settings):
     when = datetime.datetime.fromtimestamp(deadline, datetime.timezone.utc).isoformat()
     command = [os.environ["PROGRAM"], inbox, vault, "--deadline", when, *options]
-    return subprocess.Popen(command, stderr=stderr)
+    return subprocess.Popen(command, **settings)
 
 
 def outcome(vault, bidder, name):

@@ -1,0 +1,33 @@
+#!/usr/bin/env python3
+# A pass keeps a folder open for each level, so `ulimit -n` bounds how deep it can see. Whatever it
+# did see has to be sealed under that same limit, or one bidder's nesting would block every bid.
+import os, resource, subprocess, time
+from tenders import freeze, outcome, write
+
+
+def nest(top, depth):
+    """Puts a file at every level."""
+    for level in range(depth):
+        write(f"{top}/{'d/' * level}price", b"100")
+
+
+def seal(inbox, vault, limit):
+    def set_limit():
+        resource.setrlimit(resource.RLIMIT_NOFILE, (limit, limit))
+
+    return freeze(inbox, vault, time.time(), preexec_fn=set_limit)
+
+
+def check(vault, process):
+    assert process.wait() == 0, vault
+    assert outcome(vault, "acme", "price") == ("timely", b"100"), vault
+    assert outcome(vault, "bolt", "price") == ("timely", b"200"), vault
+
+
+try:
+    write("inbox/bolt/price", b"200")
+    nest("inbox/acme", 1100)
+    time.sleep(0.2)
+    check("vault", seal("inbox", "vault", 1024))
+finally:
+    subprocess.run("chmod -R u+rwx . && rm -rf inbox* vault*", shell=True, check=True)
