@@ -11,11 +11,11 @@ def nest(top, depth):
         write(f"{top}/{'d/' * level}price", b"100")
 
 
-def seal(inbox, vault, limit):
+def seal(inbox, vault, deadline, limit):
     def set_limit():
         resource.setrlimit(resource.RLIMIT_NOFILE, (limit, limit))
 
-    return freeze(inbox, vault, time.time(), preexec_fn=set_limit)
+    return freeze(inbox, vault, deadline, preexec_fn=set_limit)
 
 
 def check(vault, process):
@@ -28,6 +28,22 @@ try:
     write("inbox/bolt/price", b"200")
     nest("inbox/acme", 1100)
     time.sleep(0.2)
-    check("vault", seal("inbox", "vault", 1024))
+    check("vault", seal("inbox", "vault", time.time(), 1024))
+
+    # Each depth around a small limit.
+    for depth in range(40, 70):
+        write(f"inbox{depth}/bolt/price", b"200")
+        nest(f"inbox{depth}/acme", depth)
+    time.sleep(0.2)
+    for depth in range(40, 70):
+        check(f"vault{depth}", seal(f"inbox{depth}", f"vault{depth}", time.time(), 64))
+
+    # The draft that a killed run leaves has to be cleared away under that limit too.
+    process = seal("inbox69", "vault0", time.time() + 2, 64)
+    while not os.path.exists("vault0/copies"):
+        assert process.poll() is None
+        time.sleep(0.01)
+    nest("vault0/sealing/acme/bid", 69)
+    check("vault0", process)
 finally:
     subprocess.run("chmod -R u+rwx . && rm -rf inbox* vault*", shell=True, check=True)
