@@ -43,7 +43,8 @@
 - Files are copied smallest first, across all bidders. No pass is made in the middle of a copy, but
   provisional work stops 50 ms before the deadline, even if that cuts one short.
 - Links, pipes, devices, hard links to a file whose owner isn't its folder's, other mounts, and paths
-  of over 4,095 bytes are listed as unproven, and never opened.
+  of over 4,095 bytes are listed as unproven, and never opened. So is a folder that's nested too deep
+  for the hard limit on open files.
 - Anything directly in the inbox that isn't a folder is ignored, with a warning.
 - Every folder that was ever seen in the inbox gets a receipt, even if it's empty, late or gone.
 - A sealed bid keeps names and bytes, but not empty folders, owners, modes or times. Only the vault's

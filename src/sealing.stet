@@ -24,13 +24,13 @@ pub fn seal(top: io.Folder, all: [Receipt]) {
   if is_sealed(top) { return top.sync() }
 
   if top.exists(draft_name) {
-    set_folder_modes(top.subfolder(draft_name), 0o700)
+    set_folder_modes(top, 0o700)
     top.remove_tree(draft_name)
   }
 
   top.make_folders(draft_name, mode: 0o700, durable: false)
   for receipt in all { add_bid(top, receipt) }
-  set_folder_modes(top.subfolder(draft_name), 0o500)
+  set_folder_modes(top, 0o500)
   top.sync_tree(draft_name)
   top.rename_new(draft_name, sealed_name)
 }
@@ -79,12 +79,16 @@ fn link(top: io.Folder, stored: StoredCopy, path: Str) {
   file_details.make_hard_link_in(top, vault.copy_path(stored.number), path)
 }
 
-// Sets the mode of a folder, and of every folder below it.
-fn set_folder_modes(folder: io.Folder, mode: Int) fails io.Error {
+// Sets the mode of the draft, and of every folder below it. This keeps no folder open, since a bid
+// may be nested as deep as the limit on open files allowed.
+fn set_folder_modes(top: io.Folder, mode: Int) {
   require 0 <= mode <= 0o777
 
-  file_details.set_metadata(folder, mode: mode)
-  for entry in folder.list() {
-    if entry.stat.kind == :folder { set_folder_modes(folder.subfolder(entry.name), mode) }
+  var folders: List<Text> = [draft_name]
+  while folders.pop() is some(path) {
+    file_details.set_metadata(top, path, mode: mode)
+    for entry in top.list(path) {
+      if entry.stat.kind == :folder { folders.push("{path}/{entry.name}") }
+    }
   }
 }
