@@ -95,6 +95,15 @@ test "a path longer than Linux allows isn't examined" {
   expect look().find(too_long) == :hidden
 }
 
+test "that limit counts a name's own bytes, even if they aren't UTF-8" {
+  latin = system.decode_file_name([0xe9])
+  folder = "acme/" + "{latin.repeat(199)}/".repeat(20)
+  (longest, too_long) = (folder + latin.repeat(90), folder + latin.repeat(91))
+  _ = fill([longest, too_long])
+  expect look().find(longest) is :file(_, _)
+  expect look().find(too_long) == :hidden
+}
+
 test "a pass gives up when its time is over" {
   _ = fill(["acme/a"])
   expect look(Clock.now()) fails OutOfTime {}
