@@ -2,6 +2,7 @@
 // folders and follows no link. What it can't examine is recorded, and doesn't stop the pass.
 import file_details
 import io
+import system
 import tasks
 import unix { Metadata }
 import ./passes { Entry, Pass }
@@ -165,7 +166,10 @@ fn has_writer(folder: io.Folder, name: Str) -> Bool? {
 }
 
 fn look_up(folder: io.Folder, path: Str, name: Str) -> Metadata? {
-  if join(path, name).size > max_path_bytes { fail folder.error(name, :invalid) }
+  if system.raw_name_bytes(join(path, name)).size > max_path_bytes {
+    fail folder.error(name, :invalid)
+  }
+
   file_details.metadata_in(folder, name)
 }
 
