@@ -1,10 +1,10 @@
 #!/usr/bin/env python3
 # Bidders hold write leases at the close. This takes over a minute, so the gate leaves it out. Run
 # it in an empty folder, with the built program's path in PROGRAM.
-import fcntl, os, signal, subprocess, sys, time
+import concurrent.futures, fcntl, os, shutil, signal, subprocess, sys, time
 
 sys.path.insert(0, os.path.join(os.path.dirname(os.path.abspath(__file__)), "../test"))
-from tenders import freeze, outcome, write
+from tenders import freeze, outcome, read, write
 
 
 def lease(path):
@@ -23,17 +23,35 @@ def renew(file):
             pass
 
 
-try:
-    signal.signal(signal.SIGIO, signal.SIG_IGN)
-    renewed = [lease(f"inbox/acme/{number}") for number in range(3)]
+def tender(home, renewed_count, hung_count):
+    """Acme keeps renewing its leases. Bolt's holder has hung, and its files are behind Acme's."""
+    inbox, vault = f"{home}/inbox", f"{home}/vault"
+    renewed = [lease(f"{inbox}/acme/{number}") for number in range(renewed_count)]
+    hung = [lease(f"{inbox}/bolt/{number}") for number in range(hung_count)]
+    write(f"{inbox}/cork/price", b"3000")
     time.sleep(0.2)
     deadline = time.time()
-    process = freeze("inbox", "vault", deadline)
+    process = freeze(inbox, vault, deadline)
     while process.poll() is None and time.time() < deadline + 80:
         time.sleep(2)
         for file in renewed:
             renew(file)
     process.kill()
-    assert process.wait() >= 0, "it was still waiting"
+    assert process.wait() >= 0, f"{home} was still waiting"
+
+    # Everybody else's files have been copied by now, so they survive the loss of the originals.
+    for bidder in os.listdir(inbox):
+        shutil.rmtree(f"{inbox}/{bidder}")
+    assert freeze(inbox, vault, deadline).wait() == 0
+    assert outcome(vault, "cork", "price") == ("timely", b"3000")
+    for number in range(len(hung)):
+        assert read(f"{vault}/sealed/bolt/set-aside/{number}") == b"100"
+
+
+try:
+    signal.signal(signal.SIGIO, signal.SIG_IGN)
+    counts = [(renewed, hung) for renewed in [0, 1, 3, 50] for hung in [0, 1, 50]]
+    with concurrent.futures.ThreadPoolExecutor(len(counts)) as pool:
+        list(pool.map(lambda pair: tender("renewed{}-hung{}".format(*pair), *pair), counts))
 finally:
     subprocess.run(["chmod", "-R", "u+rwx", "."], check=True)
