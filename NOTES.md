@@ -49,9 +49,10 @@
 - Every folder that was ever seen in the inbox gets a receipt, even if it's empty, late or gone.
 - A sealed bid keeps names and bytes, but not empty folders, owners, modes or times. Only the vault's
   owner can read it. Handing it out is the agency's job.
-- Copies leave 64 MiB of the vault's disk free. If a file won't fit at the close, or a disk fails,
-  nothing is sealed. The saved closing pass stands, and the next run finishes once there's room or the
-  file has been removed from the inbox, which makes it unproven.
+- Copies leave 64 MiB of the vault's disk free. If a file won't fit at the close, or is still under a
+  lease after one minute's wait for them all, or a disk fails, nothing is sealed. The saved closing
+  pass stands, and the next run finishes once that's mended or the file has been removed from the
+  inbox, which makes it unproven.
 - If the ledger is damaged, or a copy is missing or damaged, nothing is sealed until it's put back.
   A new vault can still seal what hasn't changed since the deadline.
 - A vault is for one inbox and one deadline. An extended deadline needs a new vault. If another folder

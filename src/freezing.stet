@@ -166,9 +166,10 @@ fn Run.checkpoint(edit self, last_call: Moment) {
 // machine is why a file can't be, this copies the others and then fails, so that no bid is sealed
 // short of a file that another try could save.
 fn Run.copy_the_rest(edit self) {
-  // A file that's under a lease goes to the back of the queue. The kernel breaks one after 45 s.
-  var left = @copy_wanted(lease_wait: 0s)
-  if left > 0 { left = @copy_wanted(lease_wait: 1m) }
+  // A file that's under a lease goes to the back of the queue. The kernel breaks each one 45 s
+  // after that first try, so one minute does for them all.
+  var left = @copy_wanted(leases_until: Clock.now())
+  if left > 0 { left = @copy_wanted(leases_until: Clock.now() + 1m) }
 
   @store.sync_copies()
   @store.save()
@@ -180,9 +181,10 @@ fn Run.copy_the_rest(edit self) {
 }
 
 // Returns how many files are worth another try.
-fn Run.copy_wanted(edit self, lease_wait: Duration) -> Int {
+fn Run.copy_wanted(edit self, leases_until: Moment) -> Int {
   var left = 0
   for wanted in @store.ledger.wanted() {
+    lease_wait = max(leases_until - Clock.now(), 0s)
     copying.copy_version(edit @store, @top, wanted, none, lease_wait) catch e {
       match e {
         OutOfTime(_) => panic("closing copies have no time limit")
