@@ -39,6 +39,8 @@ pub fn Ledger.add_pass(edit self, take pass: Pass) {
     @is_closed() and identical(@histories, old @histories)
   }
 
+  claim if not (old self).is_closed() and @is_closed() { @closing == old pass }
+
   // Once a provisional pass has seen that a file is gone, no copy of it is left to seal.
   claim if not @is_closed() and (old pass).ended < @deadline {
     every path, history in @histories {
@@ -88,6 +90,7 @@ fn Ledger.add_provisional(edit self, pass: Pass) {
 pub fn Ledger.add_recheck(edit self, take recheck: Recheck) {
   require @is_closed() and @recheck is none
   claim @deadline == old @deadline and identical(@histories, old @histories)
+  claim @recheck == old recheck and @closing == old @closing
 
   @bidders.extend(recheck.pass.bidders())
   @recheck = recheck
@@ -256,6 +259,16 @@ pub fn Ledger.verdict(self, path: Str) -> Verdict? {
   // Nor is one that the closing pass found a writer at, whatever is seen or reported afterwards.
   claim if @closing is some(pass) and pass.entries.get(path) is some(:file(sighting, _)) {
     if sighting.activity == :being_written { result?.reason.status != :timely }
+  }
+
+  // A watch that had a gap, or a file's second name, can't hide a write that ran past the deadline.
+  claim if result?.reason.status == :timely and @closing_stamp(path) is some(stamp) {
+    stamp.finished() <= @deadline
+      or verdicts.was_seen_at_rest(@history(path), stamp)
+      or (@recheck is some(recheck)
+        and recheck.changes.is_complete
+        and @closing is some(pass)
+        and not pass.linked.has(path))
   }
 
   verdicts.judge(

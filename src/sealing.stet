@@ -53,6 +53,14 @@ fn add_bid(top: io.Folder, receipt: Receipt) {
     }
   }
 
+  claim if succeeds {
+    every line in receipt.lines {
+      if line.verdict.set_aside is some(stored) {
+        link(_, stored, "sealing/{receipt.bidder}/set-aside/{line.path}") returned _
+      }
+    }
+  }
+
   home = "{draft_name}/{receipt.bidder}"
   top.make_folders("{home}/bid", durable: false)
   for line in receipt.lines {

@@ -26,6 +26,9 @@ pub fn Stamp.of(metadata: Metadata) -> Stamp {
 pub fn Stamp.settled(self) -> Moment {
   claim result >= @changed + 50ms
 
+  // Any more allowance than this would cost a file that came in time its mark.
+  claim result <= @changed + if @changed.micros() % 1_000_000 == 0 { 1050ms } else { 50ms }
+
   // A stamp with no fraction may be from a disk that only keeps whole seconds.
   rounding = if @changed.micros() % 1_000_000 == 0 { 1s } else { 0s }
   @changed + (rounding + clock_lag)
@@ -34,6 +37,8 @@ pub fn Stamp.settled(self) -> Moment {
 // Returns the latest time at which the stamped change can have ended, if it was one long write.
 pub fn Stamp.finished(self) -> Moment {
   claim result >= @settled()
+  claim result <= @settled() + 215s
+  claim if @size >= 0 { (result - @settled()).ms() * 10_000 <= @size }
 
   @settled() + Duration.from_ms(@size.clamp(0, max_write_bytes) / min_bytes_per_ms)
 }

@@ -210,7 +210,7 @@ spec fn had_finished(
     or (was_watched and sighting.activity == :at_rest)
 }
 
-spec fn was_seen_at_rest(history: History, stamp: Stamp) -> Bool {
+pub spec fn was_seen_at_rest(history: History, stamp: Stamp) -> Bool {
   history is :seen(before, _) and before == Sighting { stamp, activity: :at_rest }
 }
 
