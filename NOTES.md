@@ -1,6 +1,20 @@
 # Notes
 
 ## Open questions about the spec
+- **Should a file have to be seen at rest before the deadline to be timely?** It needn't today, so a
+  bidder can still break rule 1. It maps a file, writes in time, and writes again late, which leaves
+  no stamp. The late bytes are timely if no writer is found and the close isn't reported: because the
+  program was stopped, the mapping was made through a name that's since been removed, or Linux won't
+  report writers. Requiring it would end that, but would leave unproven whatever came after the last
+  provisional pass, and everything if the program starts late or can't ask for writers.
+- **Should a bid have a limit on its size?** There's none, so the inbox needs a quota, and a limit on
+  each file's length, since a sparse file takes no quota. One file that's too large for the vault, or
+  whose lease is renewed for ever, stops every seal until the agency removes it. One that takes long
+  to copy holds up the passes, so a rival's upload gets no earlier copy and its withdrawal goes
+  unseen. The alternative is to mark what's over a limit as unproven, and seal the rest.
+- **Should an upload that's open during the last provisional pass be doubted?** It is, unless it's
+  written to again, even if it's closed in time. That puts rule 1 above rule 6. The alternative is
+  to trust the watch, which misses a writer who uses a removed name.
 - **Does an unproven file count?** That's the agency's decision. The sealed bid holds the last copy
   known to be from before the deadline, and the receipt says why it's unproven.
 - **Should a folder get the benefit of the doubt?** If a folder and the one above it both change
@@ -31,8 +45,9 @@
 - A change in the last 50 ms before the deadline is unproven, for everyone, since the kernel's clock
   may be that far behind. On a disk that keeps whole seconds, so is one in the last second.
 - A file that's open for writing, or under a write lease, gets no provisional copy. If it was so in
-  the last provisional pass or the closing pass, that version is unproven. So is one whose writer
-  closes it between the last 50 ms and the end of the closing pass.
+  the last provisional pass or the closing pass, that version is unproven, unless it had already been
+  copied. A file whose writer closes it between the last 50 ms and the end of the closing pass is
+  unproven either way.
 - The watch can't vouch for a file with a second name, or one whose writers Linux won't report. The
   second kind also waits 1 s for each 10 MB before it gets a provisional copy.
 - Everyone is judged as if the closing pass had come to them last. What changes once it has ended
