@@ -2,20 +2,7 @@
 # Has bidders act in the middle of the closing pass, on a real kernel. The program is suspended
 # meanwhile, so the outcome doesn't depend on who's quicker.
 import concurrent.futures, glob, mmap, os, signal, subprocess, tempfile, time
-from tenders import freeze, outcome, read, wait_until, write
-
-
-class Mistimed(Exception):
-    """A busy machine kept the scene from being set. It says nothing about the outcome."""
-
-
-def stage(scene):
-    for attempt in range(5):
-        try:
-            return scene(f"{scene.__name__}{attempt}")
-        except Mistimed as reason:
-            print(f"{scene.__name__}: {reason}")
-    raise AssertionError(f"{scene.__name__} couldn't be staged")
+from tenders import Mistimed, freeze, outcome, read, stage, wait_until, write
 
 
 def add_slow_bidder(inbox):

@@ -2,6 +2,19 @@
 import datetime, hashlib, os, re, subprocess, time
 
 
+class Mistimed(Exception):
+    """A busy machine kept the scene from being set. It says nothing about the outcome."""
+
+
+def stage(scene):
+    for attempt in range(5):
+        try:
+            return scene(f"{scene.__name__}{attempt}")
+        except Mistimed as reason:
+            print(f"{scene.__name__}: {reason}")
+    raise AssertionError(f"{scene.__name__} couldn't be staged")
+
+
 def write(path, contents):
     os.makedirs(os.path.dirname(path), exist_ok=True)
     with open(path, "wb") as file:
