@@ -1,6 +1,7 @@
 // The timetable: provisional rounds until the deadline, then the closing pass, a second look at
 // what changed during it, the last copies and the seal. The closing pass only reads metadata, and
 // covers every bidder before anything more is copied, so that it's over moments after the deadline.
+import cores
 import error
 import file_details
 import io
@@ -8,14 +9,15 @@ import tasks
 import ./copying { SourceFailed }
 import ./file_systems
 import ./inbox { OutOfTime }
+import ./lookout { Duty, Reports, Thread, Tray }
+import ./passes { Pass }
 import ./receipts { Receipt }
 import ./sealing
-import ./stamps
 import ./vault { Vault }
 import ./warnings { Warnings }
 import ./watching { InboxWatch }
 
-type Run { top: io.Folder, store: Vault, notices: Warnings }
+type Run { top: read io.Folder, store: Vault, notices: Warnings }
 
 // Returns the receipts, once the bids are sealed. A run that was stopped is taken up again.
 pub fn freeze(
@@ -25,6 +27,22 @@ pub fn freeze(
   interval: Duration,
 ) -> List<Receipt> {
   top = io.Folder.open_to_read(inbox_path)
+  with Thread = cores.Crew<Duty>.new(1), Reports = Tray.new() {
+    cores.with_threads(
+      Thread,
+      () => close_and_seal(top, inbox_path, vault_path, deadline, interval),
+      duty => lookout.make_passes(top, duty),
+    )
+  }
+}
+
+fn close_and_seal(
+  top: io.Folder,
+  inbox_path: Path,
+  vault_path: Path,
+  deadline: Moment,
+  interval: Duration,
+) -> List<Receipt> {
   var notices = Warnings.new()
   file_systems.check(top, edit notices)
   store = vault.open(vault_path, inbox_path, top, deadline)
@@ -49,8 +67,10 @@ fn Run.watch_until_closed(edit self, inbox_path: Path, interval: Duration) {
     @notices.give("the deadline has passed, so a file that has changed since can't be timely")
   }
 
-  // Changes from here on are too close to the deadline to be timely, so the watch keeps them all.
-  last_call = deadline - stamps.clock_lag
+  lookout.start(deadline, interval)
+
+  // The watch keeps all the changes from here on.
+  last_call = lookout.last_call(deadline)
   var watch = InboxWatch.new(inbox_path, deadline)
   watch.start(edit @notices)
   while not @store.ledger.is_closed() {
@@ -60,13 +80,14 @@ fn Run.watch_until_closed(edit self, inbox_path: Path, interval: Duration) {
       fail error.other("the inbox has been replaced: put it back, or start a new vault")
     }
 
-    if now < last_call {
-      watch.start(edit @notices)
-      @provisional_round(interval, last_call) catch OutOfTime(_) {}
-      watch.wait_until(min(now + interval, last_call), edit @notices)
-    } else {
+    if now >= last_call {
+      lookout.wait_until_done()
+      @add_reports()
       watching.sleep_until(deadline)
-      @make_pass(none)
+      @make_closing_pass()
+    } else if lookout.wait_for_report(min(watching.clear_every, last_call - Clock.now())) {
+      watch.start(edit @notices)
+      @provisional_round(last_call) catch OutOfTime(_) {}
     }
   }
 
@@ -107,11 +128,22 @@ fn Run.look_again(edit self, edit watch: InboxWatch) {
   @store.ledger.add_recheck(recheck)
 }
 
-fn Run.make_pass(edit self, give_up_at: Moment?) {
-  pass = inbox.make_pass(@top, give_up_at, edit @notices, (path, stamp) => {
+fn Run.make_closing_pass(edit self) {
+  pass = inbox.make_pass(@top, none, edit @notices, (path, stamp) => {
     @store.ledger.known_activity(path, stamp)
   })
 
+  @add_pass(pass)
+}
+
+fn Run.add_reports(edit self) {
+  for report in take Reports.take_all() {
+    @notices.give_all(report.notices)
+    if take report.pass is some(pass) { @add_pass(pass) }
+  }
+}
+
+fn Run.add_pass(edit self, take pass: Pass) {
   for name in pass.strays() {
     @notices.give("{receipts.quote(name)} isn't a bidder's folder, and is ignored")
   }
@@ -121,19 +153,20 @@ fn Run.make_pass(edit self, give_up_at: Moment?) {
 
 // Everything here stops at `last_call`. Trouble is only a warning, since the next round may do
 // better, and giving up would cost every bidder a prompt closing pass.
-fn Run.provisional_round(edit self, interval: Duration, last_call: Moment) {
+fn Run.provisional_round(edit self, last_call: Moment) {
   started = Clock.now()
-  @make_pass(last_call) catch io.Error(e) { return @notices.give("{e}") }
+  @add_reports()
 
   // A withdrawal is saved at once, so that a crash can't bring the file back.
   @checkpoint(last_call)
 
-  // However slow the passes are, copying gets at least as much time.
+  // However slow all that is, copying gets at least as much time before the next report's turn.
+  queue = @store.ledger.wanted()
   ended = Clock.now()
-  next_pass = ended + max(interval, ended - started)
-  for wanted in @store.ledger.wanted() {
+  turn_ends = ended + (ended - started)
+  for wanted in queue {
     inbox.check_time(last_call)
-    if Clock.now() >= next_pass { break }
+    if Clock.now() >= turn_ends and not Reports.is_empty() { break }
     copying.copy_version(edit @store, @top, wanted, last_call) catch e {
       match e {
         OutOfTime(_) => fail OutOfTime {}

@@ -3,7 +3,9 @@ import file_details
 import system { FileTime }
 import server/scenarios { HostProcess, main_host, run_command, start_command, wait }
 import ./main
-import ./tender { act, close_around, command, deadline, outcome, upload, wait_until }
+import ./tender {
+  act, close_around, command, deadline, miss_the_last_passes, outcome, upload, wait_until,
+}
 
 // Any of these may be a file or a folder.
 table Place | path: Str {
@@ -80,7 +82,7 @@ fn open_tender(watched: Steps, unwatched: Steps, is_stopped: Bool) -> (HostProce
   wait(2s)
   in_time += play(watched, "w")
   wait_until(-800ms)
-  if is_stopped { process.signal(:kill) }
+  if is_stopped { process.signal(:kill) } else { miss_the_last_passes() }
   last_seen = files_in("inbox")
   in_time += play(unwatched, "u", gap: 100ms)
   (process, Truth { first, in_time, last_seen, at_deadline: files_in("inbox") })

@@ -55,11 +55,16 @@ pub fn Ledger.add_pass(edit self, take pass: Pass) {
     }
   }
 
-  // A provisional pass notes every file that it finds in a bid.
+  // A provisional pass notes every file that it finds in a bid. But a version that was already
+  // known to be finished stays so, since no write could have left its stamp as it was.
   claim if not @is_closed() and (old pass).ended < @deadline {
     every path, entry in (old pass).entries {
       if entry is :file(sighting, _) and passes.is_in_a_bid(path) {
-        @history(path) is :seen(noted, _) and noted == sighting
+        if (old self).history(path).is_known_finished(sighting.stamp) {
+          @history(path) == (old self).history(path)
+        } else {
+          @history(path) is :seen(noted, _) and noted == sighting
+        }
       }
     }
   }
@@ -77,7 +82,10 @@ pub fn Ledger.add_pass(edit self, take pass: Pass) {
 fn Ledger.add_provisional(edit self, pass: Pass) {
   for path, entry in pass.entries {
     if entry is :file(sighting, _) and passes.is_in_a_bid(path) {
-      @histories[path] = :seen(sighting, @history(path).earlier_copy())
+      history = @history(path)
+      if not history.is_known_finished(sighting.stamp) {
+        @histories[path] = :seen(sighting, history.earlier_copy())
+      }
     }
   }
 

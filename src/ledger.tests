@@ -42,6 +42,12 @@ test "finished files are wanted, smallest first, and only once" {
   expect ledger.wanted().map(wanted => wanted.path) == ["bolt/small", "acme/large"]
 }
 
+test "a finished version stays so, though it's opened again without being changed" {
+  var ledger = with_one_copy()
+  ledger.add_pass(pass_at(noon - 1m, [("acme/bid", file(version(5), :being_written))]))
+  expect ledger.known_activity("acme/bid", version(5)) == :at_rest
+}
+
 test "a file that's seen to be gone loses its copy" {
   var ledger = with_one_copy()
   ledger.add_pass(pass_at(noon - 1m, []))

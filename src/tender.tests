@@ -42,6 +42,9 @@ pub fn watch_and_crash() {
   process.signal(:kill)
 }
 
+// Holds the program up from now until the last 50 ms, so that it makes no more provisional passes.
+pub fn miss_the_last_passes() { main_host().pause(deadline - 40ms - Clock.now()) }
+
 // Holds the program up at one of the file operations of the close, while bidders act, and then lets
 // it finish.
 pub fn close_around(process: HostProcess, operation: Int, late_steps: concurrent fn()) {

@@ -61,6 +61,13 @@ pub fn History.copy_of(self, stamp: Stamp) -> StoredCopy? {
   if @earlier_copy() is some(stored) and stored.stamp == stamp { stored } else { none }
 }
 
+// Whether this version is the last that was seen, and it was at rest then or has been copied.
+pub fn History.is_known_finished(self, stamp: Stamp) -> Bool {
+  self is :seen(sighting, _)
+    and sighting.stamp == stamp
+    and (sighting.activity == :at_rest or @copy_of(stamp) is not none)
+}
+
 // `finding` is from the closing pass, and `closing_copy` was made after that. `was_watched` is
 // whether the kernel would have reported a write to the file that ran past the deadline.
 pub fn judge(

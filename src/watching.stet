@@ -19,7 +19,7 @@ const patience = 500ms
 const listen_for = 5ms
 
 // Often enough that the kernel's queue seldom overflows, after which the tree has to be read again.
-const clear_every = 200ms
+pub const clear_every = 200ms
 
 // Trouble with the watch is only a warning, since the passes can do without it.
 pub type InboxWatch {
@@ -54,15 +54,6 @@ pub fn InboxWatch.clear(edit self, edit notices: Warnings) {
   give_up_at = if now < @deadline { min(now + patience, @deadline) } else { now + patience }
   _ = @read_reports(give_up_at, edit notices)
   @cleared = Clock.now()
-}
-
-pub fn InboxWatch.wait_until(edit self, moment: Moment, edit notices: Warnings) {
-  while Clock.now() + clear_every < moment {
-    sleep_until(Clock.now() + clear_every)
-    @clear(edit notices)
-  }
-
-  sleep_until(moment)
 }
 
 pub fn sleep_until(moment: Moment) {

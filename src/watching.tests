@@ -4,7 +4,9 @@ import system { FileTime }
 import server/scenarios { HostProcess, start_command, wait }
 import ./main
 import ./passes
-import ./tender { act, close_around, command, deadline, outcome, upload, wait_until }
+import ./tender {
+  act, close_around, command, deadline, miss_the_last_passes, outcome, upload, wait_until,
+}
 
 const twins: List<Text> = ["acme", "bolt"]
 
@@ -100,6 +102,7 @@ test "a write that ends during the closing pass is unproven, for the first bidde
   scenarios.run(main.main, autostart: false, () => {
     process = open_tender()
     wait_until(-200ms)
+    miss_the_last_passes()
     play([:write(:b)], "u")
     close_around(process, each(1..=20), () => {
       act(top => for bidder in twins { top.open_to_write("{bidder}/b", durable: false).close() })
@@ -161,6 +164,7 @@ test "a large file that came just in time is timely only if its last write was w
     var process = open_tender()
     large = "x".repeat(5_000_000)
     wait_until(-300ms)
+    miss_the_last_passes()
     upload("acme/large", large)
     upload("acme/small", "ok")
     match mishap {
