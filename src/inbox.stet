@@ -44,6 +44,7 @@ pub fn make_pass(
 ) -> Pass {
   var walk = Walk { started: Clock.now(), give_up_at }
   walk.visit(inbox, "", Moment.epoch(), edit warnings, known)
+  if give_up_at is not none { walk.ask_again(inbox, edit warnings) }
   walk.finish()
 }
 
@@ -126,6 +127,29 @@ fn Walk.list(
   }
 
   listing
+}
+
+// Checks once more for the writers that the walk found. So everybody has until its end to close a
+// file, and not just those whom it came to last.
+fn Walk.ask_again(edit self, inbox: io.Folder, edit warnings: Warnings) {
+  open = @entries.filter_map((path, entry) => {
+    :file(Sighting { stamp, activity: :being_written }, since) = entry else return none
+    if passes.is_in_a_bid(path) { (copy path, stamp, since) } else { none }
+  })
+
+  for (path, stamp, since) in open.sorted_by(((_, stamp, _)) => (stamp.changed, stamp.inode)) {
+    check_time(@give_up_at)
+    (above, some(name)) = path.cut_last('/') else panic("the path is in a bid")
+
+    // Both calls go through one open folder, so moving it can't put another file in this one's
+    // place.
+    folder = inbox.subfolder(above) catch _ { continue }
+    found = file_details.metadata_in(folder, name) catch _ { continue }
+    if found is some(metadata) and Stamp.of(metadata) == stamp {
+      activity = @activity(folder, name, stamp, edit warnings)
+      @entries[path] = :file(Sighting { stamp, activity }, since)
+    }
+  }
 }
 
 fn Walk.activity(

@@ -50,6 +50,34 @@ test "a file is at rest once it's closed and its stamp has settled" {
   expect look().find("acme/a") is :file(Sighting { activity: :at_rest, .. }, _)
 }
 
+// Makes a provisional pass, and calls `act` as it comes to zinc/price.
+fn look_while<E>(act: fn() fails E) -> Pass {
+  var warnings = Warnings.new()
+  make_pass(io.Folder.open_to_read("inbox"), Clock.now() + 1h, edit warnings, (path, _) => {
+    if path == "zinc/price" {
+      act() catch _ { panic("a bidder's change failed") }
+    }
+
+    none
+  })
+}
+
+test "the first bidder has as long as the last to close a file" {
+  _ = fill(["acme/price", "zinc/price"])
+  var files = ["acme", "zinc"].map(bidder => io.open_to_write("inbox/{bidder}/price"))
+  pass = look_while(() => while files.pop() is some(file) { file.close() })
+  expect pass.find(each("acme/price", "zinc/price"))
+    is :file(Sighting { activity: :at_rest, .. }, _)
+}
+
+test "another folder in its place doesn't make an open file seem closed" {
+  _ = fill(["acme/plans/price", "acme/spare/price", "zinc/price"])
+  file = io.open_to_write("inbox/acme/plans/price")
+  pass = look_while(() => { _ = io.swap("inbox/acme/plans", "inbox/acme/spare") })
+  expect pass.find("acme/plans/price") is :file(Sighting { activity: :being_written, .. }, _)
+  file.close()
+}
+
 test "if the system won't report writers, a large file is given time for its write to end" {
   _ = fill(["acme/small"])
   io.open_to_write("inbox/acme/large").resize(20_000_000)
