@@ -102,6 +102,36 @@ test "a withdrawal that no pass saw is proved by its folder's change time" with 
   })
 }
 
+fn expect_not_seen_finished(bidder: Str) {
+  receipt = read_file("vault/sealed/{bidder}/receipt.txt") else ""
+  expect receipt.contains("It wasn't seen finished before the deadline.")
+}
+
+test "what came while the program was stopped is set aside" with scenarios {
+  with_tool(() => {
+    upload("acme/price", "100")
+    watch_and_crash()
+    wait_until(-2s)
+    upload("acme/price", "90")
+    wait_until(1s)
+    expect run_command(command).exit_code == 0
+    expect outcome("acme/price") == ("unproven", "100")
+    expect read_file("vault/sealed/acme/set-aside/price") == "90"
+    expect_not_seen_finished("acme")
+  })
+}
+
+test "nothing is timely if the program is first started after the deadline" with scenarios {
+  with_tool(() => {
+    upload("acme/price", "100")
+    wait_until(1h)
+    expect run_command("inbox vault --deadline 2027-03-01T10:00:01Z").exit_code == 0
+    expect outcome("acme/price") == ("unproven", none)
+    expect read_file("vault/sealed/acme/set-aside/price") == "100"
+    expect_not_seen_finished("acme")
+  })
+}
+
 test "mistakes are refused" with scenarios {
   with_tool(() => {
     expect run_command("--help").stdout.contains("usage")

@@ -104,6 +104,34 @@ def a_writer_that_was_found_is_not_forgotten(home):
     assert outcome(vault, "first", "price") == ("unproven", b"100")
 
 
+def a_mapping_that_nobody_saw_is_not_timely(home):
+    """It's made through a name that's then removed, written in time and again late, and closed.
+    One run is suspended meanwhile, and the other has been killed."""
+    inbox, vaults = f"{home}/inbox", [f"{home}/suspended", f"{home}/killed"]
+    write(f"{inbox}/acme/price", b"100")
+    time.sleep(0.2)
+    deadline = time.time() + 3
+    suspended, killed = [freeze(inbox, vault, deadline) for vault in vaults]
+    wait_until(deadline - 0.5)
+    os.kill(suspended.pid, signal.SIGSTOP)
+    killed.kill()
+    killed.wait()
+    os.link(f"{inbox}/acme/price", f"{inbox}/acme/other")
+    with open(f"{inbox}/acme/other", "r+b") as file:
+        mapping = mmap.mmap(file.fileno(), 3)
+    os.remove(f"{inbox}/acme/other")
+    wait_until(deadline - 0.12)
+    mapping[:] = b"099"
+    wait_until(deadline + 0.02)
+    mapping[:] = b"LAT"
+    mapping.close()
+    finish(suspended)
+    assert freeze(inbox, vaults[1], deadline).wait() == 0
+
+    for vault in vaults:
+        assert outcome(vault, "acme", "price") == ("unproven", b"100"), vault
+
+
 def write_slowly(path, size, start):
     """Makes a single write, from a mapping that's read a page at a time. Returns when it ended."""
     with tempfile.TemporaryFile(dir=".") as source:
@@ -184,6 +212,7 @@ try:
     stage(a_late_change_costs_everyone_the_same)
     stage(a_writer_is_caught_though_it_has_gone_by_its_turn)
     stage(a_writer_that_was_found_is_not_forgotten)
+    stage(a_mapping_that_nobody_saw_is_not_timely)
     stage(one_long_write_spans_the_deadline)
     stage(a_flood_of_changes_spoils_only_the_watch)
     stage(a_restless_folder_holds_up_nobody_else)
