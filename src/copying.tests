@@ -51,3 +51,11 @@ test "a copy isn't begun if it would fill the disk, or finished once time is up"
   expect copy_next(edit store, top) fails io.Error { reason: :full, .. }
   expect store.ledger.copy_numbers().is_empty()
 }
+
+// Where Linux won't report writers, that's all that keeps late bytes out of a provisional copy.
+test "a copy is only kept if its last read ended in time" {
+  var (store, top) = ready("100")
+  give_up_at = Clock.now() + 500us * each(0..20)
+  copy_next(edit store, top, give_up_at) catch inbox.OutOfTime(_) {}
+  expect store.ledger.copy_numbers().is_empty() == (Clock.now() >= give_up_at)
+}

@@ -264,6 +264,23 @@ pub proof fn a_write_that_ran_late_is_never_timely(
     != :timely
 }
 
+// The harm: bytes that were written late are sealed as timely. A writer that's already at a file may
+// leave no stamp and no report. So the bytes have to be from a copy that was made in time, or of a
+// version that had no writer in time, whatever is found at the close.
+pub proof fn late_bytes_are_never_timely(
+  deadline: Moment,
+  history: History,
+  finding: Finding,
+  closing_copy: StoredCopy?,
+  was_watched: Bool,
+) {
+  spec verdict = judge(deadline, history, finding, closing_copy, was_watched)
+  claim if verdict.reason.status == :timely {
+    verdict.sealed is some(stored)
+      and (last_copy(history) == stored or was_seen_at_rest(history, stored.stamp))
+  }
+}
+
 // The harm: a bidder withdraws in time, and is held to the bid anyway, or gets it back in later.
 pub proof fn a_withdrawn_file_stays_out(
   deadline: Moment,
