@@ -64,9 +64,12 @@ fn open_version(top: io.Folder, wanted: Wanted, lease_wait: Duration) -> io.File
 fn write_copy(source: io.File, stamp: Stamp, take target: io.File, give_up_at: Moment?) -> Text {
   var hash = Sha256.new(), buffer = List.filled(min(stamp.size, chunk_bytes), u8(0)), at = 0
   while at < stamp.size {
-    inbox.check_time(give_up_at)
     edit chunk = buffer[..min(stamp.size - at, buffer.size)]
     read_chunk(source, stamp, at, edit chunk) catch cause { fail SourceFailed { cause } }
+
+    // This comes after the read, so that a provisional copy can't have bytes from after the
+    // deadline.
+    inbox.check_time(give_up_at)
     hash.add(chunk)
     target.write_at(at, chunk)
     at += chunk.size

@@ -64,7 +64,7 @@ fn Run.watch_until_closed(edit self, inbox_path: Path, interval: Duration) {
   if Clock.now() < deadline {
     Log.line("bidfreeze: making provisional copies until {deadline}")
   } else {
-    @notices.give("the deadline has passed, so a file that has changed since can't be timely")
+    @notices.give("the deadline has passed, so only what an earlier run saw can be timely")
   }
 
   lookout.start(deadline, interval)
@@ -122,7 +122,7 @@ fn Run.look_again(edit self, edit watch: InboxWatch) {
   }
 
   if not changes.is_complete {
-    @notices.give("the close wasn't fully watched, so a large file that's new may be unproven")
+    @notices.give("the close wasn't fully watched, so some may gain by being seen before a change")
   }
 
   @store.ledger.add_recheck(recheck)

@@ -1,8 +1,9 @@
 // Plays generated tenders, and compares what's sealed with what really was in the inbox.
 import file_details
 import system { FileTime }
-import server/scenarios { HostProcess, main_host, run_command, start_command, wait }
+import server/scenarios { HostProcess, main_host, read_file, run_command, start_command, wait }
 import ./main
+import ./stamps { Stamp }
 import ./tender {
   act, close_around, command, deadline, miss_the_last_passes, outcome, upload, wait_until,
 }
@@ -56,6 +57,15 @@ fn files_in(folder: Path) -> State {
   })
 }
 
+fn stamps_of(state: State) -> Map<Text, Stamp> {
+  main_host().run_function(() => {
+    top = io.Folder.open_to_read("inbox")
+    Map.of(state.keys(), path => {
+      (copy path, Stamp.of(file_details.metadata_in(top, path) else panic("it was listed")))
+    })
+  })
+}
+
 // Takes the steps, and returns the state of the inbox after each.
 fn play(steps: Steps, label: Str, gap: Duration = 400ms) -> List<State> {
   var states = List<State>()
@@ -68,8 +78,15 @@ fn play(steps: Steps, label: Str, gap: Duration = 400ms) -> List<State> {
   states
 }
 
-// What the inbox really held. `last_seen` is as of the last provisional pass.
-data Truth { first: State, in_time: List<State>, last_seen: State, at_deadline: State }
+// What the inbox really held. `last_seen` is as of the last provisional pass, and `left_alone`
+// has the files that weren't touched between that and the deadline.
+data Truth {
+  first: State,
+  in_time: List<State>,
+  last_seen: State,
+  at_deadline: State,
+  left_alone: List<Text>,
+}
 
 // Plays a tender until just before the deadline. No pass sees the `unwatched` steps.
 fn open_tender(watched: Steps, unwatched: Steps, is_stopped: Bool) -> (HostProcess, Truth) {
@@ -84,8 +101,14 @@ fn open_tender(watched: Steps, unwatched: Steps, is_stopped: Bool) -> (HostProce
   wait_until(-800ms)
   if is_stopped { process.signal(:kill) } else { miss_the_last_passes() }
   last_seen = files_in("inbox")
+  seen = stamps_of(last_seen)
   in_time += play(unwatched, "u", gap: 100ms)
-  (process, Truth { first, in_time, last_seen, at_deadline: files_in("inbox") })
+  at_deadline = files_in("inbox")
+  left_alone = stamps_of(at_deadline).filter_map((path, stamp) => {
+    if seen.get(path) == stamp { copy path } else { none }
+  })
+
+  (process, Truth { first, in_time, last_seen, at_deadline, left_alone })
 }
 
 // These hold whenever the late steps were taken.
@@ -102,11 +125,22 @@ fn check_outcome(truth: Truth, had_late_steps: Bool) {
       expect (mark, truth.last_seen.get(path)) == ("unproven", contents)
     }
 
-    if mark == "timely" or not had_late_steps { expect truth.at_deadline.get(path) == contents }
+    if mark == "timely" {
+      expect truth.at_deadline.get(path) == contents and truth.left_alone.has(path)
+    }
+
+    if not had_late_steps { expect truth.at_deadline.has(path) }
   }
 
   for path, contents in truth.at_deadline {
-    if not had_late_steps { expect outcome(path) == ("timely", contents) }
+    if not had_late_steps and truth.left_alone.has(path) {
+      expect outcome(path) == ("timely", contents)
+    } else if not had_late_steps {
+      expect outcome(path) == ("unproven", truth.last_seen.get(path))
+      (bidder, below) = path.cut('/')
+      expect read_file("vault/sealed/{bidder}/set-aside/{below else ""}") == contents
+    }
+
     if truth.last_seen.get(path) == contents { expect outcome(path).1 == contents }
   }
 

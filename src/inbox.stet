@@ -27,11 +27,10 @@ type Walk {
   give_up_at: Moment? = none,
   scope: Scope = :everything,
   entries: Map<Text, Entry> = Map(),
-  linked: Set<Text> = Set(),
 }
 
 fn Walk.finish(take self) -> Pass {
-  Pass { started: @started, ended: Clock.now(), entries: take @entries, linked: take @linked }
+  Pass { started: @started, ended: Clock.now(), entries: take @entries }
 }
 
 // `known` returns the activity of a version that has been copied, and so needn't be checked again.
@@ -98,7 +97,6 @@ fn Walk.visit(
     } else if is_own_file(metadata, own) {
       activity = known(below, stamp) else @activity(folder, name, stamp, edit warnings)
       @entries[below] = :file(Sighting { stamp, activity }, below_since)
-      if metadata.links > 1 { @linked.add(below) }
     } else {
       // It may have been an ordinary file until its last change, as when a link is added.
       @entries[below] = :special(max(below_since, stamp.settled()))

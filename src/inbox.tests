@@ -104,7 +104,6 @@ test "links, pipes and mounts aren't entered" {
   for path in ["acme/link", "acme/pipe", "acme/stolen"] { expect pass.find(path) is :special(_) }
   expect pass.find("acme/link/b") is :absent(_)
   expect pass.find("bolt/twin") is :file(_, _)
-  expect pass.linked == Set<Text>.of(["bolt/b", "bolt/own", "bolt/twin"])
   expect pass.find("bolt/disk/c") == :hidden
 }
 

@@ -110,10 +110,6 @@ fn Ledger.finding(self, path: Str) -> Finding? {
   if @recheck is some(recheck) { recheck.find(pass, path) } else { pass.find(path) }
 }
 
-fn Ledger.was_watched(self, path: Str) -> Bool {
-  @closing is some(pass) and @recheck is some(recheck) and recheck.was_watched(pass, path)
-}
-
 // Returns the activity of a version that was copied before the deadline.
 pub fn Ledger.known_activity(self, path: Str, stamp: Stamp) -> Activity? {
   history = @history(path)
@@ -139,9 +135,12 @@ pub fn Ledger.wanted(self) -> List<Wanted> {
     }
   }
 
-  // After it, so is every version that only needs a copy to be timely.
+  // After it, so is every version that only needs a copy to be timely, or wasn't seen finished.
   claim every path: Text {
-    if passes.is_in_a_bid(path) and @verdict(path)?.reason == :not_copied {
+    if passes.is_in_a_bid(path)
+        and @verdict(path) is some(verdict)
+        and (verdict.reason == :not_copied
+          or (verdict.reason == :not_finished and verdict.set_aside is none)) {
       @closing_stamp(path) is some(stamp) and result.has(Wanted { path, stamp })
     }
   }
@@ -245,13 +244,7 @@ pub fn Ledger.paths(self) -> List<Text> {
 pub fn Ledger.verdict(self, path: Str) -> Verdict? {
   claim (result is not none) == @is_closed()
   claim if @finding(path) is some(finding) {
-    result == verdicts.judge(
-      @deadline,
-      @history(path),
-      finding,
-      @closing_copies.get(path),
-      @was_watched(path),
-    )
+    result == verdicts.judge(@deadline, @history(path), finding, @closing_copies.get(path))
   }
 
   // Whatever the passes saw, no version that's stamped from the deadline on is ever sealed.
@@ -269,23 +262,14 @@ pub fn Ledger.verdict(self, path: Str) -> Verdict? {
     if sighting.activity == :being_written { result?.reason.status != :timely }
   }
 
-  // A watch that had a gap, or a file's second name, can't hide a write that ran past the deadline.
-  claim if result?.reason.status == :timely and @closing_stamp(path) is some(stamp) {
-    stamp.finished() <= @deadline
-      or verdicts.was_seen_at_rest(@history(path), stamp)
-      or (@recheck is some(recheck)
-        and recheck.changes.is_complete
-        and @closing is some(pass)
-        and not pass.linked.has(path))
+  // Whatever the close shows, timely bytes were copied in time, or seen with no writer in time.
+  claim if result is some(verdict) and verdict.reason.status == :timely {
+    verdict.sealed is some(stored)
+      and (verdicts.last_copy(@history(path)) == stored
+        or verdicts.was_seen_at_rest(@history(path), stored.stamp))
   }
 
-  verdicts.judge(
-    @deadline,
-    @history(path),
-    try @finding(path),
-    @closing_copies.get(path),
-    @was_watched(path),
-  )
+  verdicts.judge(@deadline, @history(path), try @finding(path), @closing_copies.get(path))
 }
 
 // Returns the stamp of the file that was found at the close.

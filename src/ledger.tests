@@ -68,6 +68,7 @@ test "a pass that straddles the deadline, or can't see a file, withdraws nothing
 test "the earlier copy stands until the one that was there at the deadline is made" {
   var ledger = with_one_copy()
   revised = version(6, noon - 5s)
+  ledger.add_pass(pass_at(noon - 2s, [("acme/bid", file(revised))]))
   ledger.add_pass(pass_at(noon, [
     ("acme/bid", file(revised)),
     ("acme/late", file(version(1, noon))),

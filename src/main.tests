@@ -19,7 +19,7 @@ test "bids are sealed at the deadline, and a second run changes nothing" with sc
     wait_until(-10s)
     upload("acme/price", "95")
     act(top => top.remove("acme/draft"))
-    wait_until(-200ms)
+    wait_until(-500ms)
     upload("bolt/plans/a", "just in time")
     expect process.exit_code() is none
 
@@ -102,6 +102,27 @@ test "a withdrawal that no pass saw is proved by its folder's change time" with 
   })
 }
 
+test "where Linux won't report writers, only what was copied in time is timely" with scenarios {
+  with_tool(() => {
+    upload("acme/price", "100")
+    act(top => file_details.set_metadata(top, "acme/price", user: 1001))
+    main_host().edit_disk(disk => disk.free_bytes = 1 << 20)
+    was_copied = each(false, true)
+    act(_ => {
+      io.make_folders("vault")
+      file_details.chown("vault", 1000, none)
+    })
+
+    main_host().edit_disk(disk => disk.user = 1000)
+    process = start_command(command)
+    wait_until(if was_copied { -5s } else { -10ms })
+    main_host().edit_disk(disk => disk.free_bytes = 1 << 30)
+    expect process.wait_for_exit(1m) == 0
+    expect outcome("acme/price") == if was_copied { ("timely", "100") } else { ("unproven", none) }
+    if not was_copied { expect_not_seen_finished("acme") }
+  })
+}
+
 fn expect_not_seen_finished(bidder: Str) {
   receipt = read_file("vault/sealed/{bidder}/receipt.txt") else ""
   expect receipt.contains("It wasn't seen finished before the deadline.")
@@ -144,11 +165,17 @@ test "mistakes are refused" with scenarios {
   })
 }
 
-// Leaves one file with a provisional copy that has changed late, and one that still needs copying.
+// Leaves one file with a provisional copy that has changed late, and one that was seen finished
+// while the vault was too full to copy it.
 fn crash_and_pass_the_deadline() {
   upload("acme/price", "100")
-  watch_and_crash()
+  process = start_command(command)
+  wait_until(-10s)
+  main_host().edit_disk(disk => disk.free_bytes = 1 << 20)
   upload("bolt/plans/price", "200")
+  wait_until(-5s)
+  process.signal(:kill)
+  main_host().edit_disk(disk => disk.free_bytes = 1 << 30)
   wait_until(1s)
   upload("acme/price", "90")
   act(top => top.sync_tree())

@@ -11,15 +11,10 @@ pub type Entry =
   | folder(since: Moment, names_since: Moment?)  // The second is none if it couldn't be listed.
   | unknown
 
-pub data Pass {
-  started: Moment,
-  ended: Moment,
-  entries: Map<Text, Entry>,
-  linked: Set<Text> = Set(),  // The files that have another name too.
-}
+pub data Pass { started: Moment, ended: Moment, entries: Map<Text, Entry> }
 
 pub Entry is Bytes
-pub Pass is Bytes
+pub Pass is Bytes { removed = ["linked"] }
 
 // Returns a time from which an entry's path is known to have led to it.
 //

@@ -124,12 +124,6 @@ pub fn Recheck.reportable_paths(self, first: Pass) -> List<Text> {
   kept + @pass.reportable_paths().filter(path => @changes.affect(path))
 }
 
-// Whether a write that ran past the deadline would have been reported under this path. One that's
-// made through another name isn't, and nor is one in a folder that came too late to be watched.
-pub fn Recheck.was_watched(self, first: Pass, path: Str) -> Bool {
-  @changes.is_complete and not first.linked.has(path) and not @changes.affect(path)
-}
-
 // A change beside a path stamps the folders that lead to it, which may leave them in doubt.
 fn Recheck.in_place_since(self, path: Str, since: Moment) -> Moment {
   holder = @pass.nearest(path) else return since

@@ -57,17 +57,6 @@ test "the rest is as the first look found it, with any doubt that its folders no
   expect sample().find(first(), "acme/old") == :absent(at(100))
 }
 
-test "a file was watched only if no write to it could have gone unreported" {
-  complete = Recheck { ..sample(), changes: Changes { ..sample().changes, is_complete: true } }
-  expect complete.was_watched(first(), "acme/terms")
-  expect not sample().was_watched(first(), "acme/terms")
-  expect not complete.was_watched(first(), "acme/price")
-  expect not complete.was_watched(
-    Pass { ..first(), linked: Set<Text>.of(["acme/terms"]) },
-    "acme/terms",
-  )
-}
-
 test "a writer that the first look found still counts once the second finds none" {
   var open = first()
   open.entries["acme/price"] = :file(Sighting { ..version(100), activity: :being_written }, at(100))

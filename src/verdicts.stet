@@ -40,7 +40,7 @@ pub table Reason | status: Status | text: Str {
   too_close      | :unproven      | "It changed too close to the deadline for the system's clock to tell."
   folder_changed | :unproven      | "A folder above it may have been moved into place after the deadline."
   still_open     | :unproven      | "It was open for writing around the deadline."
-  long_write     | :unproven      | "Its last write began before the deadline, but may have ended after it."
+  not_finished   | :unproven      | "It wasn't seen finished before the deadline."
   not_copied     | :unproven      | "It was there at the deadline, but changed or couldn't be read before it was copied."
   vanished       | :unproven      | "It was gone after the deadline, and may have been removed before or after it."
   not_a_file     | :unproven      | "It's a link or a special file, and wasn't opened."
@@ -68,20 +68,18 @@ pub fn History.is_known_finished(self, stamp: Stamp) -> Bool {
     and (sighting.activity == :at_rest or @copy_of(stamp) is not none)
 }
 
-// `finding` is from the closing pass, and `closing_copy` was made after that. `was_watched` is
-// whether the kernel would have reported a write to the file that ran past the deadline.
+// `finding` is from the closing pass, and `closing_copy` was made after that.
 pub fn judge(
   deadline: Moment,
   history: History,
   finding: Finding,
   closing_copy: StoredCopy?,
-  was_watched: Bool = false,
 ) -> Verdict {
-  // A file is timely just when it's known to have been there, and that version was copied.
+  // A file is timely just when it's known to have been there and finished, and it was copied.
   claim (result.reason.status == :timely)
     == (finding is :file(sighting, since)
-      and was_there(deadline, history, sighting, since)
-      and had_finished(deadline, history, sighting, was_watched)
+      and was_there(deadline, sighting, since)
+      and was_seen_finished(history, sighting.stamp)
       and (is_of(last_copy(history), sighting.stamp) or is_of(closing_copy, sighting.stamp)))
   claim if result.reason.status == :timely {
     finding is :file(sighting, _)
@@ -107,8 +105,17 @@ pub fn judge(
   claim (result.reason == :not_copied)
     == (result.reason.status != :timely
       and finding is :file(sighting, since)
-      and was_there(deadline, history, sighting, since)
-      and had_finished(deadline, history, sighting, was_watched))
+      and was_there(deadline, sighting, since)
+      and was_seen_finished(history, sighting.stamp))
+
+  // So does one that only had to be seen finished, and it's set aside.
+  claim (result.reason == :not_finished)
+    == (finding is :file(sighting, since)
+      and was_there(deadline, sighting, since)
+      and not was_seen_finished(history, sighting.stamp))
+  claim if result.reason == :not_finished and finding is :file(sighting, _) {
+    if is_of(closing_copy, sighting.stamp) { result.set_aside == closing_copy }
+  }
 
   // Nobody is called late without a stamp that shows it.
   claim if result.reason.status == :late {
@@ -127,7 +134,7 @@ pub fn judge(
       Verdict { reason, sealed: earlier }
     }
     :file(sighting, since) => {
-      reason = doubt(deadline, history, sighting, since, was_watched)
+      reason = doubt(deadline, history, sighting, since)
       judge_early_stamp(history, sighting, reason, closing_copy)
     }
     :special(since) if since <= deadline => Verdict { reason: :not_a_file }
@@ -161,29 +168,16 @@ fn judge_early_stamp(
 }
 
 // Returns why an early stamp doesn't prove that this version was at its path at the deadline.
-fn doubt(
-  deadline: Moment,
-  history: History,
-  sighting: Sighting,
-  since: Moment,
-  was_watched: Bool,
-) -> Reason? {
+fn doubt(deadline: Moment, history: History, sighting: Sighting, since: Moment) -> Reason? {
   if sighting.stamp.settled() > deadline or sighting.activity == :just_changed { return :too_close }
   if since > deadline { return :folder_changed }
+  if sighting.activity == :being_written { return :still_open }
 
-  // A writer that the last pass saw may have closed the file only after the deadline. Without this,
-  // it would get away with that if the closing pass came to it late enough.
-  was_open = history is :seen(before, _)
-    and before.stamp == sighting.stamp
-    and before.activity == :being_written
-  if was_open or sighting.activity == :being_written { return :still_open }
-
+  // A writer may leave no stamp and no report, so nothing that's found afterwards can stand in for
+  // this. Where Linux won't report writers, only a copy shows what the file held in time.
   was_at_rest =
     history is :seen(before, _) and before.stamp == sighting.stamp and before.activity == :at_rest
-
-  // The watch only reports a write once it ends, so it says nothing if one may still be going.
-  was_quiet = was_watched and sighting.activity == :at_rest
-  if was_quiet or was_at_rest or sighting.stamp.finished() <= deadline { none } else { :long_write }
+  if was_at_rest or history.copy_of(sighting.stamp) is not none { none } else { :not_finished }
 }
 
 pub spec fn last_copy(history: History) -> StoredCopy? {
@@ -197,24 +191,15 @@ spec fn is_of(stored: StoredCopy?, stamp: Stamp) -> Bool {
   stored is some(kept) and kept.stamp == stamp
 }
 
-spec fn was_there(deadline: Moment, history: History, sighting: Sighting, since: Moment) -> Bool {
+spec fn was_there(deadline: Moment, sighting: Sighting, since: Moment) -> Bool {
   sighting.stamp.changed < deadline
     and sighting.stamp.settled() <= deadline
     and since <= deadline
     and sighting.activity is :at_rest | :unchecked
-    and not (history is :seen(before, _)
-      and before == Sighting { stamp: sighting.stamp, activity: :being_written })
 }
 
-spec fn had_finished(
-  deadline: Moment,
-  history: History,
-  sighting: Sighting,
-  was_watched: Bool,
-) -> Bool {
-  sighting.stamp.finished() <= deadline
-    or was_seen_at_rest(history, sighting.stamp)
-    or (was_watched and sighting.activity == :at_rest)
+spec fn was_seen_finished(history: History, stamp: Stamp) -> Bool {
+  was_seen_at_rest(history, stamp) or is_of(last_copy(history), stamp)
 }
 
 pub spec fn was_seen_at_rest(history: History, stamp: Stamp) -> Bool {
@@ -234,47 +219,22 @@ pub proof fn a_late_change_is_never_timely(
   sighting: Sighting,
   since: Moment,
   closing_copy: StoredCopy?,
-  was_watched: Bool,
 ) {
   require really_changed > deadline, really_changed <= sighting.stamp.changed + 50ms
 
-  claim judge(deadline, history, :file(sighting, since), closing_copy, was_watched).reason.status
-    != :timely
+  claim judge(deadline, history, :file(sighting, since), closing_copy).reason.status != :timely
 }
 
-// The harm: one write begins in time and ends late, and passes as timely since nobody was watching,
-// or could ask for writers. No provisional pass can have seen it at rest, as it was still going
-// then.
-pub proof fn a_write_that_ran_late_is_never_timely(
-  deadline: Moment,
-  began: Moment,
-  took_ms: u32,
-  history: History,
-  sighting: Sighting,
-  since: Moment,
-  closing_copy: StoredCopy?,
-  was_watched: Bool,
-) {
-  require not was_watched or sighting.activity == :unchecked
-  require began <= sighting.stamp.changed + 50ms, began + Duration.from_ms(took_ms) > deadline
-  require Int(took_ms) * 10_000 <= min(sighting.stamp.size, 1 << 31)  // It ran at 10 MB/s or more.
-  require not was_seen_at_rest(history, sighting.stamp)
-
-  claim judge(deadline, history, :file(sighting, since), closing_copy, was_watched).reason.status
-    != :timely
-}
-
-// The harm: bytes that were written late are sealed as timely. A writer that's already at a file may
-// leave no stamp and no report. So the bytes have to be from a copy that was made in time, or of a
-// version that had no writer in time, whatever is found at the close.
+// The harm: bytes that were written late are sealed as timely. A writer that's already at a file
+// may leave no stamp and no report. So the bytes have to be from a copy that was made in time, or
+// of a version that had no writer in time, whatever is found at the close.
 pub proof fn late_bytes_are_never_timely(
   deadline: Moment,
   history: History,
   finding: Finding,
   closing_copy: StoredCopy?,
-  was_watched: Bool,
 ) {
-  spec verdict = judge(deadline, history, finding, closing_copy, was_watched)
+  spec verdict = judge(deadline, history, finding, closing_copy)
   claim if verdict.reason.status == :timely {
     verdict.sealed is some(stored)
       and (last_copy(history) == stored or was_seen_at_rest(history, stored.stamp))
@@ -286,11 +246,10 @@ pub proof fn a_withdrawn_file_stays_out(
   deadline: Moment,
   finding: Finding,
   closing_copy: StoredCopy?,
-  was_watched: Bool,
 ) {
   require not (finding is :file(sighting, since)
     and sighting.stamp.changed < deadline
     and since <= deadline)
 
-  claim judge(deadline, :withdrawn, finding, closing_copy, was_watched).sealed is none
+  claim judge(deadline, :withdrawn, finding, closing_copy).sealed is none
 }

@@ -10,9 +10,10 @@ fn copied(changed: Moment) -> StoredCopy {
 
 fn seen_early() -> History { :seen(at_rest(long_before), copied(long_before)) }
 
-// Judges a file that was first found by the closing pass, and copied then.
+// Judges a file that was copied after the close, and seen at rest in time if its stamp allows that.
 fn newcomer(changed: Moment) -> Verdict {
-  judge(noon, :unseen, :file(at_rest(changed), long_before), copied(changed))
+  history: History = if changed < noon { :seen(at_rest(changed), none) } else { :unseen }
+  judge(noon, history, :file(at_rest(changed), long_before), copied(changed))
 }
 
 test "the edges of the deadline" {
@@ -51,26 +52,28 @@ test "a writer leaves a doubt, whichever side of the deadline it was seen on" {
   expected = Verdict { reason: :still_open, set_aside: copied(long_before) }
   expect judge(noon, :unseen, :file(open, long_before), copied(long_before)) == expected
   expect judge(noon, :seen(open, none), :file(at_rest(long_before), noon), copied(long_before))
-    == expected
+    == Verdict { ..expected, reason: :not_finished }
 }
 
-test "a large file needs more than its stamp to show that its last write had ended" {
-  stamp = Stamp { inode: 7, size: 400_000_000, changed: noon - 70ms }
-  (sighting, stored) =
-    (Sighting { stamp, activity: :at_rest }, StoredCopy { number: 1, stamp, sha256: "" })
-  found = Finding.file(sighting, long_before)
-  doubtful = Verdict { reason: :long_write, set_aside: stored }
+test "a version has to have been seen with no writer, or copied, however old it is" {
+  stamp = Stamp { ..version(long_before), size: each(3, 400_000_000) }
+  stored = StoredCopy { number: 1, stamp, sha256: "" }
+  found = Finding.file(Sighting { stamp, activity: :at_rest }, long_before)
+  doubtful = Verdict { reason: :not_finished, set_aside: stored }
   expect judge(noon, :unseen, found, stored) == doubtful
-  expect judge(noon, :seen(Sighting { stamp, activity: :unchecked }, none), found, stored)
-    == doubtful
-  unchecked = Finding.file(Sighting { stamp, activity: :unchecked }, long_before)
-  expect judge(noon, :unseen, unchecked, stored, was_watched: true) == doubtful
-  expect judge(noon + 39s, :unseen, found, stored) == doubtful
+  for activity in [Activity.unchecked, :just_changed] {
+    expect judge(noon, :seen(Sighting { stamp, activity }, none), found, stored) == doubtful
+  }
 
-  timely = Verdict { reason: :unchanged, sealed: stored }
-  expect judge(noon + 40s, :unseen, found, stored) == timely
-  expect judge(noon, :seen(sighting, none), found, stored) == timely
-  expect judge(noon, :unseen, found, stored, was_watched: true) == timely
+  expect judge(noon, :seen(at_rest(noon - 2h), copied(noon - 2h)), found, stored)
+    == Verdict { ..doubtful, sealed: copied(noon - 2h) }
+  expect judge(noon, :seen(Sighting { stamp, activity: :at_rest }, none), found, stored)
+    == Verdict { reason: :unchanged, sealed: stored }
+
+  unchecked = Sighting { stamp, activity: :unchecked }
+  expect judge(noon, :seen(unchecked, none), :file(unchecked, long_before), stored) == doubtful
+  expect judge(noon, :seen(unchecked, stored), :file(unchecked, long_before), none)
+    == Verdict { reason: :unchecked, sealed: stored }
 }
 
 test "a missing file is withdrawn only if it's known to have gone in time" {

@@ -153,36 +153,37 @@ test "bidders who act alike during the close fare alike" (
 // What may keep a write's end from being reported.
 type Mishap = nothing | stopped | suspended | no_watches | hard_link
 
-test "a large file that came just in time is timely only if its last write was watched"
-    with scenarios {
+test "a file is timely just if it was seen finished, whatever befalls the watch" with scenarios {
   scenarios.run(main.main, autostart: false, () => {
     mishap = each(Mishap.all)
+    was_seen = each(false, true)
     if mishap == :no_watches {
       scenarios.main_host().edit_disk(disk => disk.max_watches = 0)
     }
 
     var process = open_tender()
     large = "x".repeat(5_000_000)
-    wait_until(-300ms)
-    miss_the_last_passes()
+    wait_until(-700ms)
+    if not was_seen { miss_the_last_passes() }
     upload("acme/large", large)
     upload("acme/small", "ok")
-    match mishap {
-      :nothing | :no_watches => {}
-      :stopped => {
-        process.signal(:kill)
-        wait_until(1s)
-        process = start_command(command)
-      }
-      :suspended => scenarios.main_host().pause(1s)
-      :hard_link => act(top => file_details.make_hard_link_in(top, "acme/large", "elsewhere"))
+    if mishap == :hard_link {
+      act(top => file_details.make_hard_link_in(top, "acme/large", "elsewhere"))
+    }
+
+    wait_until(-200ms)
+    if mishap == :suspended { scenarios.main_host().pause(1s) }
+    if mishap == :stopped {
+      process.signal(:kill)
+      wait_until(1s)
+      process = start_command(command)
     }
 
     expect process.wait_for_exit(1m) == 0
     (mark, contents) = outcome("acme/large")
     expect (mark, contents?.size)
-      == if mishap == :nothing { ("timely", large.size) } else { ("unproven", none) }
-    expect outcome("acme/small") == ("timely", "ok")
+      == if was_seen { ("timely", large.size) } else { ("unproven", none) }
+    expect outcome("acme/small") == if was_seen { ("timely", "ok") } else { ("unproven", none) }
     expect process.stderr().contains("wasn't fully watched")
       == (mishap is not :nothing | :hard_link)
   })

@@ -145,7 +145,7 @@ def write_slowly(path, size, start):
 
 def one_long_write_spans_the_deadline(home):
     """It's stamped in time, and has ended when the pass comes to it. One run is awake at the
-    deadline, and the other only starts afterwards."""
+    deadline, and the other is only taken up again afterwards."""
     inbox = f"{home}/inbox"
     add_slow_bidder(inbox)
     for bidder in ["first", "last"]:
@@ -154,10 +154,13 @@ def one_long_write_spans_the_deadline(home):
     bytes_per_second = 20_000_000 / (write_slowly(f"{home}/trial", 20_000_000, began) - began)
     size = int(bytes_per_second * 0.2)
 
-    deadline = time.time() + 2
+    deadline = time.time() + 3
     awake = freeze(inbox, f"{home}/awake", deadline, "--interval", "1h")
+    asleep = freeze(inbox, f"{home}/asleep", deadline)
     paths = [f"{inbox}/{bidder}/large" for bidder in ["first", "last"]]
     wait_until(deadline - 0.5)
+    asleep.kill()
+    asleep.wait()
     with concurrent.futures.ThreadPoolExecutor() as pool:
         uploads = pool.map(lambda path: write_slowly(path, size, deadline - 0.07), paths)
         suspend_in_closing_pass(awake, deadline)
@@ -178,7 +181,7 @@ def a_flood_of_changes_spoils_only_the_watch(home):
     add_slow_bidder(inbox)
     for bidder in ["first", "last"]:
         write(f"{inbox}/{bidder}/price", b"100")
-    deadline = time.time() + 2
+    deadline = time.time() + 3
     process = freeze(inbox, vault, deadline, stderr=subprocess.PIPE)
     suspend_in_closing_pass(process, deadline)
     for number in range(int(read("/proc/sys/fs/inotify/max_queued_events"))):

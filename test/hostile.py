@@ -7,7 +7,6 @@ from tenders import freeze, outcome, read, wait_until, write
 def tricks_after_the_deadline():
     write("tricks/acme/honest", b"100")
     write("tricks/acme/mapped", b"100")
-    write("tricks/acme/touched", b"100")
     write("tricks/bolt/annex/old", b"100")
     write(b"tricks/bolt/\xff\ntimely", b"100")
     os.symlink("../acme/honest", "tricks/bolt/link")
@@ -19,7 +18,12 @@ def tricks_after_the_deadline():
         mapping = mmap.mmap(file.fileno(), 3)
     mapping[:] = b"101"
 
-    deadline = time.time() + 1.5
+    deadline = time.time() + 3
+    process = freeze("tricks", "vault1", deadline)
+    wait_until(deadline - 0.5)
+    process.kill()
+    process.wait()
+    write("tricks/acme/touched", b"100")
     wait_until(deadline + 0.1)
     mapping[:] = b"099"
     # If another program synced the disk meanwhile, the page was clean again, and that was stamped.
@@ -46,10 +50,9 @@ def writers_race_the_deadline():
         write(f"race/{bidder}/price", b"0")
     time.sleep(0.2)
     deadline = round(time.time() + 4, 3)
-    stops = {bidder: deadline - 0.2 + 0.01 * number for number, bidder in enumerate(bidders)}
-    # With one provisional pass, no writer is seen before the deadline, so the outcome is exact.
+    stops = {bidder: deadline - 0.8 + 0.025 * number for number, bidder in enumerate(bidders)}
     process = freeze("race", "vault2", deadline, "--interval", "1h")
-    wait_until(deadline - 0.5)
+    wait_until(deadline - 1.1)
     writes = {bidder: [(0.0, 0.0)] for bidder in bidders}
     while time.time() < max(stops.values()):
         for bidder in bidders:
@@ -64,7 +67,9 @@ def writers_race_the_deadline():
         last_in_time = max(began for began, ended in writes[bidder] if ended < deadline)
         if mark == "timely":
             assert float(sealed) >= last_in_time, bidder
-        if writes[bidder][-1][1] < deadline - 0.05:
+        elif writes[bidder][-1][1] < deadline:
+            assert float(read(f"vault2/sealed/{bidder}/set-aside/price")) == last_in_time, bidder
+        if writes[bidder][-1][1] <= deadline - 0.5:
             assert mark == "timely", bidder
 
 
@@ -94,7 +99,7 @@ def endless_nesting_spoils_only_itself():
         os.close(above)
     write("deep/acme/" + "d/" * 900 + "price", b"101")
     time.sleep(0.2)
-    assert freeze("deep", "vault3", time.time()).wait() == 0
+    assert freeze("deep", "vault3", time.time() + 3).wait() == 0
     assert outcome("vault3", "acme", "d/" * 900 + "price") == ("timely", b"101")
     assert b"\nunproven \"d/d/" in read("vault3/sealed/acme/receipt.txt")
     assert outcome("vault3", "bolt", "price") == ("timely", b"200")

@@ -1,6 +1,6 @@
 #!/usr/bin/env python3
-# Seals 500 bids of 40 files each. The deadline comes while they're still being copied, on most
-# machines, and everyone has to come out timely whichever side of it they were copied on.
+# Seals 500 bids of 40 files each. It's started with just the margin that so many files need, and
+# everyone has to come out timely whichever side of the deadline they were copied on.
 import datetime, os, subprocess, time
 
 bidders = [f"bidder{number}" for number in range(500)]
@@ -12,7 +12,7 @@ for bidder in bidders:
             file.write(f"{bidder} {number}\n" * (number * 20))
 
 time.sleep(1.1)
-deadline = datetime.datetime.fromtimestamp(time.time() + 0.5, datetime.timezone.utc).isoformat()
+deadline = datetime.datetime.fromtimestamp(time.time() + 2, datetime.timezone.utc).isoformat()
 try:
     command = [os.environ["PROGRAM"], "inbox", "vault", "--deadline", deadline]
     output = subprocess.run(command, check=True, stdout=subprocess.PIPE, text=True).stdout

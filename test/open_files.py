@@ -28,15 +28,17 @@ try:
     write("inbox/bolt/price", b"200")
     nest("inbox/acme", 1100)
     time.sleep(0.2)
-    check("vault", seal("inbox", "vault", time.time(), 1024))
+    check("vault", seal("inbox", "vault", time.time() + 3, 1024))
 
     # Each depth around a small limit.
     for depth in range(40, 70):
         write(f"inbox{depth}/bolt/price", b"200")
         nest(f"inbox{depth}/acme", depth)
     time.sleep(0.2)
-    for depth in range(40, 70):
-        check(f"vault{depth}", seal(f"inbox{depth}", f"vault{depth}", time.time(), 64))
+    deadline = time.time() + 3
+    runs = {depth: seal(f"inbox{depth}", f"vault{depth}", deadline, 64) for depth in range(40, 70)}
+    for depth, process in runs.items():
+        check(f"vault{depth}", process)
 
     # The draft that a killed run leaves has to be cleared away under that limit too.
     process = seal("inbox69", "vault0", time.time() + 2, 64)
