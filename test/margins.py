@@ -72,6 +72,14 @@ def a_thousand_files(home):
         upload_in_the_last_second(home, "--interval", "1h")
 
 
+def a_rival_too_large_to_look_through(home):
+    """A pass can't get through its links in the last half second."""
+    os.makedirs(f"{home}/inbox/more")
+    for number in range(200_000):
+        os.symlink("nowhere", f"{home}/inbox/more/{number:0100}")
+    upload_in_the_last_second(home)
+
+
 def a_hundred_thousand_files(home):
     """The first bidder and the last also close a file each every 50 ms, up to the deadline."""
     inbox, vault = f"{home}/inbox", f"{home}/vault"
@@ -105,6 +113,7 @@ def a_hundred_thousand_files(home):
 
 try:
     stage(a_thousand_files)
+    stage(a_rival_too_large_to_look_through)
     stage(a_hundred_thousand_files)
 finally:
     subprocess.run(["chmod", "-R", "u+rwx", "."], check=True)
