@@ -135,3 +135,26 @@ test "a pass gives up when its time is over" {
   _ = fill(["acme/a"])
   expect look(Clock.now()) fails OutOfTime {}
 }
+
+// The fake disk takes 2 ms to list a folder, so no pass here gets through the rival's.
+test "a rival can't keep a pass from smaller bidders, whatever its name or shape" {
+  rival = each("able", "more", "zulu")
+  width = each(50, 2500)
+  folders = List.filled_by(2500, at => "{rival}/{at % width}/{at}/file")
+  _ = fill(folders + ["acme/plans/price", "zinc/plans/price"])
+  pass = look(Clock.now() + 3s)
+  for bidder in ["acme", "zinc"] {
+    expect pass.find("{bidder}/plans/price") is :file(Sighting { activity: :at_rest, .. }, _)
+  }
+
+  // What it didn't come to isn't taken to have been withdrawn.
+  expect folders.all(path => pass.find(path) is :file(_, _) | :hidden)
+}
+
+test "a pass that runs out of time treats bidders of one size alike" {
+  _ = fill(["acme/plans/price", "bolt/plans/price", "zinc/plans/price"])
+  give_up_at = Clock.now() + 1ms * each(0..20)
+  pass = look(give_up_at) catch OutOfTime(_) { return }
+  expect pass.ended < give_up_at
+  expect (pass.find("acme/plans/price") is :hidden) == (pass.find("zinc/plans/price") is :hidden)
+}
