@@ -14,6 +14,9 @@ import ./warnings { Warnings }
 // Linux's own limit on a path. Without it, one bidder's endless nesting would hold up everyone.
 pub const max_path_bytes = 4095
 
+// How many entries of each bidder's a provisional pass looks at in its first round.
+const first_share = 1000
+
 pub data OutOfTime {}
 
 pub fn check_time(give_up_at: Moment?) {
@@ -22,19 +25,34 @@ pub fn check_time(give_up_at: Moment?) {
 
 type Scope = everything | affected(Changes, folders_above: Set<Text>)
 
+// A folder that has been found, and has yet to be entered.
+data Subfolder { path: Text, listed: Metadata, since: Moment }
+
+// How far a provisional pass has got with one bidder. `used` is of its share.
+data Progress { to_do: List<Subfolder>, used: Int = 0 }
+
 type Walk {
   started: Moment,
   give_up_at: Moment? = none,
   scope: Scope = :everything,
   entries: Map<Text, Entry> = Map(),
+  put_off: List<Subfolder> = [],
 }
+
+fn Walk.is_provisional(self) -> Bool { @give_up_at is not none }
 
 fn Walk.finish(take self) -> Pass {
-  Pass { started: @started, ended: Clock.now(), entries: take @entries }
+  ended = Clock.now()
+  if @give_up_at is some(limit) and ended >= limit { fail OutOfTime {} }
+  Pass { started: @started, ended, entries: take @entries }
 }
 
-// `known` returns the activity of a version that has been copied, and so needn't be checked again.
-// Fails with OutOfTime if it's still going at `give_up_at`.
+// `known` returns the activity of a version that needn't be checked for writers again.
+//
+// A pass with a `give_up_at` is provisional. It goes in rounds, and each doubles the share of
+// entries that every bidder may have had. If time runs out, the last round counts for nobody, and
+// what it would have found is hidden. So a rival's size can't keep a smaller bid from being seen,
+// and names play no part. It only fails with OutOfTime if it couldn't list the bidders.
 pub fn make_pass(
   inbox: io.Folder,
   give_up_at: Moment?,
@@ -43,8 +61,28 @@ pub fn make_pass(
 ) -> Pass {
   var walk = Walk { started: Clock.now(), give_up_at }
   walk.visit(inbox, "", Moment.epoch(), edit warnings, known)
-  if give_up_at is not none { walk.ask_again(inbox, edit warnings) }
-  walk.finish()
+  var bids = walk.put_off.map(folder => Progress { to_do: [folder] })
+  var pass = walk.finish(), share = first_share
+  while not bids.is_empty() {
+    var round = Walk { started: pass.started, give_up_at }
+    found = {
+      for edit bid in bids {
+        round.take_turn(inbox, edit bid, share, edit warnings, known)
+      }
+
+      round.ask_again(inbox, edit warnings)
+      round.finish()
+    } catch OutOfTime(_) {
+      break
+    }
+
+    pass.ended = found.ended
+    for path, entry in found.entries { pass.entries[path] = entry }
+    bids.retain(bid => not bid.to_do.is_empty())
+    share *= 2
+  }
+
+  pass
 }
 
 // Looks again at just what the changes affect.
@@ -63,7 +101,47 @@ fn Scope.has(self, folder: Str, name: Str) -> Bool {
   folders_above.has(path) or changes.affect(path)
 }
 
-// Records a folder and all that's below it. An io.Error means that this folder can't be listed.
+// Enters a bidder's folders until the next would take it past its share. Listing one can't be cut
+// short, so its entries are guessed from its size. Those at a long path cost more, and count as
+// more.
+fn Walk.take_turn(
+  edit self,
+  inbox: io.Folder,
+  edit bid: Progress,
+  share: Int,
+  edit warnings: Warnings,
+  known: fn(Str, Stamp) -> Activity?,
+) {
+  while bid.to_do.last() is some(last) and last.listed.size / 32 <= share - bid.used {
+    check_time(@give_up_at)
+    next = bid.to_do.remove(bid.to_do.size - 1)
+    before = @entries.size
+    @enter(inbox, next.path, next, edit warnings, known)
+    bid.used += (@entries.size - before + 1) * (1 + next.path.size / 256)
+    bid.to_do.append(replace(edit @put_off, []))
+  }
+}
+
+// `name` leads from `above` to the subfolder.
+fn Walk.enter(
+  edit self,
+  above: io.Folder,
+  name: Str,
+  subfolder: Subfolder,
+  edit warnings: Warnings,
+  known: fn(Str, Stamp) -> Activity?,
+) fails OutOfTime {
+  Subfolder { path, listed, since } = subfolder
+  try_twice(() => {
+    @visit(open_same(above, name, listed), path, since, edit warnings, known)
+  }) catch io.Error(e) {
+    warnings.give("{e}")
+    @entries[path] = :folder(since, none)
+  }
+}
+
+// Records a folder and all that's below it, though a provisional pass puts off the subfolders. An
+// io.Error means that this folder can't be listed.
 fn Walk.visit(
   edit self,
   folder: io.Folder,
@@ -88,11 +166,12 @@ fn Walk.visit(
       warnings.give("{folder.name_of(name)} is on another file system, and won't be read")
       @entries[below] = :unknown
     } else if metadata.kind == :folder {
-      try_twice(() => {
-        @visit(open_same(folder, name, metadata), below, below_since, edit warnings, known)
-      }) catch io.Error(e) {
-        warnings.give("{e}")
+      subfolder = Subfolder { path: below, listed: metadata, since: below_since }
+      if @is_provisional() {
         @entries[below] = :folder(below_since, none)
+        @put_off.push(subfolder)
+      } else {
+        @enter(folder, name, subfolder, edit warnings, known)
       }
     } else if is_own_file(metadata, own) {
       activity = known(below, stamp) else @activity(folder, name, stamp, edit warnings)
@@ -127,17 +206,17 @@ fn Walk.list(
   listing
 }
 
-// Checks once more for the writers that the walk found. So everybody has until its end to close a
+// Checks once more for the writers that a round found. So everybody has until its end to close a
 // file, and not just those whom it came to last.
 fn Walk.ask_again(edit self, inbox: io.Folder, edit warnings: Warnings) {
   open = @entries.filter_map((path, entry) => {
     :file(Sighting { stamp, activity: :being_written }, since) = entry else return none
-    if passes.is_in_a_bid(path) { (copy path, stamp, since) } else { none }
+    (copy path, stamp, since)
   })
 
   for (path, stamp, since) in open.sorted_by(((_, stamp, _)) => (stamp.changed, stamp.inode)) {
     check_time(@give_up_at)
-    (above, some(name)) = path.cut_last('/') else panic("the path is in a bid")
+    (above, some(name)) = path.cut_last('/') else panic("a round only enters bidders' folders")
 
     // Both calls go through one open folder, so moving it can't put another file in this one's
     // place.
@@ -168,8 +247,7 @@ fn Walk.activity(
   warnings.give("can't tell which files are still being written: run as root, or as their owner")
 
   // A provisional copy that's made in the middle of one long write would be part old and part new.
-  is_provisional = @give_up_at is not none
-  if is_provisional and stamp.finished() > @started { :just_changed } else { :unchecked }
+  if @is_provisional() and stamp.finished() > @started { :just_changed } else { :unchecked }
 }
 
 // There's only one closing pass, so a passing fault of the disk's mustn't spoil it for a bidder.

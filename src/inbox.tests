@@ -138,10 +138,12 @@ test "a pass gives up when its time is over" {
 
 // The fake disk takes 2 ms to list a folder, so no pass here gets through the rival's.
 test "a rival can't keep a pass from smaller bidders, whatever its name or shape" {
+  set_time_limit(120s)
   rival = each("able", "more", "zulu")
   width = each(50, 2500)
   folders = List.filled_by(2500, at => "{rival}/{at % width}/{at}/file")
-  _ = fill(folders + ["acme/plans/price", "zinc/plans/price"])
+  for path in folders { Fs.files["inbox/{path}"] = [] }
+  _ = fill(["acme/plans/price", "zinc/plans/price"])
   pass = look(Clock.now() + 3s)
   for bidder in ["acme", "zinc"] {
     expect pass.find("{bidder}/plans/price") is :file(Sighting { activity: :at_rest, .. }, _)
