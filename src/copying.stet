@@ -2,15 +2,17 @@
 import codec
 import file_details
 import io
-import sha256 { Sha256 }
 import tasks
 import ./inbox
 import ./ledger { Wanted }
 import ./stamps { Stamp }
-import ./vault { Vault }
+import ./vault { Draft, Vault }
 import ./verdicts { StoredCopy }
 
 const chunk_bytes = 1 << 20
+
+// A long provisional copy is synced this often. One sync at its end would hold up the other files.
+const sync_every_bytes = 32 * chunk_bytes
 
 // Copies leave this much of the disk free, so that the ledger and the receipts still fit.
 const reserved_bytes = 64 << 20
@@ -24,30 +26,40 @@ pub fn SourceFailed.is_final(self) -> Bool {
 }
 
 // Nothing is added to the ledger if this fails. `lease_wait` is how long to wait for a process that
-// holds a lease on the file.
+// holds a lease on the file. If `should_pause` says so, it leaves a draft for the next call.
 pub fn copy_version(
   edit store: Vault,
   top: io.Folder,
   wanted: Wanted,
   give_up_at: Moment?,
-  lease_wait: Duration = 0s,
+  lease_wait: Duration,
+  should_pause: fn() -> Bool,
 ) {
-  claim before Vault.add_copy(_, _, _) { write_copy returned _ }
+  claim before Vault.add_copy(_, _, _) { write_copy returned true }
 
   source = open_version(top, wanted, lease_wait) catch cause { fail SourceFailed { cause } }
+  begun = store.take_draft(wanted)
   if Disk.free_space(store.folder.handle) is :ok(free)
-      and free - reserved_bytes < wanted.stamp.size {
+      and free - reserved_bytes < wanted.stamp.size - (begun?.copied else 0) {
     fail store.folder.error("", :full)
   }
 
-  (number, target) = store.create_copy()
-  digest = write_copy(source, wanted.stamp, target, give_up_at) catch e {
+  var draft = begun else store.create_copy(wanted.stamp)
+  number = draft.number
+  {
+    if not write_copy(source, edit draft, give_up_at, should_pause) {
+      store.drafts[wanted.path] = draft
+      return
+    }
+
+    sha256 = codec.hex(draft.hash.digest())
+    (take draft.file).close()
+    store.add_copy(wanted.path, StoredCopy { number, stamp: wanted.stamp, sha256 })
+  } catch e {
     // The next save removes what's left when time is up, since that can take a while.
     if e is not inbox.OutOfTime(_) { store.folder.remove(vault.copy_path(number), durable: false) }
     fail e
   }
-
-  store.add_copy(wanted.path, StoredCopy { number, stamp: wanted.stamp, sha256: digest })
 }
 
 fn open_version(top: io.Folder, wanted: Wanted, lease_wait: Duration) -> io.File {
@@ -60,23 +72,43 @@ fn open_version(top: io.Folder, wanted: Wanted, lease_wait: Duration) -> io.File
   source
 }
 
-// Returns the SHA-256 of what it wrote.
-fn write_copy(source: io.File, stamp: Stamp, take target: io.File, give_up_at: Moment?) -> Text {
-  var hash = Sha256.new(), buffer = List.filled(min(stamp.size, chunk_bytes), u8(0)), at = 0
-  while at < stamp.size {
-    edit chunk = buffer[..min(stamp.size - at, buffer.size)]
-    read_chunk(source, stamp, at, edit chunk) catch cause { fail SourceFailed { cause } }
+// Returns false if it paused before the end. It always copies one chunk first.
+fn write_copy(
+  source: io.File,
+  edit draft: Draft,
+  give_up_at: Moment?,
+  should_pause: fn() -> Bool,
+) -> Bool {
+  size = draft.stamp.size
+  var buffer = List.filled(min(size, chunk_bytes), u8(0))
+  while draft.copied < size {
+    edit chunk = buffer[..min(size - draft.copied, buffer.size)]
+    read_chunk(source, draft.stamp, draft.copied, edit chunk) catch cause {
+      fail SourceFailed { cause }
+    }
 
-    // This comes after the read, so that a provisional copy can't have bytes from after the
-    // deadline.
+    // This comes after the read, so that a provisional copy has no bytes from after the deadline.
     inbox.check_time(give_up_at)
-    hash.add(chunk)
-    target.write_at(at, chunk)
-    at += chunk.size
+    draft.hash.add(chunk)
+    draft.file.write_at(draft.copied, chunk)
+    draft.copied += chunk.size
+    if give_up_at is some(limit) and draft.copied % sync_every_bytes == 0 {
+      sync_by(draft.file, limit)
+    }
+
+    if draft.copied < size and should_pause() { return false }
   }
 
-  target.close()
-  codec.hex(hash.digest())
+  true
+}
+
+fn sync_by(file: io.File, limit: Moment) {
+  tasks.limit_waits(limit - Clock.now(), () => {
+    file.sync() catch e {
+      if tasks.is_canceled() { fail inbox.OutOfTime {} }
+      fail e
+    }
+  })
 }
 
 // The kernel stamps a write before it changes any bytes, so a stamp that's the same after a read

@@ -17,7 +17,7 @@ fn ready(contents: [u8]) -> (Vault, io.Folder) {
 
 fn copy_next(edit store: Vault, top: io.Folder, give_up_at: Moment? = none) {
   [wanted] = store.ledger.wanted() else panic("one file is wanted")
-  copy_version(edit store, top, wanted, give_up_at)
+  copy_version(edit store, top, wanted, give_up_at, 0s, () => false)
 }
 
 test "a copy has the file's bytes" {
@@ -26,6 +26,21 @@ test "a copy has the file's bytes" {
   copy_next(edit store, top)
   expect io.read("vault/copies/0") == contents
   expect store.ledger.wanted().is_empty()
+}
+
+test "a copy that pauses after each chunk carries on, and survives the saves in between" {
+  contents = List.filled_by(3 * chunk_bytes + each(0, 1), at => u8(at % 251))
+  var (store, top) = ready(contents)
+  var turns = 0
+  while store.ledger.wanted() is [wanted] {
+    store.save()
+    copy_version(edit store, top, wanted, none, 0s, () => true)
+    turns += 1
+  }
+
+  expect turns == contents.size.ceil_div(chunk_bytes)
+  expect io.list_names("vault/copies") == ["0"]
+  expect io.read("vault/copies/0") == contents
 }
 
 test "a file that's rewritten and backdated isn't taken for the version that was seen" {
@@ -37,10 +52,8 @@ test "a file that's rewritten and backdated isn't taken for the version that was
   expect copy_next(edit store, top) fails SourceFailed { cause: io.Error { reason: :changed, .. } }
 
   // The same holds if it was already open.
-  expect write_copy(source, Stamp.of(seen), io.create_new("out", none), none) fails SourceFailed {
-    ..,
-  }
-
+  var draft = store.create_copy(Stamp.of(seen))
+  expect write_copy(source, edit draft, none, () => false) fails SourceFailed { .. }
   expect store.ledger.copy_numbers().is_empty()
 }
 

@@ -166,8 +166,15 @@ fn Run.provisional_round(edit self, last_call: Moment) {
   turn_ends = ended + (ended - started)
   for wanted in queue {
     inbox.check_time(last_call)
-    if Clock.now() >= turn_ends and not Reports.is_empty() { break }
-    copying.copy_version(edit @store, @top, wanted, last_call) catch e {
+    if is_turn_over(turn_ends) { break }
+    copying.copy_version(
+      edit @store,
+      @top,
+      wanted,
+      last_call,
+      0s,
+      () => is_turn_over(turn_ends),
+    ) catch e {
       match e {
         OutOfTime(_) => fail OutOfTime {}
         SourceFailed(failure) => @warn_unless_changed(failure)
@@ -178,6 +185,9 @@ fn Run.provisional_round(edit self, last_call: Moment) {
 
   @checkpoint(last_call)
 }
+
+// A new report may bring smaller files, or a withdrawal, so even a copy that's under way gives way.
+fn is_turn_over(turn_ends: Moment) -> Bool { Clock.now() >= turn_ends and not Reports.is_empty() }
 
 // A slow disk mustn't delay the closing pass, so this stops waiting for it at `last_call`.
 fn Run.checkpoint(edit self, last_call: Moment) {
@@ -218,7 +228,7 @@ fn Run.copy_wanted(edit self, leases_until: Moment) -> Int {
   var left = 0
   for wanted in @store.ledger.wanted() {
     lease_wait = max(leases_until - Clock.now(), 0s)
-    copying.copy_version(edit @store, @top, wanted, none, lease_wait) catch e {
+    copying.copy_version(edit @store, @top, wanted, none, lease_wait, () => false) catch e {
       match e {
         OutOfTime(_) => panic("closing copies have no time limit")
         SourceFailed(failure) if failure.is_final() => @warn_unless_changed(failure)

@@ -8,7 +8,8 @@ import file_details
 import file_trees
 import io
 import sha256 { Sha256 }
-import ./ledger { Ledger }
+import ./ledger { Ledger, Wanted }
+import ./stamps { Stamp }
 import ./verdicts { StoredCopy }
 
 const ledger_name = "ledger"
@@ -34,8 +35,18 @@ fn decode(contents: [u8]) -> Saved? {
   bytes.try_decode<Saved>(body)
 }
 
+// A copy that has been begun. `hash` is of the `copied` bytes that `file` has so far.
+pub data Draft {
+  number: Size,
+  stamp: Stamp,
+  file: io.File,
+  hash: Sha256 = Sha256.new(),
+  copied: Int = 0,
+}
+
 pub type Vault {
   pub ledger: Ledger,
+  pub drafts: Map<Text, Draft> = Map(),  // The copies that have given way to other work, by path.
   pub readonly folder: io.Folder,
   path: Path,
   inbox: InboxId,
@@ -118,10 +129,16 @@ pub fn is_intact(top: io.Folder, stored: StoredCopy) -> Bool {
 pub fn copy_path(number: Size) -> Text { "{copies_name}/{number}" }
 
 // Creates the file for a new copy, which is read-only from the start.
-pub fn Vault.create_copy(edit self) -> (Size, io.File) {
+pub fn Vault.create_copy(edit self, stamp: Stamp) -> Draft {
   number = @next_number
   @next_number += 1
-  (number, @folder.create_new(copy_path(number), none, mode: 0o400))
+  Draft { number, stamp, file: @folder.create_new(copy_path(number), none, mode: 0o400) }
+}
+
+// Returns the draft of this version, if there is one.
+pub fn Vault.take_draft(edit self, wanted: Wanted) -> Draft? {
+  draft = try @drafts.swap_remove(wanted.path)
+  if draft.stamp == wanted.stamp { draft } else { none }
 }
 
 pub fn Vault.add_copy(edit self, path: Str, stored: StoredCopy) {
@@ -139,8 +156,8 @@ pub fn Vault.sync_copies(edit self) {
   @unsynced.clear()
 }
 
-// Saves the ledger if it has changed, and then removes the copies that it no longer names. The
-// removals stop at `give_up_at`, and the next save takes them up.
+// Saves the ledger if it has changed, and then removes the copies and drafts that it has no more
+// use for. The removals stop at `give_up_at`, and the next save takes them up.
 pub fn Vault.save(edit self, give_up_at: Moment? = none) {
   require @unsynced.is_empty()
 
@@ -150,7 +167,13 @@ pub fn Vault.save(edit self, give_up_at: Moment? = none) {
   io.save_private("{@path}/ledger", contents)
   @last_saved = contents
 
-  needed = @ledger.copy_numbers()
+  if not @drafts.is_empty() {
+    wanted = @ledger.wanted()
+    @drafts.retain((path, draft) => wanted.has(Wanted { path, stamp: draft.stamp }))
+  }
+
+  var needed = @ledger.copy_numbers()
+  for _, draft in @drafts { needed.add(draft.number) }
   for number in @stored_numbers() {
     if give_up_at is some(limit) and Clock.now() >= limit { return }
     if not needed.has(number) { @folder.remove(copy_path(number), durable: false) }

@@ -1,6 +1,5 @@
 import system { FakeDisk }
 import ./passes { Entry, Pass }
-import ./stamps { Stamp }
 import ./verdicts { Sighting }
 
 with Fs, Disk, FileInfo, FileControl = FakeDisk.new()
@@ -29,9 +28,9 @@ fn see(edit vault: Vault, has_bid: Bool) {
 
 fn store_bid(edit vault: Vault) {
   see(edit vault, true)
-  (number, file) = vault.create_copy()
-  file.add("99")
-  vault.add_copy("acme/bid", StoredCopy { number, stamp, sha256: "" })
+  draft = vault.create_copy(stamp)
+  draft.file.add("99")
+  vault.add_copy("acme/bid", StoredCopy { number: draft.number, stamp, sha256: "" })
   vault.sync_copies()
   vault.save()
 }
@@ -39,7 +38,7 @@ fn store_bid(edit vault: Vault) {
 test "a saved copy survives a power cut, and one that wasn't saved is cleared away" {
   var first = open_at("vault")
   store_bid(edit first)
-  _ = first.create_copy()
+  _ = first.create_copy(stamp)
   _ = take first
   Disk.restart(each(0..10))
 
