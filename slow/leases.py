@@ -1,17 +1,20 @@
 #!/usr/bin/env python3
 # Bidders hold write leases at the close. This takes over a minute, so the gate leaves it out. Run
 # it in an empty folder, with the built program's path in PROGRAM.
-import concurrent.futures, fcntl, os, shutil, signal, subprocess, sys, time
+import concurrent.futures, contextlib, fcntl, os, signal, subprocess, sys, time
 
 sys.path.insert(0, os.path.join(os.path.dirname(os.path.abspath(__file__)), "../test"))
-from tenders import freeze, outcome, read, write
+from tenders import freeze, outcome, read, wait_until, write
 
 
 def lease(path):
     write(path, b"100")
     file = open(path, "r+b")
-    fcntl.fcntl(file, fcntl.F_SETLEASE, fcntl.F_WRLCK)
-    return file
+    while True:
+        # It's refused while a pass has the file open.
+        with contextlib.suppress(BlockingIOError):
+            fcntl.fcntl(file, fcntl.F_SETLEASE, fcntl.F_WRLCK)
+            return file
 
 
 def renew(file):
@@ -26,24 +29,25 @@ def renew(file):
 def tender(home, renewed_count, hung_count):
     """Acme keeps renewing its leases. Bolt's holder has hung, and its files are behind Acme's."""
     inbox, vault = f"{home}/inbox", f"{home}/vault"
-    renewed = [lease(f"{inbox}/acme/{number}") for number in range(renewed_count)]
-    hung = [lease(f"{inbox}/bolt/{number}") for number in range(hung_count)]
+    for number in range(renewed_count):
+        write(f"{inbox}/acme/{number}", b"99")
     write(f"{inbox}/cork/price", b"3000")
     time.sleep(0.2)
-    deadline = time.time()
+    deadline = time.time() + 4
     process = freeze(inbox, vault, deadline)
+    wait_until(deadline - 2)
+    renewed = [lease(f"{inbox}/acme/{number}") for number in range(renewed_count)]
+    hung = [lease(f"{inbox}/bolt/{number}") for number in range(hung_count)]
     while process.poll() is None and time.time() < deadline + 80:
         time.sleep(2)
         for file in renewed:
             renew(file)
     process.kill()
-    assert process.wait() >= 0, f"{home} was still waiting"
+    assert process.wait() == 0, home
 
-    # Everybody else's files have been copied by now, so they survive the loss of the originals.
-    for bidder in os.listdir(inbox):
-        shutil.rmtree(f"{inbox}/{bidder}")
-    assert freeze(inbox, vault, deadline).wait() == 0
     assert outcome(vault, "cork", "price") == ("timely", b"3000")
+    for number in range(len(renewed)):
+        assert outcome(vault, "acme", f"{number}") == ("unproven", b"99")
     for number in range(len(hung)):
         assert read(f"{vault}/sealed/bolt/set-aside/{number}") == b"100"
 

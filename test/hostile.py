@@ -89,6 +89,17 @@ def a_lease_holds_up_nobody_else():
     assert outcome("vault4", "bolt", "price") == ("timely", b"2000")
 
 
+def a_vast_file_spoils_only_itself():
+    for path in ["acme/price", "bolt/price", "bolt/vast"]:
+        write(f"sparse/{path}", b"100")
+    os.truncate("sparse/bolt/vast", 10**12)
+    assert freeze("sparse", "vault5", time.time() + 2).wait() == 0
+    assert outcome("vault5", "acme", "price") == ("timely", b"100")
+    assert outcome("vault5", "bolt", "price") == ("timely", b"100")
+    assert outcome("vault5", "bolt", "vast") == ("unproven", None)
+    assert b" 10000000000 bytes" in read("vault5/sealed/bolt/receipt.txt")
+
+
 def endless_nesting_spoils_only_itself():
     write("deep/acme/price", b"100")
     write("deep/bolt/price", b"200")
@@ -109,6 +120,7 @@ try:
     tricks_after_the_deadline()
     writers_race_the_deadline()
     a_lease_holds_up_nobody_else()
+    a_vast_file_spoils_only_itself()
     endless_nesting_spoils_only_itself()
 finally:
     subprocess.run("chmod -R u+rwx . && rm -rf deep vault3", shell=True, check=True)
