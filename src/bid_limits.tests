@@ -1,6 +1,6 @@
 import server/scenarios { read_file, run_command, start_command }
 import ./main
-import ./tender { command, outcome, upload, wait_until }
+import ./tender { act, command, outcome, upload, wait_until }
 
 fn with_tool(scene: fn()) { scenarios.run(main.main, autostart: false, scene) }
 
@@ -85,6 +85,8 @@ test "a file is over the limit just if it is with its own bidder's smaller ones"
 ) with scenarios {
   set_time_limit(120s)
   with_tool(() => {
+    // A folder that came late would change the inbox, which casts doubt on others that changed.
+    act(top => for bidder in ["acme", "bolt"] { top.make_folders(bidder) })
     upload("cork/price", "1")
     for arrival in Arrival.all {
       if arrival == :late { wait_until(1s) }

@@ -10,7 +10,7 @@ fn ready(contents: [u8]) -> (Vault, io.Folder) {
   top.make_folders("acme")
   top.save("acme/bid", contents)
   _ = tasks.sleep(5s)
-  var store = vault.open("vault", "inbox", top, Clock.now() + 1h), notices = Warnings.new()
+  var store = vault.open("vault", "inbox", top, Clock.now() + 1h, 1 << 30), notices = Warnings.new()
   store.ledger.add_pass(inbox.make_pass(top, none, edit notices, (_, _) => none))
   (store, top)
 }

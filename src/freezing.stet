@@ -6,6 +6,7 @@ import error
 import file_details
 import io
 import tasks
+import ./bid_limits { MaxBid }
 import ./copying { SourceFailed }
 import ./file_systems
 import ./inbox { OutOfTime }
@@ -25,12 +26,13 @@ pub fn freeze(
   vault_path: Path,
   deadline: Moment,
   interval: Duration,
+  max_bid: MaxBid,
 ) -> List<Receipt> {
   top = io.Folder.open_to_read(inbox_path)
   with Thread = cores.Crew<Duty>.new(1), Reports = Tray.new() {
     cores.with_threads(
       Thread,
-      () => close_and_seal(top, inbox_path, vault_path, deadline, interval),
+      () => close_and_seal(top, inbox_path, vault_path, deadline, interval, max_bid),
       duty => lookout.make_passes(top, duty),
     )
   }
@@ -42,10 +44,11 @@ fn close_and_seal(
   vault_path: Path,
   deadline: Moment,
   interval: Duration,
+  max_bid: MaxBid,
 ) -> List<Receipt> {
   var notices = Warnings.new()
   file_systems.check(top, edit notices)
-  store = vault.open(vault_path, inbox_path, top, deadline)
+  store = vault.open(vault_path, inbox_path, top, deadline, max_bid)
   is_sealed = sealing.is_sealed(store.folder)
   if not is_sealed { store.check_none_lost() }
 

@@ -1,5 +1,6 @@
 // All the evidence about one tender: what the passes saw, and which versions have been copied.
 import bytes { Bytes }
+import ./bid_limits { FileSize, MaxBid }
 import ./passes { Pass }
 import ./rechecks { Recheck }
 import ./stamps { Stamp }
@@ -12,6 +13,7 @@ pub type Ledger {
   closing: Pass? = none,
   closing_copies: Map<Text, StoredCopy> = Map(),
   recheck: Recheck? = none,
+  pub readonly max_bid: MaxBid? = none,  // A new ledger has none yet, and nor has an older vault's.
 }
   claim every _, history in @histories {
     if history is :seen(_, some(stored)) { stored.stamp.changed < @deadline }
@@ -24,6 +26,15 @@ pub Ledger is Bytes
 pub data Wanted { path: Text, stamp: Stamp }
 
 pub fn Ledger.new(deadline: Moment) -> Ledger { Ledger { deadline } }
+
+// Returns false if the ledger already has another limit, which it keeps.
+pub fn Ledger.adopt_limit(edit self, max_bid: MaxBid) -> Bool {
+  claim identical(self, Ledger { ..old self, max_bid: old @max_bid else max_bid })
+  claim result == (@max_bid == max_bid)
+
+  if @max_bid is none { @max_bid = max_bid }
+  @max_bid == max_bid
+}
 
 pub fn Ledger.is_closed(self) -> Bool { @closing is not none }
 
@@ -117,18 +128,41 @@ pub fn Ledger.known_activity(self, path: Str, stamp: Stamp) -> Activity? {
   if sighting.stamp == stamp and stored.stamp == stamp { sighting.activity } else { none }
 }
 
+// Returns the paths whose latest versions take their bids above the limit. Late ones don't count.
+pub fn Ledger.over_limit(self) -> Set<Text> {
+  max_bid = @max_bid else return Set()
+  files = @latest_versions().filter_map(version => {
+    if version.stamp.changed >= @deadline { return none }
+    FileSize { path: version.path, size: version.stamp.size }
+  })
+
+  bid_limits.over_limit(files, max_bid)
+}
+
+fn Ledger.latest_versions(self) -> List<Wanted> {
+  if @is_closed() {
+    return @paths().filter_map(path => Wanted { path, stamp: try @closing_stamp(path) })
+  }
+
+  @histories.filter_map((path, history) => {
+    if history is :seen(sighting, _) { Wanted { path, stamp: sighting.stamp } } else { none }
+  })
+}
+
 // Returns the versions to copy next. The smallest come first, whoever they belong to, so neither a
 // bidder's name nor a rival's huge file decides who gets copied in time.
 pub fn Ledger.wanted(self) -> List<Wanted> {
   claim every version in result { version.stamp.changed < @deadline }
+  claim every version in result { not @over_limit().has(version.path) }
   claim every i in 1..result.size { result[i - 1].stamp.size <= result[i].stamp.size }
 
-  // Until the close, every finished version that has no copy is wanted.
+  // Until the close, every other finished version that has no copy is wanted.
   claim if not @is_closed() {
     every path, history in @histories {
       if history is :seen(sighting, stored)
           and sighting.activity is :at_rest | :unchecked
           and sighting.stamp.changed < @deadline
+          and not @over_limit().has(path)
           and stored?.stamp != sighting.stamp {
         result.has(Wanted { path, stamp: sighting.stamp })
       }
@@ -138,15 +172,18 @@ pub fn Ledger.wanted(self) -> List<Wanted> {
   // After it, so is every version that only needs a copy to be timely, or wasn't seen finished.
   claim every path: Text {
     if passes.is_in_a_bid(path)
-        and @verdict(path) is some(verdict)
+        and @verdict(path, @over_limit().has(path)) is some(verdict)
         and (verdict.reason == :not_copied
           or (verdict.reason == :not_finished and verdict.set_aside is none)) {
       @closing_stamp(path) is some(stamp) and result.has(Wanted { path, stamp })
     }
   }
 
+  over_limit = @over_limit()
   versions = if @is_closed() { @wanted_at_close() } else { @wanted_early() }
-  versions.sorted_by(version => (version.stamp.size, version.stamp.changed))
+  versions
+    .filter(version => not over_limit.has(version.path))
+    .sorted_by(version => (version.stamp.size, version.stamp.changed))
 }
 
 fn Ledger.wanted_early(self) -> List<Wanted> {
@@ -187,7 +224,11 @@ pub fn Ledger.add_copy(edit self, path: Str, stored: StoredCopy) {
 
   // Copying one file has no bearing on any other, so the order can't matter.
   claim every other: Text {
-    if other != path { @verdict(other) == (old self).verdict(other) }
+    every is_over_limit: Bool {
+      if other != path {
+        @verdict(other, is_over_limit) == (old self).verdict(other, is_over_limit)
+      }
+    }
   }
 
   if @is_closed() {
@@ -240,11 +281,17 @@ pub fn Ledger.paths(self) -> List<Text> {
   paths.keys().sorted()
 }
 
-// Returns none until the closing pass has been made.
-pub fn Ledger.verdict(self, path: Str) -> Verdict? {
+// Returns none until the closing pass has been made. `over_limit` gives the second argument.
+pub fn Ledger.verdict(self, path: Str, is_over_limit: Bool) -> Verdict? {
   claim (result is not none) == @is_closed()
   claim if @finding(path) is some(finding) {
-    result == verdicts.judge(@deadline, @history(path), finding, @closing_copies.get(path))
+    result == verdicts.judge(
+      @deadline,
+      @history(path),
+      finding,
+      @closing_copies.get(path),
+      is_over_limit,
+    )
   }
 
   // Whatever the passes saw, no version that's stamped from the deadline on is ever sealed.
@@ -269,7 +316,13 @@ pub fn Ledger.verdict(self, path: Str) -> Verdict? {
         or verdicts.was_seen_at_rest(@history(path), stored.stamp))
   }
 
-  verdicts.judge(@deadline, @history(path), try @finding(path), @closing_copies.get(path))
+  verdicts.judge(
+    @deadline,
+    @history(path),
+    try @finding(path),
+    @closing_copies.get(path),
+    is_over_limit,
+  )
 }
 
 // Returns the stamp of the file that was found at the close.

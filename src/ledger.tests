@@ -53,7 +53,7 @@ test "a file that's seen to be gone loses its copy" {
   ledger.add_pass(pass_at(noon - 1m, []))
   expect ledger.copy_numbers().is_empty()
   ledger.add_pass(pass_at(noon, []))
-  expect ledger.verdict("acme/bid") == Verdict { reason: :withdrawn }
+  expect ledger.verdict("acme/bid", false) == Verdict { reason: :withdrawn }
 }
 
 test "a pass that straddles the deadline, or can't see a file, withdraws nothing" {
@@ -62,7 +62,8 @@ test "a pass that straddles the deadline, or can't see a file, withdraws nothing
   ledger.add_pass(pass_at(noon - 1s, []))
   expect not ledger.is_closed()
   ledger.add_pass(pass_at(noon, []))
-  expect ledger.verdict("acme/bid") is some(Verdict { reason: :vanished, sealed: some(_), .. })
+  expect ledger.verdict("acme/bid", false)
+    is some(Verdict { reason: :vanished, sealed: some(_), .. })
 }
 
 test "the earlier copy stands until the one that was there at the deadline is made" {
@@ -74,11 +75,12 @@ test "the earlier copy stands until the one that was there at the deadline is ma
     ("acme/late", file(version(1, noon))),
   ]))
   expect ledger.wanted() == [Wanted { path: "acme/bid", stamp: revised }]
-  expect ledger.verdict("acme/bid") is some(Verdict { reason: :not_copied, sealed: some(_), .. })
+  expect ledger.verdict("acme/bid", false)
+    is some(Verdict { reason: :not_copied, sealed: some(_), .. })
 
   stored = StoredCopy { number: 2, stamp: revised, sha256: "" }
   ledger.add_copy("acme/bid", stored)
-  expect ledger.verdict("acme/bid") == Verdict { reason: :unchanged, sealed: stored }
+  expect ledger.verdict("acme/bid", false) == Verdict { reason: :unchanged, sealed: stored }
   expect ledger.wanted().is_empty()
 }
 
@@ -113,6 +115,7 @@ test "what changed during the closing pass is judged by the second look" {
   expect ledger.bidders == Set<Text>.of(["acme", "bolt"])
   expect ledger.paths() == ["acme/bid", "acme/kept", "bolt/bid"]
   expect ledger.wanted().map(wanted => wanted.path) == ["acme/kept"]
-  expect ledger.verdict("acme/bid") is some(Verdict { reason: :changed_late, sealed: some(_), .. })
-  expect ledger.verdict("bolt/bid") == Verdict { reason: :arrived_late }
+  expect ledger.verdict("acme/bid", false)
+    is some(Verdict { reason: :changed_late, sealed: some(_), .. })
+  expect ledger.verdict("bolt/bid", false) == Verdict { reason: :arrived_late }
 }

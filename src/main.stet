@@ -5,22 +5,24 @@
 import cli
 import io
 import time
+import ./bid_limits { MaxBid }
 import ./freezing
 import ./receipts
 
 // Seals each bidder's folder in INBOX as it stood at the deadline, into VAULT/sealed. Start it well
 // before then. If it's stopped, run the same command again.
 data Options {
-  inbox: cli.File,           // has a folder for each bidder, and is only read
-  vault: cli.File,           // a new or empty folder for the copies and the sealed bids
-  deadline: time.Timestamp,  // when bidding closes, as in 2027-03-01T12:00:00+01:00
-  interval: Interval = 1s,   // the time between provisional passes
+  inbox: cli.File,                   // has a folder for each bidder, and is only read
+  vault: cli.File,                   // a new or empty folder for the copies and the sealed bids
+  deadline: time.Timestamp,          // when bidding closes, as in 2027-03-01T12:00:00+01:00
+  interval: Interval = 1s,           // the time between provisional passes
+  max_bid: MaxBid = 10_000_000_000,  // the most that one bidder's files may add up to
 }
 
 type Interval = Duration where it > 0s, "has to be more than 0s"
 
 Options is cli.Cli {
-  inbox as "INBOX", vault as "VAULT", deadline as "--deadline TIME"
+  inbox as "INBOX", vault as "VAULT", deadline as "--deadline TIME", max_bid as "--max-bid BYTES"
 }
 
 fn main() -> u8 {
@@ -31,6 +33,7 @@ fn main() -> u8 {
     options.vault.path(),
     deadline,
     options.interval,
+    options.max_bid,
   ) catch e {
     return io.report(1, "bidfreeze: {e}")
   }

@@ -6,7 +6,7 @@ import ./verdicts { Status, StoredCopy, Verdict }
 
 // `path` starts at the bidder's folder, and `found` is what the closing pass saw there.
 pub data Line { path: Text, verdict: Verdict, found: Stamp? }
-pub data Receipt { bidder: Text, deadline: Moment, lines: List<Line> = [] }
+pub data Receipt { bidder: Text, deadline: Moment, max_bid: Int? = none, lines: List<Line> = [] }
 
 // Returns the receipts in order of name.
 pub fn write_up(evidence: Ledger) -> List<Receipt> {
@@ -30,10 +30,11 @@ pub fn write_up(evidence: Ledger) -> List<Receipt> {
 
   var receipts = Map<Text, Receipt>()
   for bidder in evidence.bidders.keys().sorted() {
-    receipts[bidder] = Receipt { bidder, deadline: evidence.deadline }
+    receipts[bidder] = Receipt { bidder, deadline: evidence.deadline, max_bid: evidence.max_bid }
   }
 
   paths = evidence.paths()
+  over_limit = evidence.over_limit()
   for at, path in paths {
     invariant every bidder in evidence.bidders { receipts.has(bidder) }
     invariant every bidder, receipt in receipts {
@@ -44,7 +45,7 @@ pub fn write_up(evidence: Ledger) -> List<Receipt> {
 
     (bidder, some(below)) = path.cut('/') else panic("every path is in a bid")
     edit receipt = receipts.get(bidder) else panic("every bid has a bidder")
-    verdict = evidence.verdict(path) else panic("the ledger is closed")
+    verdict = evidence.verdict(path, over_limit.has(path)) else panic("the ledger is closed")
     receipt.lines.push(Line { path: below, verdict, found: evidence.closing_stamp(path) })
   }
 
@@ -55,7 +56,8 @@ pub fn write_up(evidence: Ledger) -> List<Receipt> {
 spec fn line_on(bidder: Str, evidence: Ledger, path: Str) -> Line? {
   (owner, below) = path.cut('/')
   if owner != bidder { return none }
-  Line { path: try below, verdict: try evidence.verdict(path), found: evidence.closing_stamp(path) }
+  verdict = try evidence.verdict(path, evidence.over_limit().has(path))
+  Line { path: try below, verdict, found: evidence.closing_stamp(path) }
 }
 
 // The harm: a bidder's receipt, and so its sealed bid, gets a file from a rival's folder.
@@ -73,14 +75,18 @@ pub fn Receipt.totals(self) -> Text {
 
 pub fn Receipt.text(self) -> Text {
   var text = "Receipt for {quote(@bidder)}\nDeadline: {@deadline}\nFiles: {@totals()}\n"
-  for line in @lines { text.add("\n{line.text()}") }
+  for line in @lines { text.add("\n{line.text(@max_bid)}") }
   text
 }
 
-fn Line.text(self) -> Text {
+fn Line.text(self, max_bid: Int?) -> Text {
   reason = @verdict.reason
   var text = "{reason.status.name} {quote(if @path.is_empty() { "./" } else { @path })}\n"
   text.add("  {reason.text}\n")
+  if reason == :over_limit and max_bid is some(limit) {
+    text.add("  Limit: {limit} {if limit == 1 { "byte" } else { "bytes" }}\n")
+  }
+
   if @found is some(stamp) and reason.status != :timely {
     text.add("  Found at the close: {describe_stamp(stamp)}\n")
   }

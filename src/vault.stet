@@ -8,6 +8,7 @@ import file_details
 import file_trees
 import io
 import sha256 { Sha256 }
+import ./bid_limits { MaxBid }
 import ./ledger { Ledger, Wanted }
 import ./stamps { Stamp }
 import ./verdicts { StoredCopy }
@@ -57,7 +58,13 @@ pub type Vault {
 }
 
 // Opens the vault, or starts one in a missing or empty folder.
-pub fn open(path: Path, inbox_path: Path, inbox_folder: io.Folder, deadline: Moment) -> Vault {
+pub fn open(
+  path: Path,
+  inbox_path: Path,
+  inbox_folder: io.Folder,
+  deadline: Moment,
+  max_bid: MaxBid,
+) -> Vault {
   if io.is_within(path, inbox_path) or io.is_within(inbox_path, path) {
     fail error.other("the inbox and the vault can't be inside one another")
   }
@@ -74,6 +81,9 @@ pub fn open(path: Path, inbox_path: Path, inbox_folder: io.Folder, deadline: Mom
   }
 
   var vault = Vault { ledger: load(folder, inbox, deadline), folder, path, inbox, lock }
+  if not vault.ledger.adopt_limit(max_bid) and vault.ledger.max_bid is some(own) {
+    fail error.other("the vault is for another limit, --max-bid {own}")
+  }
 
   // Even an old ledger is saved again, since the run that wrote it may not have lived to sync it.
   vault.save()

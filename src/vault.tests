@@ -7,8 +7,8 @@ with Fs, Disk, FileInfo, FileControl = FakeDisk.new()
 const noon = Moment.from_seconds(1_900_000_000)
 const stamp = Stamp { inode: 1, size: 2, changed: noon - 3h }
 
-fn open_at(path: Path, deadline: Moment = noon) -> Vault {
-  open(path, "inbox", io.Folder.open_or_create("inbox"), deadline)
+fn open_at(path: Path, deadline: Moment = noon, max_bid: MaxBid = 100) -> Vault {
+  open(path, "inbox", io.Folder.open_or_create("inbox"), deadline, max_bid)
 }
 
 fn refusal(path: Path, deadline: Moment = noon) -> Text {
@@ -63,6 +63,15 @@ test "a vault has one run at a time, one deadline and one inbox" {
   expect refusal("vault", noon + 1s).contains("another deadline")
   io.rename("inbox", "moved")
   expect refusal("vault").contains("another inbox")
+}
+
+test "an older vault takes the limit that it's first given" {
+  var older = open_at("vault")
+  older.ledger = Ledger.new(noon)
+  older.save()
+  _ = take older
+  expect open_at("vault", max_bid: 7).ledger.max_bid == 7
+  expect refusal("vault").contains("another limit, --max-bid 7")
 }
 
 test "a vault isn't started among other files, or over a damaged ledger" {

@@ -41,6 +41,7 @@ pub table Reason | status: Status | text: Str {
   folder_changed | :unproven      | "A folder above it may have been moved into place after the deadline."
   still_open     | :unproven      | "It was open for writing around the deadline."
   not_finished   | :unproven      | "It wasn't seen finished before the deadline."
+  over_limit     | :unproven      | "It takes the bid's total size above the limit."
   not_copied     | :unproven      | "It was there at the deadline, but changed or couldn't be read before it was copied."
   vanished       | :unproven      | "It was gone after the deadline, and may have been removed before or after it."
   not_a_file     | :unproven      | "It's a link or a special file, and wasn't opened."
@@ -74,11 +75,13 @@ pub fn judge(
   history: History,
   finding: Finding,
   closing_copy: StoredCopy?,
+  is_over_limit: Bool = false,
 ) -> Verdict {
   // A file is timely just when it's known to have been there and finished, and it was copied.
   claim (result.reason.status == :timely)
     == (finding is :file(sighting, since)
       and was_there(deadline, sighting, since)
+      and not is_over_limit
       and was_seen_finished(history, sighting.stamp)
       and (is_of(last_copy(history), sighting.stamp) or is_of(closing_copy, sighting.stamp)))
   claim if result.reason.status == :timely {
@@ -106,16 +109,23 @@ pub fn judge(
     == (result.reason.status != :timely
       and finding is :file(sighting, since)
       and was_there(deadline, sighting, since)
+      and not is_over_limit
       and was_seen_finished(history, sighting.stamp))
 
   // So does one that only had to be seen finished, and it's set aside.
   claim (result.reason == :not_finished)
     == (finding is :file(sighting, since)
       and was_there(deadline, sighting, since)
+      and not is_over_limit
       and not was_seen_finished(history, sighting.stamp))
   claim if result.reason == :not_finished and finding is :file(sighting, _) {
     if is_of(closing_copy, sighting.stamp) { result.set_aside == closing_copy }
   }
+
+  // The limit only bears on files that are stamped in time, and they aren't set aside.
+  claim (result.reason == :over_limit)
+    == (is_over_limit and finding is :file(sighting, _) and sighting.stamp.changed < deadline)
+  claim if result.reason == :over_limit { result.set_aside is none }
 
   // Nobody is called late without a stamp that shows it.
   claim if result.reason.status == :late {
@@ -133,6 +143,7 @@ pub fn judge(
       reason = if was_finished or earlier is not none { Reason.changed_late } else { :arrived_late }
       Verdict { reason, sealed: earlier }
     }
+    :file(_, _) if is_over_limit => Verdict { reason: :over_limit, sealed: earlier }
     :file(sighting, since) => {
       reason = doubt(deadline, history, sighting, since)
       judge_early_stamp(history, sighting, reason, closing_copy)
@@ -219,10 +230,12 @@ pub proof fn a_late_change_is_never_timely(
   sighting: Sighting,
   since: Moment,
   closing_copy: StoredCopy?,
+  is_over_limit: Bool,
 ) {
   require really_changed > deadline, really_changed <= sighting.stamp.changed + 50ms
 
-  claim judge(deadline, history, :file(sighting, since), closing_copy).reason.status != :timely
+  claim judge(deadline, history, :file(sighting, since), closing_copy, is_over_limit).reason.status
+    != :timely
 }
 
 // The harm: bytes that were written late are sealed as timely. A writer that's already at a file
@@ -233,8 +246,9 @@ pub proof fn late_bytes_are_never_timely(
   history: History,
   finding: Finding,
   closing_copy: StoredCopy?,
+  is_over_limit: Bool,
 ) {
-  spec verdict = judge(deadline, history, finding, closing_copy)
+  spec verdict = judge(deadline, history, finding, closing_copy, is_over_limit)
   claim if verdict.reason.status == :timely {
     verdict.sealed is some(stored)
       and (last_copy(history) == stored or was_seen_at_rest(history, stored.stamp))
@@ -246,10 +260,11 @@ pub proof fn a_withdrawn_file_stays_out(
   deadline: Moment,
   finding: Finding,
   closing_copy: StoredCopy?,
+  is_over_limit: Bool,
 ) {
   require not (finding is :file(sighting, since)
     and sighting.stamp.changed < deadline
     and since <= deadline)
 
-  claim judge(deadline, :withdrawn, finding, closing_copy).sealed is none
+  claim judge(deadline, :withdrawn, finding, closing_copy, is_over_limit).sealed is none
 }
