@@ -25,6 +25,8 @@ pub fn SourceFailed.is_final(self) -> Bool {
   @cause.reason is :changed | :missing | :denied | :link | :not_file | :not_folder | :is_folder
 }
 
+pub fn SourceFailed.is_lease(self) -> Bool { @cause.reason == :busy }
+
 // Nothing is added to the ledger if this fails. `lease_wait` is how long to wait for a process that
 // holds a lease on the file. If `should_pause` says so, it leaves a draft for the next call.
 pub fn copy_version(

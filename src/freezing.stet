@@ -213,8 +213,8 @@ fn Run.checkpoint(edit self, last_call: Moment) {
 // short of a file that another try could save.
 fn Run.copy_the_rest(edit self) {
   // A file that's under a lease goes to the back of the queue. The kernel breaks each one 45 s
-  // after that first try, so one minute does for them all.
-  var left = @copy_wanted(leases_until: Clock.now())
+  // after that first try, so one minute does for them all. One that's been renewed isn't copied.
+  var left = @copy_wanted(leases_until: none)
   if left > 0 { left = @copy_wanted(leases_until: Clock.now() + 1m) }
 
   @store.sync_copies()
@@ -226,15 +226,18 @@ fn Run.copy_the_rest(edit self) {
   }
 }
 
-// Returns how many files are worth another try.
-fn Run.copy_wanted(edit self, leases_until: Moment) -> Int {
+// Returns how many files are worth another try. A leased one is, unless it has been waited for.
+fn Run.copy_wanted(edit self, leases_until: Moment?) -> Int {
   var left = 0
   for wanted in @store.ledger.wanted() {
-    lease_wait = max(leases_until - Clock.now(), 0s)
+    lease_wait = if leases_until is some(until) { max(until - Clock.now(), 0s) } else { 0s }
     copying.copy_version(edit @store, @top, wanted, none, lease_wait, () => false) catch e {
       match e {
         OutOfTime(_) => panic("closing copies have no time limit")
         SourceFailed(failure) if failure.is_final() => @warn_unless_changed(failure)
+        SourceFailed(failure) if failure.is_lease() and leases_until is not none => {
+          @notices.give("{receipts.quote(wanted.path)} is still under a lease, and isn't copied")
+        }
         SourceFailed(SourceFailed { cause }) | io.Error(cause) => {
           @warn_not_copied(wanted.path, cause)
           left += 1
