@@ -12,7 +12,7 @@ import ./file_systems
 import ./inbox { OutOfTime }
 import ./lookout { Duty, Reports, Thread, Tray }
 import ./passes { Pass }
-import ./receipts { Receipt }
+import ./receipts
 import ./sealing
 import ./vault { Vault }
 import ./warnings { Warnings }
@@ -20,14 +20,17 @@ import ./watching { InboxWatch }
 
 type Run { top: read io.Folder, store: Vault, notices: Warnings }
 
-// Returns the receipts, once the bids are sealed. A run that was stopped is taken up again.
+pub data Summary { bidder: Text, totals: Text }
+
+// Returns a summary of each receipt, once the bids are sealed. A run that was stopped is taken up
+// again.
 pub fn freeze(
   inbox_path: Path,
   vault_path: Path,
   deadline: Moment,
   interval: Duration,
   max_bid: MaxBid,
-) -> List<Receipt> {
+) -> List<Summary> {
   top = io.Folder.open_to_read(inbox_path)
   with Thread = cores.Crew<Duty>.new(1), Reports = Tray.new() {
     cores.with_threads(
@@ -45,7 +48,7 @@ fn close_and_seal(
   deadline: Moment,
   interval: Duration,
   max_bid: MaxBid,
-) -> List<Receipt> {
+) -> List<Summary> {
   var notices = Warnings.new()
   file_systems.check(top, edit notices)
   store = vault.open(vault_path, inbox_path, top, deadline, max_bid)
@@ -59,7 +62,15 @@ fn close_and_seal(
   all = receipts.write_up(run.store.ledger)
   sealing.seal(run.store.folder, all)
   run.store.remove_copies()
-  all
+  all.map(receipt => {
+    earlier = if is_sealed {
+      sealing.totals_as_sealed(run.store.folder, receipt.bidder)
+    } else {
+      none
+    }
+
+    Summary { bidder: receipt.bidder, totals: earlier else receipt.totals() }
+  })
 }
 
 fn Run.watch_until_closed(edit self, inbox_path: Path, interval: Duration) {

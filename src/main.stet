@@ -38,8 +38,8 @@ fn main() -> u8 {
     return io.report(1, "bidfreeze: {e}")
   }
 
-  for receipt in all {
-    Console.print("{receipts.quote(receipt.bidder)}: {receipt.totals()}")
+  for summary in all {
+    Console.print("{receipts.quote(summary.bidder)}: {summary.totals}")
   }
 
   Console.print("Sealed {all.size.with_noun("bid", "bids")} as of {deadline}.")

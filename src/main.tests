@@ -153,6 +153,27 @@ test "nothing is timely if the program is first started after the deadline" with
   })
 }
 
+test "a vault that was sealed by older rules reports what its receipts say" with scenarios {
+  with_tool(() => {
+    for bidder in ["acme", "bolt"] { upload("{bidder}/price", "100") }
+    wait_until(1s)
+    expect run_command(command).exit_code == 0
+    older = (read_file("vault/sealed/acme/receipt.txt") else "").replace(
+      "0 timely, 0 late, 1 unproven",
+      "1 timely, 0 late, 0 unproven",
+    )
+    main_host().edit_disk(disk => {
+      disk.write_file("vault/sealed/acme/receipt.txt", older)
+      disk.denied = ["vault/sealed/bolt/receipt.txt"]
+    })
+
+    expect run_command(command).stdout.lines()[..2] == [
+      "\"acme\": 1 timely, 0 late, 0 unproven, 0 withdrawn",
+      "\"bolt\": 0 timely, 0 late, 1 unproven, 0 withdrawn",
+    ]
+  })
+}
+
 test "mistakes are refused" with scenarios {
   with_tool(() => {
     expect run_command("--help").stdout.contains("usage")

@@ -79,6 +79,11 @@ pub fn Receipt.text(self) -> Text {
   text
 }
 
+// Reads the totals back from a receipt's text.
+pub fn totals_in(text: Str) -> Text? {
+  copy try (try text.split('\n').get(2)).strip_prefix("Files: ")
+}
+
 fn Line.text(self, max_bid: Int?) -> Text {
   reason = @verdict.reason
   var text = "{reason.status.name} {quote(if @path.is_empty() { "./" } else { @path })}\n"

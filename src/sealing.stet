@@ -35,6 +35,19 @@ pub fn seal(top: io.Folder, all: [Receipt]) {
   top.rename_new(draft_name, sealed_name)
 }
 
+// Returns the totals on a receipt that an earlier run sealed, which may have gone by older rules.
+// Returns none if the agency has since handed it out.
+pub fn totals_as_sealed(top: io.Folder, bidder: Str) -> Text? {
+  text = top.read_text("{sealed_name}/{bidder}/receipt.txt") catch io.Error {
+    reason: :missing | :denied,
+    ..,
+  } {
+    return none
+  }
+
+  receipts.totals_in(text)
+}
+
 fn add_bid(top: io.Folder, receipt: Receipt) {
   // Each copy that the receipt names is put in its place in this bidder's tree, and no other is.
   claim before link(_, stored, place) {
