@@ -3,35 +3,44 @@
 
 pub type MaxBid = Int where it >= 1, "has to be a whole number from 1 up"
 
-pub data FileSize { path: Text, size: Int }
+pub type Length = Int where it >= 0
+pub data FileSize { path: Text, size: Length }
 
 // Returns the paths of the files that take their own bidder's total above the limit.
 pub fn over_limit(files: [FileSize], max_bid: MaxBid) -> Set<Text> {
   var over = Set<Text>()
   for _, bid in files.group_by(file => copy file.path.cut('/').0) {
-    in_order = bid.sorted_by(file => (file.size, file.path[..]))
-    fitting = count_fitting(in_order.map(file => file.size), max_bid)
-    for file in in_order[fitting..] { over.add(file.path) }
+    for file in excess(bid, max_bid) { over.add(file.path) }
   }
 
   over
 }
 
-// Returns how many of the first sizes fit within the limit together.
-fn count_fitting(sizes: [Int], max_bid: MaxBid) -> Size {
-  claim result <= sizes.size
-  claim sizes[..result].sum() <= max_bid
-  claim result == sizes.size or sizes[..result + 1].sum() > max_bid
+// Returns the files of one bid that don't fit, when the smallest are taken first.
+fn excess(bid: [FileSize], max_bid: MaxBid) -> List<FileSize> {
+  // The harms: a bid that keeps to the limit loses a file, or one that doesn't fills the vault.
+  claim if total(bid) <= max_bid { result.is_empty() }
+  claim total(bid) - total(result) <= max_bid
 
-  var room: Int = max_bid
-  for at, size in sizes {
-    invariant 0 <= room == max_bid - sizes[..at].sum()
-
-    if size > room { return at }
-    room -= size
-  }
-
-  sizes.size
+  in_order = bid.sorted_by(file => (file.size, file.path[..]))
+  in_order[count_fitting(in_order, max_bid)..]
 }
 
-expect count_fitting([1, Int.max_value(), Int.max_value()], Int.max_value()) == 1
+spec fn total(files: [FileSize]) -> Int { files.sum(file => file.size) }
+
+// Returns how many of the first files fit within the limit together.
+fn count_fitting(files: [FileSize], max_bid: MaxBid) -> Size {
+  claim result <= files.size
+  claim total(files[..result]) <= max_bid
+  claim result == files.size or total(files[..result + 1]) > max_bid
+
+  var room: Int = max_bid
+  for at, file in files {
+    invariant 0 <= room and room == max_bid - total(files[..at])
+
+    if file.size > room { return at }
+    room -= file.size
+  }
+
+  files.size
+}

@@ -34,6 +34,16 @@ test "a file that outgrows the limit keeps its earlier copy" with scenarios {
   })
 }
 
+test "lengths that add up to more than an Int holds are simply over the limit" {
+  most = Int.max_value()
+  files = [("a/x", most), ("a/y", most), ("a/z", 1), ("b/x", most)].map(((path, size)) => FileSize {
+    path,
+    size,
+  })
+
+  expect over_limit(files, most) == Set<Text>.of(["a/x", "a/y"])
+}
+
 const long_past = "inbox vault --deadline 2020-01-01T12:00:00Z"
 
 const all_late = """
@@ -67,13 +77,13 @@ test "the limit is a whole number from 1 up" with scenarios {
   })
 }
 
-type Length = Int where 0 <= it <= 6
+type Small = Int where 0 <= it <= 6
 type Limit = Int where 1 <= it <= 15
 
 // A file that's `unseen` comes in time, while the program is stopped.
 type Arrival = early | unseen | late
 
-data Upload { is_acmes: Bool, length: Length, arrival: Arrival }
+data Upload { is_acmes: Bool, length: Small, arrival: Arrival }
 
 type Uploads = List<Upload> where it.size <= 8
 

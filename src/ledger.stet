@@ -153,16 +153,25 @@ fn Ledger.latest_versions(self) -> List<Wanted> {
 // bidder's name nor a rival's huge file decides who gets copied in time.
 pub fn Ledger.wanted(self) -> List<Wanted> {
   claim every version in result { version.stamp.changed < @deadline }
-  claim every version in result { not @over_limit().has(version.path) }
   claim every i in 1..result.size { result[i - 1].stamp.size <= result[i].stamp.size }
+  claim every version: Wanted {
+    result.has(version) == (@uncopied().has(version) and not @over_limit().has(version.path))
+  }
 
-  // Until the close, every other finished version that has no copy is wanted.
+  over_limit = @over_limit()
+  versions = @uncopied().filter(version => not over_limit.has(version.path))
+  versions.sorted_by(version => (version.stamp.size, version.stamp.changed))
+}
+
+fn Ledger.uncopied(self) -> List<Wanted> {
+  claim every version in result { version.stamp.changed < @deadline }
+
+  // Until the close, every finished version that has no copy is here.
   claim if not @is_closed() {
     every path, history in @histories {
       if history is :seen(sighting, stored)
           and sighting.activity is :at_rest | :unchecked
           and sighting.stamp.changed < @deadline
-          and not @over_limit().has(path)
           and stored?.stamp != sighting.stamp {
         result.has(Wanted { path, stamp: sighting.stamp })
       }
@@ -172,18 +181,14 @@ pub fn Ledger.wanted(self) -> List<Wanted> {
   // After it, so is every version that only needs a copy to be timely, or wasn't seen finished.
   claim every path: Text {
     if passes.is_in_a_bid(path)
-        and @verdict(path, @over_limit().has(path)) is some(verdict)
+        and @verdict(path, false) is some(verdict)
         and (verdict.reason == :not_copied
           or (verdict.reason == :not_finished and verdict.set_aside is none)) {
       @closing_stamp(path) is some(stamp) and result.has(Wanted { path, stamp })
     }
   }
 
-  over_limit = @over_limit()
-  versions = if @is_closed() { @wanted_at_close() } else { @wanted_early() }
-  versions
-    .filter(version => not over_limit.has(version.path))
-    .sorted_by(version => (version.stamp.size, version.stamp.changed))
+  if @is_closed() { @wanted_at_close() } else { @wanted_early() }
 }
 
 fn Ledger.wanted_early(self) -> List<Wanted> {
@@ -195,6 +200,17 @@ fn Ledger.wanted_early(self) -> List<Wanted> {
 }
 
 fn Ledger.wanted_at_close(self) -> List<Wanted> {
+  claim every version in result { version.stamp.changed < @deadline }
+  claim every path: Text {
+    if passes.is_in_a_bid(path)
+        and @closing_stamp(path) is some(stamp)
+        and stamp.changed < @deadline
+        and @history(path).copy_of(stamp) is none
+        and @closing_copies.get(path)?.stamp != stamp {
+      result.has(Wanted { path, stamp })
+    }
+  }
+
   @paths().filter_map(path => {
     stamp = try @closing_stamp(path)
     if @closing_copies.get(path)?.stamp == stamp { none } else { @want(path, stamp) }

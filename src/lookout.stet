@@ -84,7 +84,7 @@ pub fn make_passes(top: io.Folder, duty: Duty) {
 }
 
 // A file that was written right up to a margin can only be seen at rest once its stamp has settled.
-fn owed_at(deadline: Moment, margin: Duration) -> Moment { deadline - margin + stamps.clock_lag }
+fn owed_at(deadline: Moment, margin: Duration) -> Moment { deadline - (margin - stamps.clock_lag) }
 
 // Returns when a pass or a wait has to stop, for a pass that's owed or for the last call.
 fn next_break(deadline: Moment, now: Moment) -> Moment {
