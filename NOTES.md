@@ -1,35 +1,13 @@
 # Notes
 
 ## Open questions about the spec
-- **Should a file have to be seen at rest before the deadline to be timely?** It needn't today, so a
-  bidder can still break rule 1. It maps a file, writes in time, and writes again late, which leaves
-  no stamp. The late bytes are timely if no writer is found and the close isn't reported: because the
-  program was stopped, the mapping was made through a name that's since been removed, or Linux won't
-  report writers. Requiring it would end that, but would leave unproven whatever came after the last
-  provisional pass, and everything if the program starts late or can't ask for writers.
-- **Should a bid have a limit on its size?** There's none, so the inbox needs a quota, and a limit on
-  each file's length, since a sparse file takes no quota. One file that's too large for the vault, or
-  whose lease is renewed for ever, stops every seal until the agency removes it. One that takes long
-  to copy holds up the passes, so a rival's upload gets no earlier copy and its withdrawal goes
-  unseen. The alternative is to mark what's over a limit as unproven, and seal the rest.
-- **Should an upload that's open during the last provisional pass be doubted?** It is, unless it's
-  written to again, even if it's closed in time. That puts rule 1 above rule 6. The alternative is
-  to trust the watch, which misses a writer who uses a removed name.
-- **Does an unproven file count?** That's the agency's decision. The sealed bid holds the last copy
-  known to be from before the deadline, and the receipt says why it's unproven.
-- **Should a folder get the benefit of the doubt?** If a folder and the one above it both change
-  between the deadline and the end of the closing pass, Linux's times can't show that it wasn't moved out before
-  the deadline and back after. Its files are then unproven, with their earlier copies sealed. The gap
-  is a fraction of a second, unless the program wasn't running at the deadline.
-- **Which wins when rules 1 and 6 can't both be shown?** Rule 1. A write is stamped as it begins. If no
-  provisional pass saw a version at rest, and the watch can't vouch for it, it needs 1 s before the
-  deadline for each 10 MB, up to 215 s. Otherwise it's unproven and set aside, though it may well have
-  been finished in time. The 10 MB/s is a guess at the slowest disk.
-- **Should a change just after the deadline cost a "timely" mark?** It does if it comes before the
-  closing pass ends, for everyone alike. The earlier copy is sealed, as unproven.
-- **Is a bid at 12:00:00 exactly on time?** No: a change at the deadline is late.
-- **Should late files be kept?** They're listed on the receipt and never opened, as a late envelope
-  isn't. They stay in the inbox.
+- **Should earlier copies count against the limit?** They don't. A bidder can have a file copied, grow
+  it past the limit, and do the same under another name. Each earlier copy is kept and sealed, so
+  that bid can exceed the limit, and with enough time fill the vault, which stops the seal.
+- **Do folders and links count as files, for the margins?** They do. If one bidder has far more, the
+  smaller bids are still seen in time, but that one may not be.
+- **Is leaving out `--max-bid` the same as giving the default?** It is, so a vault with another limit
+  refuses it, and names its own.
 
 ## Rules that must always hold
 1. Nothing that arrived or changed after the deadline gets into a sealed bid.
@@ -37,26 +15,47 @@
 3. The same cutoff applies to every bidder, whatever order they're copied in.
 4. A file seen to be withdrawn before the deadline is left out of the sealed bid.
 5. A late change or removal doesn't cost me my earlier copy, and my receipt records the doubt.
-6. A file that was finished in time, and left alone in a folder that provably stayed put, is sealed as
-   timely.
+6. A file that was seen finished in time, within the limit, and left alone in a folder that provably
+   stayed put, is sealed as timely.
 7. A sealed bid is whole, read-only, matches its receipt, and holds nothing of anybody else's.
+8. No bytes written after the deadline are ever sealed as timely.
+9. If I keep to README.md's margins and the limit, and leave my folder alone, no rival can cost me a
+   timely mark.
 
 ## Other rules
+- Whether an unproven file counts is the agency's decision. The sealed bid holds the last copy known
+  to be from before the deadline, and the receipt says why it's unproven.
+- Where rules 1 and 6 can't both be shown, rule 1 wins.
+- A change at the deadline exactly is late. Late files are listed on the receipt and never opened, and
+  stay in the inbox.
+- A change just after the deadline costs a timely mark if it comes before the closing pass ends, for
+  everyone alike. The earlier copy is sealed, as unproven.
+- If a folder and the one above it both change between the deadline and the end of the closing pass,
+  its files are unproven, with their earlier copies sealed. Linux's times can't show that it wasn't
+  moved out before the deadline and back after.
 - A change in the last 50 ms before the deadline is unproven, for everyone, since the kernel's clock
-  may be that far behind. On a disk that keeps whole seconds, so is one in the last second.
-- A file that's open for writing, or under a write lease, gets no provisional copy. If it was so in
-  the last provisional pass or the closing pass, that version is unproven, unless it had already been
-  copied. A file whose writer closes it between the last 50 ms and the end of the closing pass is
-  unproven either way.
-- The watch can't vouch for a file with a second name, or one whose writers Linux won't report. The
-  second kind also waits 1 s for each 10 MB before it gets a provisional copy.
+  may be that far behind. On a disk that keeps whole seconds, so is one in the last second, and a
+  file has to be written a second before its margin.
+- A pass starts 1.95 s and 0.45 s before the deadline, and from the first of those on, every 100 ms if
+  it can. It sees a file finished if that was last changed 50 ms before it began, and is closed by the
+  end of its round. One that runs out of time only counts for the smaller bids.
+- What the passes saw is lost if the program is stopped before it has saved the ledger.
+- A file that's open for writing, or under a write lease, gets no provisional copy. If the closing pass
+  finds it so, that version is unproven, unless it had already been copied. A file whose writer closes
+  it between the last 50 ms and the end of the closing pass is unproven either way.
+- A file whose writers Linux won't report waits 1 s for each 10 MB, up to 215 s, before it gets a
+  provisional copy. It has no margins, and rivals' smaller files are copied before it.
 - Everyone is judged as if the closing pass had come to them last. What changes once it has ended
   isn't on the receipt, unless that spoils a copy that's still to be made.
 - Any change counts, even `chmod` or a new hard link.
 - A file that's missing at the close is withdrawn if a pass saw it gone, or if its folder hadn't
   changed since before the deadline. Otherwise its earlier copy is sealed as unproven.
-- Files are copied smallest first, across all bidders. No pass is made in the middle of a copy, but
-  provisional work stops 50 ms before the deadline, even if that cuts one short.
+- Files are copied smallest first, across all bidders. A long copy pauses for each new pass and the
+  smaller files that it found. Provisional work stops 50 ms before the deadline, and a copy that's cut
+  short then starts again after the closing pass.
+- A file that's over the limit says so on its receipt, whatever other doubts there are. Its earlier
+  copy may be of that very version. Each name of a hard link counts toward the limit, and
+  `--max-bid` can't be above 2^63 - 1.
 - Links, pipes, devices, hard links to a file whose owner isn't its folder's, other mounts, and paths
   of over 4,095 bytes are listed as unproven, and never opened. So is a folder that's nested too deep
   for the hard limit on open files.
@@ -64,14 +63,17 @@
 - Every folder that was ever seen in the inbox gets a receipt, even if it's empty, late or gone.
 - A sealed bid keeps names and bytes, but not empty folders, owners, modes or times. Only the vault's
   owner can read it. Handing it out is the agency's job.
-- Copies leave 64 MiB of the vault's disk free. If a file won't fit at the close, or is still under a
-  lease after one minute's wait for them all, or a disk fails, nothing is sealed. The saved closing
-  pass stands, and the next run finishes once that's mended or the file has been removed from the
-  inbox, which makes it unproven.
+- Copies leave 64 MiB of the vault's disk free. If a file won't fit at the close, or a disk fails,
+  nothing is sealed. The saved closing pass stands, and the next run finishes once that's mended or
+  the file has been removed from the inbox, which makes it unproven.
+- Leases get one minute's wait for them all. A file that's still leased then is unproven, with any
+  earlier copy, and the seal goes ahead.
 - If the ledger is damaged, or a copy is missing or damaged, nothing is sealed until it's put back.
-  A new vault can still seal what hasn't changed since the deadline.
+  A new vault can still set aside what hasn't changed since the deadline, but nothing in it is timely.
 - A vault is for one inbox and one deadline. An extended deadline needs a new vault. If another folder
   takes the inbox's place before the last 50 ms, the run stops. If that's only found afterwards, the
   bids are sealed from the old one, with a warning.
+- A vault that's already sealed stays as it is, and a second run prints the totals on its receipts. An
+  older vault that isn't sealed yet is judged by today's rules.
 - Receipts give times in UTC, and write quotes, backslashes, control characters and bytes that aren't
   UTF-8 in a name as `\xNN`.

@@ -83,7 +83,7 @@ fn Run.watch_until_closed(edit self, inbox_path: Path, interval: Duration) {
 
   lookout.start(deadline, interval)
 
-  // The watch keeps all the changes from here on.
+  // The watch keeps all the changes from the last call on.
   last_call = lookout.last_call(deadline)
   var watch = InboxWatch.new(inbox_path, deadline)
   watch.start(edit @notices)

@@ -22,7 +22,7 @@ pub type Ledger {
 
 pub Ledger is Bytes
 
-// A version that should be copied.
+// A version at a path, which may need a copy.
 pub data Wanted { path: Text, stamp: Stamp }
 
 pub fn Ledger.new(deadline: Moment) -> Ledger { Ledger { deadline } }
