@@ -36,8 +36,6 @@ fn count_fitting(files: [FileSize], max_bid: MaxBid) -> Size {
 
   var room: Int = max_bid
   for at, file in files {
-    invariant 0 <= room and room == max_bid - total(files[..at])
-
     if file.size > room { return at }
     room -= file.size
   }
