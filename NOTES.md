@@ -1,13 +1,11 @@
 # Notes
 
 ## Open questions about the spec
-- **Should earlier copies count against the limit?** They don't. A bidder can have a file copied, grow
-  it past the limit, and do the same under another name. Each earlier copy is kept and sealed, so
-  that bid can exceed the limit, and with enough time fill the vault, which stops the seal.
-- **Do folders and links count as files, for the margins?** They do. If one bidder has far more, the
-  smaller bids are still seen in time, but that one may not be.
-- **Is leaving out `--max-bid` the same as giving the default?** It is, so a vault with another limit
-  refuses it, and names its own.
+- **Does a copy count while it's being replaced?** It does, since both are on the disk until the new
+  one is saved. So a new version can wait for room even if it would fit in the old one's place.
+- **Should a vault that was sealed before `--max-bid` came in be released?** Only if today's rules
+  give the same receipts. Otherwise they can't be told from altered ones: `release` refuses, and
+  `doubts` and `rule` warn, and go by today's rules.
 
 ## Rules that must always hold
 1. Nothing that arrived or changed after the deadline gets into a sealed bid.
@@ -21,6 +19,12 @@
 8. No bytes written after the deadline are ever sealed as timely.
 9. If I keep to README.md's margins and the limit, and leave my folder alone, no rival can cost me a
    timely mark.
+10. My released bid holds exactly my timely files and the versions ruled in, byte for byte as on my
+    receipt.
+11. An accepted ruling is never lost, even to a crash, another ruling at the same moment, or running
+    the close again.
+12. No ruling changes a sealed bid or receipt, or lets in a file marked late or withdrawn.
+13. Before the deadline, the vault keeps at most twice the limit in copies for one bidder.
 
 ## Other rules
 - Whether an unproven file counts is the agency's decision. The sealed bid holds the last copy known
@@ -39,6 +43,8 @@
 - A pass starts 1.95 s and 0.45 s before the deadline, and from the first of those on, every 100 ms if
   it can. It sees a file finished if that was last changed 50 ms before it began, and is closed by the
   end of its round. One that runs out of time only counts for the smaller bids.
+- Folders and links count as files, for the margins. If one bidder has far more, the smaller bids are
+  still seen in time, but that one may not be.
 - What the passes saw is lost if the program is stopped before it has saved the ledger.
 - A file that's open for writing, or under a write lease, gets no provisional copy. If the closing pass
   finds it so, that version is unproven, unless it had already been copied. A file whose writer closes
@@ -55,14 +61,18 @@
   short then starts again after the closing pass.
 - A file that's over the limit says so on its receipt, whatever other doubts there are. Its earlier
   copy may be of that very version. Each name of a hard link counts toward the limit, and
-  `--max-bid` can't be above 2^63 - 1.
+  `--max-bid` can't be above 2^63 - 1. Leaving it out is the same as giving the default, so a vault
+  with another limit refuses that.
+- A copy takes its whole length from its bidder's room as it begins. One that's waiting for room is
+  tried again after each pass. Where Linux won't report writers, that wait can cost a timely mark. An
+  older vault that holds more than twice the limit keeps it all.
 - Links, pipes, devices, hard links to a file whose owner isn't its folder's, other mounts, and paths
   of over 4,095 bytes are listed as unproven, and never opened. So is a folder that's nested too deep
   for the hard limit on open files.
 - Anything directly in the inbox that isn't a folder is ignored, with a warning.
 - Every folder that was ever seen in the inbox gets a receipt, even if it's empty, late or gone.
 - A sealed bid keeps names and bytes, but not empty folders, owners, modes or times. Only the vault's
-  owner can read it. Handing it out is the agency's job.
+  owner can read it. The same goes for a released one, whose folders its owner can change.
 - Copies leave 64 MiB of the vault's disk free. If a file won't fit at the close, or a disk fails,
   nothing is sealed. The saved closing pass stands, and the next run finishes once that's mended or
   the file has been removed from the inbox, which makes it unproven.
@@ -77,3 +87,17 @@
   older vault that isn't sealed yet is judged by today's rules.
 - Receipts give times in UTC, and write quotes, backslashes, control characters and bytes that aren't
   UTF-8 in a name as `\xNN`.
+- Doubts come from the ledger, so a missing or altered receipt changes no number, and only gets a
+  warning from `doubts` and `rule`.
+- A doubt with neither version can be ruled `none` by its number, which goes on record. A reason
+  doesn't cover it. A number that no doubt has exits with 1, and a WHICH that's neither digits nor a
+  reason exits with 2.
+- If a ruling by reason would put a file and a folder at one path for any bidder, it's recorded for
+  nobody.
+- `rulings.txt` is empty if there are none. It quotes the path, NAME and TEXT as a receipt quotes a
+  name, and leaves out the doubts' numbers.
+- A record of rulings that's damaged, or is another tender's, stops all three commands until it's put
+  back. If it's removed, every doubt is open again.
+- `release` goes by the rulings as they stood when it began, and doesn't check the versions that it
+  leaves out. The folder above OUT has to exist.
+- A killed release leaves `.partial-tree-of-OUT` beside OUT, and the next release to OUT removes it.
