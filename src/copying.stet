@@ -28,7 +28,8 @@ pub fn SourceFailed.is_final(self) -> Bool {
 pub fn SourceFailed.is_lease(self) -> Bool { @cause.reason == :busy }
 
 // Nothing is added to the ledger if this fails. `lease_wait` is how long to wait for a process that
-// holds a lease on the file. If `should_pause` says so, it leaves a draft for the next call.
+// holds a lease on the file. If `should_pause` says so, it leaves a draft for the next call. If the
+// bidder has no room for the copy, it does nothing, and the version is still wanted.
 pub fn copy_version(
   edit store: Vault,
   top: io.Folder,
@@ -38,7 +39,9 @@ pub fn copy_version(
   should_pause: fn() -> Bool,
 ) {
   claim before Vault.add_copy(_, _, _) { write_copy returned true }
+  claim before Vault.create_copy(_, version) { Vault.has_room(_, version) returned true }
 
+  if not store.has_room(wanted) { return }
   source = open_version(top, wanted, lease_wait) catch cause { fail SourceFailed { cause } }
   begun = store.take_draft(wanted)
   if Disk.free_space(store.folder.handle) is :ok(free)
@@ -46,7 +49,7 @@ pub fn copy_version(
     fail store.folder.error("", :full)
   }
 
-  var draft = begun else store.create_copy(wanted.stamp)
+  var draft = begun else store.create_copy(wanted)
   number = draft.number
   {
     if not write_copy(source, edit draft, give_up_at, should_pause) {
@@ -59,7 +62,7 @@ pub fn copy_version(
     store.add_copy(wanted.path, StoredCopy { number, stamp: wanted.stamp, sha256 })
   } catch e {
     // The next save removes what's left when time is up, since that can take a while.
-    if e is not inbox.OutOfTime(_) { store.folder.remove(vault.copy_path(number), durable: false) }
+    if e is not inbox.OutOfTime(_) { store.remove_copy(number) }
     fail e
   }
 }

@@ -52,7 +52,7 @@ test "a file that's rewritten and backdated isn't taken for the version that was
   expect copy_next(edit store, top) fails SourceFailed { cause: io.Error { reason: :changed, .. } }
 
   // The same holds if it was already open.
-  var draft = store.create_copy(Stamp.of(seen))
+  var draft = store.create_copy(Wanted { path: "acme/bid", stamp: Stamp.of(seen) })
   expect write_copy(source, edit draft, none, () => false) fails SourceFailed { .. }
   expect store.ledger.copy_numbers().is_empty()
 }

@@ -255,6 +255,11 @@ pub fn Ledger.add_copy(edit self, path: Str, stored: StoredCopy) {
   }
 }
 
+// Returns each provisional copy, with its path.
+pub fn Ledger.earlier_copies(self) -> List<(Text, StoredCopy)> {
+  @histories.filter_map((path, history) => (copy path, try history.earlier_copy()))
+}
+
 pub fn Ledger.copy_numbers(self) -> Set<Int> {
   // The vault removes any other, so this has to have each copy that could still be sealed.
   claim every _, history in @histories {

@@ -140,6 +140,8 @@ pub fn Pass.reportable_paths(self) -> List<Text> {
 
 pub fn is_in_a_bid(path: Str) -> Bool { path.has('/') }
 
+pub fn bidder_of(path: Str) -> Str { path.cut('/').0 }
+
 pub fn parent(path: Str) -> Str {
   (before, after) = path.cut_last('/')
   if after is none { "" } else { before }

@@ -9,7 +9,9 @@ import file_trees
 import io
 import sha256 { Sha256 }
 import ./bid_limits { MaxBid }
+import ./holdings { Holdings }
 import ./ledger { Ledger, Wanted }
+import ./passes
 import ./stamps { Stamp }
 import ./verdicts { StoredCopy }
 
@@ -53,6 +55,8 @@ pub type Vault {
   inbox: InboxId,
   lock: io.Lock,
   next_number: Size = 0,
+  // Every copy on the disk, even a draft or one that was replaced.
+  held: Holdings = Holdings.new(),
   unsynced: List<Size> = [],
   last_saved: List<u8> = [],
 }
@@ -89,6 +93,10 @@ pub fn open(
   vault.save()
   vault.folder.make_folders(copies_name, mode: 0o700)
   if vault.stored_numbers().max() is some(last) { vault.next_number = last + 1 }
+  for (path_in_inbox, stored) in vault.ledger.earlier_copies() {
+    vault.held.add(stored.number, passes.bidder_of(path_in_inbox), stored.stamp.size)
+  }
+
   vault
 }
 
@@ -138,11 +146,25 @@ pub fn is_intact(top: io.Folder, stored: StoredCopy) -> Bool {
 // Returns where a copy is, below the vault.
 pub fn copy_path(number: Size) -> Text { "{copies_name}/{number}" }
 
+// Whether this version may be copied now. One that has been begun already has its room.
+pub fn Vault.has_room(self, wanted: Wanted) -> Bool {
+  if @ledger.is_closed() or @drafts.get(wanted.path)?.stamp == wanted.stamp { return true }
+  max_bid = @ledger.max_bid else panic("an open vault has a limit")
+  @held.has_room(passes.bidder_of(wanted.path), wanted.stamp.size, max_bid)
+}
+
 // Creates the file for a new copy, which is read-only from the start.
-pub fn Vault.create_copy(edit self, stamp: Stamp) -> Draft {
+pub fn Vault.create_copy(edit self, wanted: Wanted) -> Draft {
   number = @next_number
   @next_number += 1
-  Draft { number, stamp, file: @folder.create_new(copy_path(number), none, mode: 0o400) }
+  file = @folder.create_new(copy_path(number), none, mode: 0o400)
+  @held.add(number, passes.bidder_of(wanted.path), wanted.stamp.size)
+  Draft { number, stamp: wanted.stamp, file }
+}
+
+pub fn Vault.remove_copy(edit self, number: Size) {
+  @folder.remove(copy_path(number), durable: false)
+  @held.remove(number)
 }
 
 // Returns the draft of this version, if there is one.
@@ -186,7 +208,7 @@ pub fn Vault.save(edit self, give_up_at: Moment? = none) {
   for _, draft in @drafts { needed.add(draft.number) }
   for number in @stored_numbers() {
     if give_up_at is some(limit) and Clock.now() >= limit { return }
-    if not needed.has(number) { @folder.remove(copy_path(number), durable: false) }
+    if not needed.has(number) { @remove_copy(number) }
   }
 }
 

@@ -28,7 +28,7 @@ fn see(edit vault: Vault, has_bid: Bool) {
 
 fn store_bid(edit vault: Vault) {
   see(edit vault, true)
-  draft = vault.create_copy(stamp)
+  draft = vault.create_copy(Wanted { path: "acme/bid", stamp })
   draft.file.add("99")
   vault.add_copy("acme/bid", StoredCopy { number: draft.number, stamp, sha256: "" })
   vault.sync_copies()
@@ -38,7 +38,7 @@ fn store_bid(edit vault: Vault) {
 test "a saved copy survives a power cut, and one that wasn't saved is cleared away" {
   var first = open_at("vault")
   store_bid(edit first)
-  _ = first.create_copy(stamp)
+  _ = first.create_copy(Wanted { path: "acme/bid", stamp })
   _ = take first
   Disk.restart(each(0..10))
 
