@@ -86,7 +86,7 @@ pub fn totals_in(text: Str) -> Text? {
 
 fn Line.text(self, max_bid: Int?) -> Text {
   reason = @verdict.reason
-  var text = "{reason.status.name} {quote(if @path.is_empty() { "./" } else { @path })}\n"
+  var text = "{reason.status.name} {quote_path(@path)}\n"
   text.add("  {reason.text}\n")
   if reason == :over_limit and max_bid is some(limit) {
     text.add("  Limit: {limit} {if limit == 1 { "byte" } else { "bytes" }}\n")
@@ -112,6 +112,11 @@ fn describe(stored: StoredCopy) -> Text {
 
 fn describe_stamp(stamp: Stamp) -> Text {
   "{stamp.size.with_noun("byte", "bytes")}, last changed {stamp.changed}"
+}
+
+// The empty path is the bidder's own folder.
+pub fn quote_path(path: Str) -> Text {
+  quote(if path.is_empty() { "./" } else { path })
 }
 
 // Bidders choose their files' names, so a name mustn't be able to pass for a line of a receipt.

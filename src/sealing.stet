@@ -13,6 +13,9 @@ const draft_name = "sealing"
 
 pub fn is_sealed(top: io.Folder) -> Bool { top.exists(sealed_name) }
 
+// Returns where something in a bidder's sealed tree is, below the vault.
+pub fn sealed_path(bidder: Str, below: Str) -> Text { "{sealed_name}/{bidder}/{below}" }
+
 // `top` is the vault's folder. Bids that are already sealed are left as they are.
 pub fn seal(top: io.Folder, all: [Receipt]) {
   claim before io.Folder.rename_new(_, _, _, _, _) { io.Folder.sync_tree returned _ }
@@ -38,7 +41,7 @@ pub fn seal(top: io.Folder, all: [Receipt]) {
 // Returns the totals on a receipt that an earlier run sealed, which may have gone by older rules.
 // Returns none if the agency has since handed it out.
 pub fn totals_as_sealed(top: io.Folder, bidder: Str) -> Text? {
-  text = top.read_text("{sealed_name}/{bidder}/receipt.txt") catch io.Error {
+  text = top.read_text(sealed_path(bidder, "receipt.txt")) catch io.Error {
     reason: :missing | :denied,
     ..,
   } {

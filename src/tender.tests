@@ -1,8 +1,9 @@
 // Helpers for tests that play a tender against the real main, on a simulated machine.
 import clock
+import file_details
 import io
 import sim
-import server/scenarios { HostProcess, main_host, read_file, start_command }
+import server/scenarios { HostProcess, main_host, read_file, run_command, start_command }
 
 // A simulated run starts at nine o'clock.
 pub const deadline = Moment.from_seconds(1_803_891_630)
@@ -73,3 +74,32 @@ pub fn outcome(path: Str) -> (Text, Text?) {
   mark = receipt.lines().filter_map(line => line.strip_suffix(" \"{below}\"")).join(" and ")
   (mark, sealed(path))
 }
+
+// Seals a tender that had an outage at the deadline. Acme's plan is timely,
+// Bolt's note is late, and its draft is withdrawn. The other four files are unproven.
+pub fn seal_after_an_outage() {
+  upload("acme/plan", "bridge")
+  upload("acme/price", "100")
+  upload("bolt/old", "stale")
+  upload("bolt/draft", "regret")
+  process = start_command(command)
+  wait_until(-10s)
+  act(top => top.remove("bolt/draft"))
+  wait_until(-5s)
+  process.signal(:kill)
+
+  wait_until(-2s)
+  upload("acme/price", "90")
+  upload("bolt/price", "95")
+  act(top => {
+    top.make_folders("crane")
+    file_details.make_symlink("plan", "inbox/crane/price")
+  })
+
+  wait_until(100ms)
+  upload("bolt/old", "fresh")
+  upload("bolt/note", "late")
+  expect run_command(command).exit_code == 0
+}
+
+pub fn remove_inbox() { main_host().run_function(() => io.remove_tree("inbox")) }

@@ -121,6 +121,12 @@ fn load(folder: io.Folder, inbox: InboxId, deadline: Moment) -> Ledger {
   saved.ledger
 }
 
+// Reads a ledger for whatever inbox, deadline and limit it has. `top` is the vault's folder.
+pub fn read_ledger(top: io.Folder) -> Ledger {
+  saved = decode(top.read(ledger_name)) else fail error.other("the vault's ledger is damaged")
+  saved.ledger
+}
+
 fn Vault.stored_numbers(self) -> List<Size> {
   names = @folder.list_names(copies_name) catch io.Error { reason: :missing, .. } { [] }
   names.filter_map(name => Size.of(try name.parse_digits(10)))
