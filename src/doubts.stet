@@ -1,5 +1,6 @@
 // The files that the receipts call unproven, which the agency has to rule on.
 import bytes { Bytes }
+import cli
 import ./receipts { Line, Receipt }
 import ./verdicts { Reason, StoredCopy, Verdict }
 
@@ -14,6 +15,7 @@ pub table Choice | word: Str {
 pub data Place { bidder: Text, path: Text }
 
 pub Choice is Bytes
+pub Choice is cli.Cli { neither as "none" }
 pub Place is Bytes
 
 pub data Doubt { number: Int, place: Place, verdict: Verdict }

@@ -2,33 +2,47 @@
 // command line.
 import cli
 import io
+import system
 import time
+import unicode
 import ./bid_limits { MaxBid }
-import ./doubts
+import ./doubts { Choice }
 import ./freezing
 import ./receipts
+import ./rulings
 import ./sealed_vaults { SealedVault }
 import ./warnings { Warnings }
 
-// bidfreeze INBOX VAULT --deadline TIME
-//   Seals each bidder's folder in INBOX as it stood at the deadline, into VAULT/sealed. Start it
-//   well before then. If it's stopped, run the same command again.
-// bidfreeze doubts VAULT
-//   Lists the unproven files in a sealed vault.
+// With an INBOX and --deadline, seals each bidder's folder as it stood then, into VAULT/sealed.
+// Start it well before the deadline. If it's stopped, run the same command again.
+//
+// `bidfreeze doubts VAULT` lists the unproven files in a sealed vault.
+// `bidfreeze rule VAULT WHICH --take VERSION --by NAME --why TEXT` records which version counts.
 data Options {
-  first: cli.File,  // a folder with one for each bidder, which is only read, or a command
-  vault: cli.File,  // for the copies and the sealed bids, and new or empty at the start
+  first: cli.File,            // has a folder for each bidder, and is only read (or else a command)
+  vault: cli.File,            // for the copies and the sealed bids, and new or empty at the start
+  third: cli.File?,           // a doubt's number, or a reason for all the open doubts that have it
   deadline: time.Timestamp?,  // when bidding closes, as in 2027-03-01T12:00:00+01:00
-  interval: Interval?,  // the time between provisional passes (default: 1s)
-  max_bid: MaxBid?,  // the most that one bidder's files may add up to (default: 10000000000)
+  interval: Interval?,        // the time between provisional passes (1s by default)
+  max_bid: MaxBid?,           // the most that one bid may add up to (10000000000 by default)
+  choice: Choice?,            // the version that counts
+  by: Words?,                 // who made the ruling
+  why: Words?,                // the grounds for it, which the bidder's evaluators will see
 }
 
 type Interval = Duration where it > 0s, "has to be more than 0s"
+type Words = Text where not unicode.trim(it).is_empty(), "can't be blank"
 
 // The commands aren't cli's subcommands, in which the vault would be the first operand. The limits
 // in package.stet go by position, so they would then have to let the inbox be changed.
 Options is cli.Cli {
-  first as "INBOX", vault as "VAULT", deadline as "--deadline TIME", max_bid as "--max-bid BYTES"
+  first as "INBOX",
+  vault as "VAULT",
+  third as "WHICH",
+  deadline as "--deadline TIME",
+  max_bid as "--max-bid BYTES",
+  choice as "--take VERSION",
+  by as "--by NAME"
 }
 
 fn main() -> u8 {
@@ -38,6 +52,10 @@ fn main() -> u8 {
       "doubts" => {
         options.check_only([])
         list_doubts(options.vault.path())
+      }
+      "rule" => {
+        options.check_only(["third operand", "--take", "--by", "--why"])
+        rule(options.vault.path(), options)
       }
       else => {
         options.check_only(["--deadline", "--interval", "--max-bid"])
@@ -58,15 +76,21 @@ fn main() -> u8 {
   0
 }
 
-// Fails if an option was given that belongs to another command.
+// Fails if anything was given that belongs to another command.
 fn Options.check_only(self, allowed: [Str]) {
   given = [
+    ("third operand", @third is not none),
     ("--deadline", @deadline is not none),
     ("--interval", @interval is not none),
     ("--max-bid", @max_bid is not none),
+    ("--take", @choice is not none),
+    ("--by", @by is not none),
+    ("--why", @why is not none),
   ]
   for (name, is_given) in given {
-    if is_given and not allowed.has(name) { fail mistake("{name} is for another command") }
+    if is_given and not allowed.has(name) {
+      fail mistake("this command takes no {system.unquoted_line(name)}")
+    }
   }
 }
 
@@ -88,9 +112,24 @@ fn close(
 }
 
 fn list_doubts(vault_path: Path) {
-  all = doubts.list(open_and_warn(vault_path).receipts)
-  for doubt in all { Console.print(doubt.text(none)) }
-  Console.print("Doubts: {all.size}. Open: {all.count(doubt => doubt.is_open(none))}.")
+  sealed = open_and_warn(vault_path)
+  docket = sealed.read_docket()
+  all = doubts.list(sealed.receipts)
+  for doubt in all { Console.print(doubt.text(docket.ruled(doubt.place))) }
+  Console.print("Doubts: {all.size}. Open: {docket.open_count(all)}.")
+}
+
+fn rule(vault_path: Path, options: Options) {
+  given = options.third else fail mistake("WHICH is needed")
+  which = rulings.parse_which(given.text())
+    else fail mistake("WHICH has to be a doubt's number, or a reason as `doubts` prints it")
+
+  choice = options.choice else fail mistake("--take is needed")
+  by = options.by else fail mistake("--by is needed")
+  why = options.why else fail mistake("--why is needed")
+  for doubt in open_and_warn(vault_path).rule(which, choice, by, why) {
+    Console.print(doubt.text(choice))
+  }
 }
 
 // A receipt that's amiss only stops a release, but it's better to hear of it before the rulings.

@@ -1,5 +1,6 @@
 // What the agency has ruled, and which versions that lets into each released bid.
 import bytes { Bytes }
+import system
 import ./doubts { Choice, Doubt, Place }
 import ./passes
 import ./receipts { Receipt }
@@ -10,9 +11,28 @@ pub data Ruling { places: List<Place>, choice: Choice, time: Moment, by: Text, w
 
 pub Ruling is Bytes
 
-pub type Which = number(Int) | reason(Reason)
+pub type Which = number(Int?) | reason(Reason)
+
+// Digits are a number, even one that's too large for any doubt to have.
+pub fn parse_which(text: Str) -> Which? {
+  if not text.is_empty() and text.bytes.all(byte => byte.is_digit()) {
+    return :number(text.to_int())
+  }
+
+  :reason(try Reason.all.first_where(reason => doubts.name_of(reason) == text))
+}
 
 pub type Refusal = no_doubt | lacks_version(Place) | clash(Place)
+
+pub Refusal is Shown {
+  fn text(self) -> LogLine {
+    system.unquoted_line(match self {
+      :no_doubt => "that would rule on no doubt"
+      :lacks_version(place) => "{place.text()} doesn't have that version"
+      :clash(place) => "that would put a file and a folder at {place.text()}"
+    })
+  }
+}
 
 // `standing` has the choice of the last ruling on each file.
 pub type Docket {

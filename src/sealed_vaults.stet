@@ -1,13 +1,31 @@
 // A vault whose bids have been sealed. Its ledger no longer changes, and gives the same receipts
 // each time. So those are what the agency rules on, and what the sealed trees are checked against.
+import bytes { Bytes }
+import codec
 import error
 import io
+import sha256 { Sha256 }
 import system
+import ./doubts { Choice, Doubt }
 import ./receipts { Receipt }
+import ./rulings { Docket, Ruling, Which }
 import ./sealing
 import ./vault
 
-pub type SealedVault { pub readonly folder: io.Folder, pub readonly receipts: List<Receipt> }
+// The rulings are kept apart from the ledger, which is saved again each time that the close is run.
+const record_name = "rulings"
+
+// The SHA-256 of all the receipts keeps another tender's record from passing for this one's.
+data Record { receipts_sha256: Text, rulings: List<Ruling> }
+
+Record is Bytes { is_saved = true }
+
+pub type SealedVault {
+  pub readonly receipts: List<Receipt>,
+  receipts_sha256: Text,
+  folder: io.Folder,
+  path: Path,
+}
 
 // This takes no lock, and changes nothing.
 pub fn open(path: Path) -> SealedVault {
@@ -17,7 +35,45 @@ pub fn open(path: Path) -> SealedVault {
   if not sealing.is_sealed(folder) { fail error.other("the vault isn't sealed") }
   evidence = vault.read_ledger(folder)
   if not evidence.is_closed() { fail error.other("the vault isn't sealed") }
-  SealedVault { folder, receipts: receipts.write_up(evidence) }
+
+  all = receipts.write_up(evidence)
+  var hash = Sha256.new()
+  for receipt in all { hash.add(receipt.text()) }
+  SealedVault { receipts: all, receipts_sha256: codec.hex(hash.digest()), folder, path }
+}
+
+pub fn SealedVault.read_docket(self) -> Docket {
+  contents = @folder.read(record_name) catch io.Error { reason: :missing, .. } {
+    return Docket.new()
+  }
+
+  @decode(contents)
+}
+
+fn SealedVault.decode(self, contents: [u8]) -> Docket {
+  var docket = Docket.new()
+  if vault.checked_body(contents) is some(body)
+      and bytes.try_decode<Record>(body) is some(record)
+      and record.receipts_sha256 == @receipts_sha256 {
+    for ruling in record.rulings { docket.add(ruling) }
+    return docket
+  }
+
+  fail error.other("the vault's record of rulings is damaged, or is another tender's: put it back")
+}
+
+// Returns the doubts that it ruled on, once that's safely on the disk. Rulings take turns, so each
+// is judged with all those before it.
+pub fn SealedVault.rule(self, which: Which, choice: Choice, by: Str, why: Str) -> List<Doubt> {
+  var covered = List<Doubt>()
+  io.update_private("{@path}/{record_name}", contents => {
+    var docket = if contents is some(saved) { @decode(saved) } else { Docket.new() }
+    covered = docket.rule(@receipts, which, choice, Clock.now(), by, why)
+    record = Record { receipts_sha256: @receipts_sha256, rulings: docket.rulings }
+    vault.with_checksum(bytes.encode(record))
+  })
+
+  covered
 }
 
 pub fn SealedVault.check_receipts(self) {

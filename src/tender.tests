@@ -103,3 +103,16 @@ pub fn seal_after_an_outage() {
 }
 
 pub fn remove_inbox() { main_host().run_function(() => io.remove_tree("inbox")) }
+
+pub fn ruling(which: Str, choice: Str) -> Text {
+  "rule vault {which} --take {choice} --by Clerk --why 'It was only a little late.'"
+}
+
+// Returns each file below a folder, with its bytes.
+pub fn tree(folder: Path) -> List<(Text, List<u8>)> {
+  main_host().run_function(() => {
+    top = io.Folder.open_to_read(folder)
+    files = top.walk("", _ => true).filter(entry => entry.stat.kind != :folder)
+    files.map(file => (file.name, top.read(file.name)))
+  })
+}

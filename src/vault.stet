@@ -25,17 +25,16 @@ data Saved { inbox: InboxId, ledger: Ledger }
 
 Saved is Bytes { is_saved = true }
 
-// The file starts with a checksum, since a flipped bit in a time or a name would still decode.
-fn encode(saved: Saved) -> List<u8> {
-  body = bytes.encode(saved)
-  concat([sha256.sha256(body), body])
-}
+fn encode(saved: Saved) -> List<u8> { with_checksum(bytes.encode(saved)) }
+fn decode(contents: [u8]) -> Saved? { bytes.try_decode<Saved>(try checked_body(contents)) }
 
-fn decode(contents: [u8]) -> Saved? {
+// A saved file starts with a checksum, since a flipped bit in a time or a name would still decode.
+pub fn with_checksum(body: [u8]) -> List<u8> { concat([sha256.sha256(body), body]) }
+
+pub fn checked_body(contents: [u8]) -> [u8]? {
   checksum = try contents.slice(0, 32)
   body = contents[32..]
-  if checksum != sha256.sha256(body)[..] { return none }
-  bytes.try_decode<Saved>(body)
+  if checksum == sha256.sha256(body)[..] { body } else { none }
 }
 
 // A copy that has been begun. `hash` is of the `copied` bytes that `file` has so far.
