@@ -99,5 +99,5 @@
 - A record of rulings that's damaged, or is another tender's, stops all three commands until it's put
   back. If it's removed, every doubt is open again.
 - `release` goes by the rulings as they stood when it began, and doesn't check the versions that it
-  leaves out. The folder above OUT has to exist.
+  leaves out. Missing folders above OUT are made, as they are for a vault.
 - A killed release leaves `.partial-tree-of-OUT` beside OUT, and the next release to OUT removes it.

@@ -2,13 +2,14 @@
 // command line.
 import cli
 import io
-import system
+import system { Setting }
 import time
 import unicode
 import ./bid_limits { MaxBid }
 import ./doubts { Choice }
 import ./freezing
 import ./receipts
+import ./releasing
 import ./rulings
 import ./sealed_vaults { SealedVault }
 import ./warnings { Warnings }
@@ -18,16 +19,17 @@ import ./warnings { Warnings }
 //
 // `bidfreeze doubts VAULT` lists the unproven files in a sealed vault.
 // `bidfreeze rule VAULT WHICH --take VERSION --by NAME --why TEXT` records which version counts.
+// `bidfreeze release VAULT OUT` makes the evaluators' folder, once no doubt is open.
 data Options {
-  first: cli.File,            // has a folder for each bidder, and is only read (or else a command)
-  vault: cli.File,            // for the copies and the sealed bids, and new or empty at the start
-  third: cli.File?,           // a doubt's number, or a reason for all the open doubts that have it
+  first: cli.File,  // has a folder for each bidder, and is only read (or else a command)
+  vault: cli.File,  // for the copies and the sealed bids, and new or empty at the start
+  third: cli.File?,  // for rule, a doubt's number or a reason, and for release, a new folder
   deadline: time.Timestamp?,  // when bidding closes, as in 2027-03-01T12:00:00+01:00
-  interval: Interval?,        // the time between provisional passes (1s by default)
-  max_bid: MaxBid?,           // the most that one bid may add up to (10000000000 by default)
-  choice: Choice?,            // the version that counts
-  by: Words?,                 // who made the ruling
-  why: Words?,                // the grounds for it, which the bidder's evaluators will see
+  interval: Interval?,  // the time between provisional passes (1s by default)
+  max_bid: MaxBid?,  // the most that one bid may add up to (10000000000 by default)
+  choice: Choice?,  // the version that counts
+  by: Words?,  // who made the ruling
+  why: Words?,  // the grounds for it, which the bidder's evaluators will see
 }
 
 type Interval = Duration where it > 0s, "has to be more than 0s"
@@ -38,7 +40,7 @@ type Words = Text where not unicode.trim(it).is_empty(), "can't be blank"
 Options is cli.Cli {
   first as "INBOX",
   vault as "VAULT",
-  third as "WHICH",
+  third as "WHICH_OR_OUT",
   deadline as "--deadline TIME",
   max_bid as "--max-bid BYTES",
   choice as "--take VERSION",
@@ -56,6 +58,11 @@ fn main() -> u8 {
       "rule" => {
         options.check_only(["third operand", "--take", "--by", "--why"])
         rule(options.vault.path(), options)
+      }
+      "release" => {
+        options.check_only(["third operand"])
+        out = options.third else fail mistake("OUT is needed")
+        release(options.vault.path(), out.setting())
       }
       else => {
         options.check_only(["--deadline", "--interval", "--max-bid"])
@@ -130,6 +137,16 @@ fn rule(vault_path: Path, options: Options) {
   for doubt in open_and_warn(vault_path).rule(which, choice, by, why) {
     Console.print(doubt.text(choice))
   }
+}
+
+fn release(vault_path: Path, out: Setting) {
+  all = releasing.release(vault_path, out)
+  for summary in all {
+    counts = "{summary.timely} timely, {summary.by_ruling} by ruling"
+    Console.print("{receipts.quote(summary.bidder)}: {counts}")
+  }
+
+  Console.print("Released {all.size.with_noun("bid", "bids")}.")
 }
 
 // A receipt that's amiss only stops a release, but it's better to hear of it before the rulings.

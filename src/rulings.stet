@@ -133,3 +133,17 @@ pub fn Docket.released(self, receipt: Receipt) -> List<Released> {
     Released { path: line.path, stored: try stored, source }
   })
 }
+
+// Returns the text of rulings.txt for each bidder who has had a ruling.
+pub fn Docket.texts(self) -> Map<Text, Text> {
+  var texts = Map<Text, Text>()
+  for ruling in @rulings {
+    grounds = "at {ruling.time} by {receipts.quote(ruling.by)}: {receipts.quote(ruling.why)}"
+    for place in ruling.places {
+      line = "{receipts.quote_path(place.path)} {ruling.choice.word} {grounds}\n"
+      texts.get_or_insert(place.bidder, "").add(line)
+    }
+  }
+
+  texts
+}

@@ -161,3 +161,14 @@ test "any run of rulings agrees with a plain model" (marks: [Mark; 6], requests:
     }
   }
 }
+
+test "each bidder's history has its own rulings, oldest first, and no text can add a line" {
+  all = ["acme", "bolt"].map(bidder => receipt(bidder, [line("a\n", :too_close, true, true)]))
+  var docket = Docket.new()
+  _ = docket.rule(all, :reason(:too_close), :set_aside, noon, "Clerk", "All alike.")
+  _ = docket.rule(all, :number(2), :neither, noon - 1s, "\"Chief\"", "No.\n\"a\" earlier")
+  first = `"a\x0a" set-aside at 2027-01-15T08:00:00.000Z by "Clerk": "All alike."`
+  second = `"a\x0a" none at 2027-01-15T07:59:59.000Z by "\x22Chief\x22": "No.\x0a\x22a\x22 earlier"`
+  expect docket.texts().get("acme") == "{first}\n"
+  expect docket.texts().get("bolt") == "{first}\n{second}\n"
+}

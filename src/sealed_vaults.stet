@@ -8,7 +8,7 @@ import sha256 { Sha256 }
 import system
 import ./doubts { Choice, Doubt }
 import ./receipts { Receipt }
-import ./rulings { Docket, Ruling, Which }
+import ./rulings { Docket, Released, Ruling, Which }
 import ./sealing
 import ./vault
 
@@ -80,17 +80,36 @@ pub fn SealedVault.check_receipts(self) {
   for receipt in @receipts {
     path = sealing.sealed_path(receipt.bidder, "receipt.txt")
     text = receipt.text()
-    contents = @folder.read(path, max_bytes: text.size) catch e {
-      fail trouble(path, if e.reason == :too_large { "has been altered" } else { unreadable(e) })
-    }
-
-    if contents != text.bytes { fail trouble(path, "has been altered") }
+    if @open_sealed(path, text.size).read_all() != text.bytes { fail altered(path) }
   }
 }
 
-fn unreadable(cause: io.Error) -> Text {
-  if cause.reason == :missing { "is missing" } else { "can't be read: {cause.reason}" }
+// Fails unless what's added to `target` is the version on the receipt.
+pub fn SealedVault.copy_out(self, bidder: Str, file: Released, target: io.File) {
+  part = if file.source == :set_aside { "set-aside" } else { "bid" }
+  path = sealing.sealed_path(bidder, "{part}/{file.path}")
+  var hash = Sha256.new()
+  @open_sealed(path, file.stored.stamp.size).read_with(chunk => {
+    hash.add(chunk)
+    target.add(chunk)
+  })
+
+  if codec.hex(hash.digest()) != file.stored.sha256 { fail altered(path) }
 }
+
+fn SealedVault.open_sealed(self, path: Str, size: Int) -> io.File {
+  file = @folder.open(path) catch e {
+    fail trouble(
+      path,
+      if e.reason == :missing { "is missing" } else { "can't be read: {e.reason}" },
+    )
+  }
+
+  if file.size() != size { fail altered(path) }
+  file
+}
+
+fn altered(path: Str) -> error.Error { trouble(path, "has been altered") }
 
 fn trouble(path: Str, problem: Str) -> error.Error {
   error.other(system.unquoted_line("the vault's {receipts.quote(path)} {problem}"))
