@@ -1,7 +1,7 @@
 #!/usr/bin/env python3
 # Tries the tricks that only a real kernel can show, on the built program, $PROGRAM.
 import fcntl, mmap, os, signal, subprocess, time
-from tenders import freeze, outcome, read, wait_until, write
+from tenders import freeze, outcome, read, tree, wait_until, write
 
 
 def tricks_after_the_deadline():
@@ -100,6 +100,24 @@ def a_vast_file_spoils_only_itself():
     assert b" 10000000000 bytes" in read("vault5/sealed/bolt/receipt.txt")
 
 
+def copied_files_that_grow_dont_fill_the_vault():
+    """Each file is copied while it's within the limit, and then grown, or emptied and held open."""
+    write("grow/bolt/price", b"200")
+    deadline = time.time() + 5
+    process = freeze("grow", "vault6", deadline, "--max-bid", "1000000", "--interval", "20ms")
+    held = []
+    for number in range(12):
+        write(f"grow/acme/{number}", b"x" * 900_000)
+        time.sleep(0.25)
+        if number % 2:
+            held.append(open(f"grow/acme/{number}", "wb"))
+        else:
+            os.truncate(f"grow/acme/{number}", 1_000_001)
+    assert process.wait() == 0
+    assert outcome("vault6", "bolt", "price") == ("timely", b"200")
+    assert sum(map(len, tree("vault6/sealed/acme/bid").values())) == 1_800_000
+
+
 def endless_nesting_spoils_only_itself():
     write("deep/acme/price", b"100")
     write("deep/bolt/price", b"200")
@@ -121,6 +139,7 @@ try:
     writers_race_the_deadline()
     a_lease_holds_up_nobody_else()
     a_vast_file_spoils_only_itself()
+    copied_files_that_grow_dont_fill_the_vault()
     endless_nesting_spoils_only_itself()
 finally:
     subprocess.run("chmod -R u+rwx . && rm -rf deep vault3", shell=True, check=True)

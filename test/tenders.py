@@ -32,6 +32,17 @@ def freeze(inbox, vault, deadline, *options, **settings):
     return subprocess.Popen(command, **settings)
 
 
+def run(*arguments, **settings):
+    command = [os.environ["PROGRAM"], *arguments]
+    return subprocess.run(command, capture_output=True, text=True, **settings)
+
+
+def tree(top):
+    """Returns the bytes of each file below a folder, by its path."""
+    found = subprocess.check_output(["find", top, "!", "-type", "d", "-printf", "%P\\0"])
+    return {name: read(os.path.join(os.fsencode(top), name)) for name in found.split(b"\0")[:-1]}
+
+
 def outcome(vault, bidder, name):
     """Returns a file's mark on the receipt, and what's sealed, which has to match the receipt."""
     home = f"{vault}/sealed/{bidder}"

@@ -2,7 +2,7 @@
 # Runs the built program without root's powers, so that the kernel treats it as it does any user:
 # file modes bind it, and it isn't told who is writing to other people's files.
 import ctypes, os, subprocess, time
-from tenders import freeze, outcome, read, wait_until, write
+from tenders import freeze, outcome, read, run, wait_until, write
 
 PR_CAPBSET_DROP = 24
 SOMEBODY_ELSE = 60_001
@@ -40,6 +40,12 @@ def its_own_files():
     assert succeeds(f"cat {bid}/price > /dev/null")
     for command in [f"echo >> {bid}/price", f"touch {bid}/new", f"unlink {bid}/price"]:
         assert not succeeds(command), command
+
+    for number in ["1", "2", "3", "4"]:
+        ruled = run("rule", "vault1", number, "--take", "none", "--by", "Clerk", "--why", "Fair.")
+        assert ruled.returncode == 0
+    assert run("release", "vault1", "out").returncode == 0
+    assert read("out/acme/bid/price") == b"100" and not succeeds("echo >> out/acme/bid/price")
 
 
 def a_read_only_draft_is_cleared_away():
