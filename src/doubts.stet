@@ -40,6 +40,23 @@ claim every reason: Reason {
 
 // Numbers the unproven files from 1, in the receipts' order.
 pub fn list(all: [Receipt]) -> List<Doubt> {
+  claim every at, doubt in result { doubt.number == at + 1 }
+
+  // Every unproven file is a doubt, and no other file is.
+  claim every receipt in all {
+    every line in receipt.lines {
+      if line.verdict.reason.status == :unproven {
+        any doubt in result { is_of(doubt, receipt, line) }
+      }
+    }
+  }
+
+  claim every doubt in result {
+    doubt.verdict.reason.status == :unproven and any receipt in all {
+      any line in receipt.lines { is_of(doubt, receipt, line) }
+    }
+  }
+
   var found = List<Doubt>()
   for receipt in all {
     for line in receipt.lines {
@@ -51,6 +68,12 @@ pub fn list(all: [Receipt]) -> List<Doubt> {
   }
 
   found
+}
+
+spec fn is_of(doubt: Doubt, receipt: Receipt, line: Line) -> Bool {
+  doubt.place.bidder == receipt.bidder
+    and doubt.place.path == line.path
+    and doubt.verdict == line.verdict
 }
 
 // With neither version, there's nothing to rule on.

@@ -7,21 +7,38 @@ data Holding { bidder: Text, size: Length }
 
 // `copies` are by number, and `totals` by bidder.
 pub type Holdings { copies: Map<Int, Holding> = Map(), totals: Map<Text, i128> = Map() }
+  claim every bidder: Text { (@totals.get(bidder) else 0) == bytes_of(@copies, bidder) }
+
+spec fn bytes_of(copies: Map<Int, Holding>, bidder: Str) -> Int {
+  copies.values().sum(held => if held.bidder == bidder { held.size } else { 0 })
+}
 
 pub fn Holdings.new() -> Holdings { Holdings {} }
 
 // Twice the limit leaves room for a whole bid to be copied again, beside its earlier copies.
 pub fn Holdings.has_room(self, bidder: Str, size: Length, max_bid: MaxBid) -> Bool {
+  claim result == (bytes_of(@copies, bidder) + size <= 2 * max_bid)
+
   (@totals.get(bidder) else 0) + i128(size) <= 2 * i128(max_bid)
 }
 
 pub fn Holdings.add(edit self, number: Int, bidder: Str, size: Length) {
+  claim @copies.get(number) == Holding { bidder, size }
+  claim every other: Int {
+    other == number or @copies.get(other) == (old @copies).get(other)
+  }
+
   @remove(number)
   @copies[number] = Holding { bidder, size }
   @totals.get_or_insert(bidder, 0) += size
 }
 
 pub fn Holdings.remove(edit self, number: Int) {
+  claim not @copies.has(number)
+  claim every other: Int {
+    other == number or @copies.get(other) == (old @copies).get(other)
+  }
+
   held = @copies.swap_remove(number) else return
   @totals.get_or_insert(held.bidder, 0) -= held.size
 }

@@ -14,6 +14,10 @@ import ./whole_folders
 pub data Summary { bidder: Text, timely: Size, by_ruling: Size }
 
 pub fn release(vault_path: Path, out: Setting) -> List<Summary> {
+  claim before whole_folders.make(_, _, _) {
+    SealedVault.check_receipts returned _ and rulings.Docket.open_count returned 0
+  }
+
   sealed = sealed_vaults.open(vault_path)
   path: Path = "{out}"
   if io.is_within(path, vault_path) { fail error.other("{path} is inside the vault") }
@@ -54,6 +58,15 @@ fn add_bid(
   files: [Released],
   history: Str,
 ) {
+  // Each of the files is copied, and no other is.
+  claim if succeeds {
+    every file in files { SealedVault.copy_out(_, receipt.bidder, file, _) returned _ }
+  }
+
+  claim before SealedVault.copy_out(_, bidder, file, _) {
+    bidder == receipt.bidder and files.has(file)
+  }
+
   draft.make_folders("{receipt.bidder}/bid", durable: false)
   home = draft.subfolder(receipt.bidder)
   var sums = List<u8>()

@@ -104,7 +104,7 @@ fn Modeled.has(self, choice: Choice) -> Bool {
 
 fn Modeled.is_in(self) -> Bool { @mark == :timely or @ruled is some(:earlier | :set_aside) }
 
-fn has_clash(files: [Modeled]) -> Bool {
+fn would_clash(files: [Modeled]) -> Bool {
   paths = files.filter(file => file.is_in()).map(file => "{file.spot.bidder}/{file.spot.path}")
   paths.any(path => paths.any(other => other.starts_with("{path}/")))
 }
@@ -126,7 +126,7 @@ fn rule_plainly(edit files: List<Modeled>, request: Request) -> List<Int> {
     }
   }
 
-  if has_clash(after) { return [] }
+  if would_clash(after) { return [] }
   files = after
   numbers
 }
@@ -135,7 +135,7 @@ test "any run of rulings agrees with a plain model" (marks: [Mark; 6], requests:
   var files = List<Modeled>()
   for at, spot in Spot.all {
     files.push(Modeled { spot, mark: marks[at] })
-    if has_clash(files) { _ = files.pop() }  // Timely files were in the inbox together.
+    if would_clash(files) { _ = files.pop() }  // Timely files were in the inbox together.
   }
 
   all = ["acme", "bolt"].map(bidder => {

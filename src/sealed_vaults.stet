@@ -29,6 +29,8 @@ pub type SealedVault {
 
 // This takes no lock, and changes nothing.
 pub fn open(path: Path) -> SealedVault {
+  claim never uses files except [files.read]
+
   folder = io.Folder.open_to_read(path)
 
   // The ledger is read second, since it's final by the time that the bids are sealed.
@@ -41,6 +43,8 @@ pub fn open(path: Path) -> SealedVault {
   for receipt in all { hash.add(receipt.text()) }
   SealedVault { receipts: all, receipts_sha256: codec.hex(hash.digest()), folder, path }
 }
+
+fn SealedVault.record_path(self) -> Path { "{@path}/{record_name}" }
 
 pub fn SealedVault.read_docket(self) -> Docket {
   contents = @folder.read(record_name) catch io.Error { reason: :missing, .. } {
@@ -65,8 +69,13 @@ fn SealedVault.decode(self, contents: [u8]) -> Docket {
 // Returns the doubts that it ruled on, once that's safely on the disk. Rulings take turns, so each
 // is judged with all those before it.
 pub fn SealedVault.rule(self, which: Which, choice: Choice, by: Str, why: Str) -> List<Doubt> {
+  // It writes the record, and nothing else.
+  claim never uses files except [files.read, io.update_private]
+  claim before io.update_private(target, _, _, _) { target == @record_path() }
+  claim if succeeds { io.update_private returned _ }
+
   var covered = List<Doubt>()
-  io.update_private("{@path}/{record_name}", contents => {
+  io.update_private(@record_path(), contents => {
     var docket = if contents is some(saved) { @decode(saved) } else { Docket.new() }
     covered = docket.rule(@receipts, which, choice, Clock.now(), by, why)
     record = Record { receipts_sha256: @receipts_sha256, rulings: docket.rulings }

@@ -19,6 +19,8 @@ pub fn draft_of(folder: Setting) -> Path {
 
 // Fails if `path` is taken. `fill` gets an empty folder, and needn't sync what it adds.
 pub fn make<E>(path: Path, draft_path: Path, fill: fn(io.Folder) fails E | io.Error | error.Error) {
+  claim before io.rename_new(_, _, _) { io.Folder.sync_tree returned _ }
+
   io.make_private_folders(draft_path)
   draft = io.Folder.open_to_edit(draft_path)
   _lock = draft.lock(0s) catch io.Error { reason: :busy, .. } { fail in_use(draft_path) }
