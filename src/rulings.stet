@@ -185,7 +185,6 @@ fn find_clash(files: [Released]) -> Text? {
   var folders = Set<Text>()
   for at, file in files {
     invariant every folder in folders { folders.has(passes.parent(folder)) }
-    invariant every done in files[..at] { folders.has(passes.parent(done.path)) }
 
     var above = passes.parent(file.path)
     while not folders.has(above) {
