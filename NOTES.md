@@ -100,4 +100,5 @@
   back. If it's removed, every doubt is open again.
 - `release` goes by the rulings as they stood when it began, and doesn't check the versions that it
   leaves out. Missing folders above OUT are made, as they are for a vault.
-- A killed release leaves `.partial-tree-of-OUT` beside OUT, and the next release to OUT removes it.
+- A killed release leaves `.partial-tree-of-OUT` beside OUT, and the next release to OUT clears it.
+  So OUT's own name can have at most 238 bytes. While one release is building it, another exits with 1.
