@@ -1,11 +1,12 @@
 # Notes
 
 ## Open questions about the spec
-- **Does a copy count while it's being replaced?** It does, since both are on the disk until the new
-  one is saved. So a new version can wait for room even if it would fit in the old one's place.
-- **Should a vault that was sealed before `--max-bid` came in be released?** Only if today's rules
-  give the same receipts. Otherwise they can't be told from altered ones: `release` refuses, and
-  `doubts` and `rule` warn, and go by today's rules.
+- **Can the deadline be moved back to a time that has already gone by?** Only if the vault has noted
+  no file, change, withdrawal or copy since that time. Otherwise the move is refused, since what the
+  vault keeps is no longer what stood then: it may hold late bytes, have dropped an earlier copy, or
+  have seen a file finished too late (rules 1, 5 and 8). The message says how far back it can go.
+- **Does a move need `--max-bid` again?** It does, if the vault's limit isn't the default. As on any
+  other run, a vault refuses another limit and gives its own, and the deadline isn't moved.
 
 ## Rules that must always hold
 1. Nothing that arrived or changed after the deadline gets into a sealed bid.
@@ -25,6 +26,8 @@
     the close again.
 12. No ruling changes a sealed bid or receipt, or lets in a file marked late or withdrawn.
 13. Before the deadline, the vault keeps at most twice the limit in copies for one bidder.
+14. My receipt shows every move of the deadline, once each.
+15. A move is made whole or not at all, even if the program is killed.
 
 ## Other rules
 - Whether an unproven file counts is the agency's decision. The sealed bid holds the last copy known
@@ -66,6 +69,8 @@
 - A copy takes its whole length from its bidder's room as it begins. One that's waiting for room is
   tried again after each pass. Where Linux won't report writers, that wait can cost a timely mark. An
   older vault that holds more than twice the limit keeps it all.
+- A copy still counts while it's being replaced, since both are on the disk until the new one is
+  saved. So a new version can wait for room even if it would fit in the old one's place.
 - Links, pipes, devices, hard links to a file whose owner isn't its folder's, other mounts, and paths
   of over 4,095 bytes are listed as unproven, and never opened. So is a folder that's nested too deep
   for the hard limit on open files.
@@ -80,11 +85,20 @@
   earlier copy, and the seal goes ahead.
 - If the ledger is damaged, or a copy is missing or damaged, nothing is sealed until it's put back.
   A new vault can still set aside what hasn't changed since the deadline, but nothing in it is timely.
-- A vault is for one inbox and one deadline. An extended deadline needs a new vault. If another folder
-  takes the inbox's place before the last 50 ms, the run stops. If that's only found afterwards, the
-  bids are sealed from the old one, with a warning.
+- A vault is for one inbox, and its deadline only changes by `--was`. If another folder takes the
+  inbox's place before the last 50 ms, the run stops. If that's only found afterwards, the bids are
+  sealed from the old one, with a warning.
+- Only the latest move's command can be run again as usual. An earlier one's is a new move if the
+  deadline is back at its OLD, and is refused otherwise.
+- A vault that's missing a copy, or is for another inbox, can't be moved until that's put right.
+- A vault from before `--was` came in doesn't say when it last noted anything. Until it next does,
+  that's taken to be when its ledger was last saved.
+- Times are kept to the microsecond, so an OLD and a NEW within the same one are the same moment.
 - A vault that's already sealed stays as it is, and a second run prints the totals on its receipts. An
   older vault that isn't sealed yet is judged by today's rules.
+- A vault that was sealed before `--max-bid` came in is only released if today's rules give the same
+  receipts. Otherwise they can't be told from altered ones: `release` refuses, and `doubts` and `rule`
+  warn, and go by today's rules.
 - Receipts give times in UTC, and write quotes, backslashes, control characters and bytes that aren't
   UTF-8 in a name as `\xNN`.
 - Doubts come from the ledger, so a missing or altered receipt changes no number, and only gets a
