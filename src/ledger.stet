@@ -14,6 +14,8 @@ pub type Ledger {
   closing_copies: Map<Text, StoredCopy> = Map(),
   recheck: Recheck? = none,
   pub readonly max_bid: MaxBid? = none,  // A new ledger has none yet, and nor has an older vault's.
+  // When `histories` last changed. An older vault's ledger doesn't say.
+  last_noted: Moment? = none,
 }
   claim every _, history in @histories {
     if history is :seen(_, some(stored)) { stored.stamp.changed < @deadline }
@@ -90,20 +92,29 @@ pub fn Ledger.add_pass(edit self, take pass: Pass) {
   }
 }
 
+// A pass that finds nothing new leaves the ledger as it was, so that it needn't be saved again.
 fn Ledger.add_provisional(edit self, pass: Pass) {
   for path, entry in pass.entries {
     if entry is :file(sighting, _) and passes.is_in_a_bid(path) {
       history = @history(path)
-      if not history.is_known_finished(sighting.stamp) {
-        @histories[path] = :seen(sighting, history.earlier_copy())
+      seen = History.seen(sighting, history.earlier_copy())
+      if not history.is_known_finished(sighting.stamp) and seen != history {
+        @histories[path] = seen
+        @last_noted = later_of(@last_noted, pass.ended)
       }
     }
   }
 
   for path, edit history in @histories {
-    if pass.find(path) is :absent(_) | :special(_) { history = :withdrawn }
+    if pass.find(path) is :absent(_) | :special(_) and history != :withdrawn {
+      history = :withdrawn
+      @last_noted = later_of(@last_noted, pass.ended)
+    }
   }
 }
+
+// The passes have their own thread, so one may be added after a copy that was made later.
+fn later_of(noted: Moment?, time: Moment) -> Moment { max(noted else time, time) }
 
 // Records the second look, which comes straight after the closing pass and before any more copies.
 pub fn Ledger.add_recheck(edit self, take recheck: Recheck) {
@@ -223,7 +234,7 @@ fn Ledger.want(self, path: Str, stamp: Stamp) -> Wanted? {
 }
 
 // Records a copy of a version that `wanted` returned since the last pass.
-pub fn Ledger.add_copy(edit self, path: Str, stored: StoredCopy) {
+pub fn Ledger.add_copy(edit self, path: Str, stored: StoredCopy, now: Moment) {
   require stored.stamp.changed < @deadline
   claim @deadline == old @deadline
 
@@ -252,6 +263,7 @@ pub fn Ledger.add_copy(edit self, path: Str, stored: StoredCopy) {
   } else {
     :seen(sighting, _) = @history(path) else panic("a provisional copy is of a file that was seen")
     @histories[path] = :seen(sighting, stored)
+    @last_noted = later_of(@last_noted, now)
   }
 }
 

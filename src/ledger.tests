@@ -24,7 +24,7 @@ fn pass_at(started: Moment, found: [(Str, Entry)]) -> Pass {
 fn with_one_copy() -> Ledger {
   var ledger = Ledger.new(noon)
   ledger.add_pass(pass_at(noon - 1h, [("acme/bid", file(version(5)))]))
-  ledger.add_copy("acme/bid", StoredCopy { number: 1, stamp: version(5), sha256: "" })
+  ledger.add_copy("acme/bid", StoredCopy { number: 1, stamp: version(5), sha256: "" }, noon - 59m)
   ledger
 }
 
@@ -79,7 +79,7 @@ test "the earlier copy stands until the one that was there at the deadline is ma
     is some(Verdict { reason: :not_copied, sealed: some(_), .. })
 
   stored = StoredCopy { number: 2, stamp: revised, sha256: "" }
-  ledger.add_copy("acme/bid", stored)
+  ledger.add_copy("acme/bid", stored, noon + 2s)
   expect ledger.verdict("acme/bid", false) == Verdict { reason: :unchanged, sealed: stored }
   expect ledger.wanted().is_empty()
 }
@@ -118,4 +118,29 @@ test "what changed during the closing pass is judged by the second look" {
   expect ledger.verdict("acme/bid", false)
     is some(Verdict { reason: :changed_late, sealed: some(_), .. })
   expect ledger.verdict("bolt/bid", false) == Verdict { reason: :arrived_late }
+}
+
+test "the ledger knows when it last noted anything, and a pass with no news changes nothing" {
+  var ledger = with_one_copy()
+  expect ledger.last_noted == noon - 59m
+
+  is_withdrawn = each(false, true)
+  news: List<(Str, Entry)> = if is_withdrawn {
+    []
+  } else {
+    [("acme/bid", file(version(6), :being_written))]
+  }
+
+  ledger.add_pass(pass_at(noon - 2m, news))
+  expect ledger.last_noted == noon - 2m + 1s
+
+  before = copy ledger
+  ledger.add_pass(pass_at(noon - 1m, news))
+  expect ledger == before
+}
+
+test "a pass that's added after a later copy doesn't hide when that was made" {
+  var ledger = with_one_copy()
+  ledger.add_pass(pass_at(noon - 59m - 2s, []))
+  expect ledger.last_noted == noon - 59m
 }

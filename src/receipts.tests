@@ -23,19 +23,17 @@ test "a receipt accounts for each of one bidder's files" {
     ("acme/b", morning),
     ("acme/c", morning),
   ]))
-  evidence.add_copy("acme/a", StoredCopy { number: 0, stamp: version(morning), sha256: "aa" })
-  evidence.add_copy("acme/b", StoredCopy { number: 1, stamp: version(morning), sha256: "bb" })
+  stamp = version(morning)
+  evidence.add_copy("acme/a", StoredCopy { number: 0, stamp, sha256: "aa" }, noon - 30s)
+  evidence.add_copy("acme/b", StoredCopy { number: 1, stamp, sha256: "bb" }, noon - 30s)
   evidence.add_pass(pass_at(noon, [
     ("acme/sub/e", noon - 1ms),
     ("acme/a", morning),
     ("acme/b", noon + 2ms),
     ("acme/d", noon + 1ms),
   ]))
-  evidence.add_copy("acme/sub/e", StoredCopy {
-    number: 2,
-    stamp: version(noon - 1ms),
-    sha256: "ee",
-  })
+  closing_copy = StoredCopy { number: 2, stamp: version(noon - 1ms), sha256: "ee" }
+  evidence.add_copy("acme/sub/e", closing_copy, noon + 1s)
 
   [acme, bolt] = write_up(evidence) else panic("there are two bidders")
   expect bolt.totals() == "0 timely, 0 late, 0 unproven, 0 withdrawn"

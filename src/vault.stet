@@ -179,7 +179,7 @@ pub fn Vault.take_draft(edit self, wanted: Wanted) -> Draft? {
 }
 
 pub fn Vault.add_copy(edit self, path: Str, stored: StoredCopy) {
-  @ledger.add_copy(path, stored)
+  @ledger.add_copy(path, stored, Clock.now())
   @unsynced.push(stored.number)
 }
 

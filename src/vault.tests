@@ -95,3 +95,23 @@ test "a ledger with any byte changed is refused" {
     expect refusal("vault").contains("damaged")
   }
 }
+
+// Leaves the vault that `store_bid` made before deadlines could be moved.
+fn write_older_vault() {
+  ledger = [
+    "e0aa47618a05c5c005e5a84de506f7830e42eee33f1c9f3c00b6640770073e2b826937f0f2820507",
+    "b1c9064b2f686572652f696e626f78872b0b5521872fd737894ba67acaed624861636d652f626964",
+    "c22f9682c60dc570830507b2aefcfa011e00d457b507c00602c0ebf983c60d766b2ea9830507b2ae",
+    "fcfa011e00d457b507c0060200401864e0e01e00c012390ac0066060",
+  ]
+
+  io.make_folders("vault/copies")
+  io.save("vault/copies/0", "99")
+  io.save("vault/ledger", codec.from_hex(ledger.join("")) else panic("it's hex"))
+}
+
+test "a vault from before deadlines could be moved still opens" {
+  _ = io.Folder.open_or_create("inbox")
+  write_older_vault()
+  expect open_at("vault").ledger.copy_numbers() == Set<Int>.of([0])
+}
