@@ -16,13 +16,22 @@ pub type Ledger {
   pub readonly max_bid: MaxBid? = none,  // A new ledger has none yet, and nor has an older vault's.
   // When `histories` last changed. An older vault's ledger doesn't say.
   last_noted: Moment? = none,
+  pub readonly moves: List<Move> = [],  // Oldest first.
 }
   claim every _, history in @histories {
     if history is :seen(_, some(stored)) { stored.stamp.changed < @deadline }
   }
   claim if @closing is some(pass) { pass.started >= @deadline }
 
+// A change of the deadline.
+pub data Move { from: Moment, to: Moment, made: Moment }
+
 pub Ledger is Bytes
+pub Move is Bytes
+
+// Why a move can't be made. `noted_since` has the time that the new deadline would have to be
+// after.
+pub type Refusal = closed | other_deadline | noted_since(Moment)
 
 // A version at a path, which may need a copy.
 pub data Wanted { path: Text, stamp: Stamp }
@@ -39,6 +48,39 @@ pub fn Ledger.adopt_limit(edit self, max_bid: MaxBid) -> Bool {
 }
 
 pub fn Ledger.is_closed(self) -> Bool { @closing is not none }
+
+// Whether this was the latest move, so that asking for it again is no new one.
+pub fn Ledger.was_last_moved(self, from: Moment, to: Moment) -> Bool {
+  @moves.last() is some(last) and last.from == from and last.to == to
+}
+
+// The ledger only keeps what was last known of each path, so it can't be wound back. An earlier
+// deadline has to come after all that it has noted, or a late change could pass for a timely one.
+// `last_saved` stands in for when that was, in an older vault.
+pub fn Ledger.move_deadline(edit self, move: Move, last_saved: Moment) {
+  require move.from != move.to
+
+  if @is_closed() { fail Refusal.closed }
+  if move.from != @deadline { fail Refusal.other_deadline }
+  if move.to < @deadline and @known_by(last_saved) is some(known) and known >= move.to {
+    fail Refusal.noted_since(known)
+  }
+
+  @deadline = move.to
+  @moves.push(move)
+}
+
+// Returns a time by which all that's noted was known, or none if nothing is. The copies' stamps
+// count too, in case a clock was set back.
+fn Ledger.known_by(self, last_saved: Moment) -> Moment? {
+  if @histories.is_empty() { return none }
+  var known = @last_noted else last_saved
+  for _, history in @histories {
+    if history.earlier_copy() is some(stored) { known = max(known, stored.stamp.changed) }
+  }
+
+  known
+}
 
 fn Ledger.history(self, path: Str) -> History { @histories.get(path) else :unseen }
 

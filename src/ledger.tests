@@ -144,3 +144,49 @@ test "a pass that's added after a later copy doesn't hide when that was made" {
   ledger.add_pass(pass_at(noon - 59m - 2s, []))
   expect ledger.last_noted == noon - 59m
 }
+
+fn move_to(to: Moment) -> Move { Move { from: noon, to, made: noon - 1m } }
+
+test "a move keeps the copies, and files are judged by the new deadline" {
+  var ledger = with_one_copy()
+  to = each(noon - 30m, noon + 1h)
+  ledger.move_deadline(move_to(to), noon - 1m)
+  expect (ledger.deadline, ledger.moves) == (to, [move_to(to)])
+  expect ledger.was_last_moved(noon, to) and not ledger.was_last_moved(noon + 1s, to)
+
+  ledger.add_pass(pass_at(to, [
+    ("acme/bid", file(version(5))),
+    ("acme/early", file(version(1, to - 1m))),
+    ("acme/late", file(version(1, to))),
+  ]))
+  expect ledger.paths().map(path => ledger.verdict(path, false)?.reason)
+    == [:unchanged, :not_finished, :arrived_late]
+}
+
+test "a move is refused from another deadline, or once the ledger is closed" {
+  var ledger = with_one_copy()
+  expect ledger.move_deadline(
+    Move { ..move_to(noon + 1h), from: noon + 1us },
+    noon,
+  ) fails :other_deadline
+  ledger.add_pass(pass_at(noon, []))
+  expect ledger.move_deadline(move_to(noon + 1h), noon) fails :closed
+  expect ledger.deadline == noon and ledger.moves.is_empty()
+}
+
+test "the deadline goes back as far as just after the last thing that was noted" {
+  var ledger = with_one_copy()
+  ledger.add_pass(pass_at(noon - 2m, [("acme/bid", file(version(5)))]))
+  expect ledger.move_deadline(move_to(noon - 59m), noon - 1m) fails :noted_since(_)
+  ledger.move_deadline(move_to(noon - 59m + 1us), noon - 1m)
+
+  var empty = Ledger.new(noon)
+  empty.move_deadline(move_to(Moment.epoch()), noon - 1m)
+}
+
+test "an older ledger goes back to just after it was saved, and never past a copy's stamp" {
+  var ledger = Ledger { ..with_one_copy(), last_noted: none }
+  expect ledger.move_deadline(move_to(morning), morning - 1h) fails :noted_since(_)
+  expect ledger.move_deadline(move_to(noon - 30m), noon - 30m) fails :noted_since(_)
+  ledger.move_deadline(move_to(noon - 29m), noon - 30m)
+}

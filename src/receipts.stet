@@ -1,12 +1,19 @@
 // One receipt for each bidder. The sealed tree is built from it too, so the two can't disagree.
 import system
-import ./ledger { Ledger }
+import ./ledger { Ledger, Move }
 import ./stamps { Stamp }
 import ./verdicts { Status, StoredCopy, Verdict }
 
 // `path` starts at the bidder's folder, and `found` is what the closing pass saw there.
 pub data Line { path: Text, verdict: Verdict, found: Stamp? }
-pub data Receipt { bidder: Text, deadline: Moment, max_bid: Int? = none, lines: List<Line> = [] }
+
+pub data Receipt {
+  bidder: Text,
+  deadline: Moment,
+  moves: List<Move> = [],
+  max_bid: Int? = none,
+  lines: List<Line> = [],
+}
 
 // Returns the receipts in order of name.
 pub fn write_up(evidence: Ledger) -> List<Receipt> {
@@ -30,7 +37,12 @@ pub fn write_up(evidence: Ledger) -> List<Receipt> {
 
   var receipts = Map<Text, Receipt>()
   for bidder in evidence.bidders.keys().sorted() {
-    receipts[bidder] = Receipt { bidder, deadline: evidence.deadline, max_bid: evidence.max_bid }
+    receipts[bidder] = Receipt {
+      bidder,
+      deadline: evidence.deadline,
+      moves: evidence.moves,
+      max_bid: evidence.max_bid,
+    }
   }
 
   paths = evidence.paths()
@@ -74,14 +86,20 @@ pub fn Receipt.totals(self) -> Text {
 }
 
 pub fn Receipt.text(self) -> Text {
-  var text = "Receipt for {quote(@bidder)}\nDeadline: {@deadline}\nFiles: {@totals()}\n"
+  var text = "Receipt for {quote(@bidder)}\nDeadline: {@deadline}\n"
+  for move in @moves {
+    text.add("Moved from {move.from} to {move.to} at {move.made}\n")
+  }
+
+  text.add("Files: {@totals()}\n")
   for line in @lines { text.add("\n{line.text(@max_bid)}") }
   text
 }
 
 // Reads the totals back from a receipt's text.
 pub fn totals_in(text: Str) -> Text? {
-  copy try (try text.split('\n').get(2)).strip_prefix("Files: ")
+  line = try text.split('\n').first_where(line => line.starts_with("Files: "))
+  copy try line.strip_prefix("Files: ")
 }
 
 fn Line.text(self, max_bid: Int?) -> Text {

@@ -69,6 +69,24 @@ test "a receipt accounts for each of one bidder's files" {
     """
 }
 
+test "every receipt has each move, oldest first, and its totals can still be read back" {
+  var evidence = Ledger.new(noon + 1h)
+  evidence.move_deadline(Move { from: noon + 1h, to: noon + 24h, made: morning }, morning)
+  evidence.move_deadline(Move { from: noon + 24h, to: noon, made: morning + 1500ms }, morning)
+  evidence.add_pass(pass_at(noon, []))
+
+  receipt = write_up(evidence)[each(0, 1)]
+  expect receipt.text() == """
+    Receipt for "{receipt.bidder}"
+    Deadline: 2027-01-07T12:00:00.000Z
+    Moved from 2027-01-07T13:00:00.000Z to 2027-01-08T12:00:00.000Z at 2027-01-07T09:00:00.000Z
+    Moved from 2027-01-08T12:00:00.000Z to 2027-01-07T12:00:00.000Z at 2027-01-07T09:00:01.500Z
+    Files: 0 timely, 0 late, 0 unproven, 0 withdrawn
+
+    """
+  expect totals_in(receipt.text()) == receipt.totals()
+}
+
 expect quote("Société 1.pdf") == `"Société 1.pdf"`
 expect quote("x\"\ntimely \\") == `"x\x22\x0atimely \x5c"`
 expect quote(system.decode_file_name([0xff, 'a'])) == `"\xffa"`
