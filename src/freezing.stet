@@ -23,11 +23,12 @@ type Run { top: read io.Folder, store: Vault, notices: Warnings }
 pub data Summary { bidder: Text, totals: Text }
 
 // Returns a summary of each receipt, once the bids are sealed. A run that was stopped is taken up
-// again.
+// again. `was` is the deadline to move the vault from.
 pub fn freeze(
   inbox_path: Path,
   vault_path: Path,
   deadline: Moment,
+  was: Moment?,
   interval: Duration,
   max_bid: MaxBid,
 ) -> List<Summary> {
@@ -35,7 +36,7 @@ pub fn freeze(
   with Thread = cores.Crew<Duty>.new(1), Reports = Tray.new() {
     cores.with_threads(
       Thread,
-      () => close_and_seal(top, inbox_path, vault_path, deadline, interval, max_bid),
+      () => close_and_seal(top, inbox_path, vault_path, deadline, was, interval, max_bid),
       duty => lookout.make_passes(top, duty),
     )
   }
@@ -46,12 +47,13 @@ fn close_and_seal(
   inbox_path: Path,
   vault_path: Path,
   deadline: Moment,
+  was: Moment?,
   interval: Duration,
   max_bid: MaxBid,
 ) -> List<Summary> {
   var notices = Warnings.new()
   file_systems.check(top, edit notices)
-  store = vault.open(vault_path, inbox_path, top, deadline, max_bid)
+  store = vault.open(vault_path, inbox_path, top, deadline, max_bid, was)
   is_sealed = sealing.is_sealed(store.folder)
   if not is_sealed { store.check_none_lost() }
 

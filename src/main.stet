@@ -16,6 +16,7 @@ import ./warnings { Warnings }
 
 // With an INBOX and --deadline, seals each bidder's folder as it stood then, into VAULT/sealed.
 // Start it well before the deadline. If it's stopped, run the same command again.
+// To move the deadline, stop it, and run it with the new --deadline and the old one as --was.
 //
 // `bidfreeze doubts VAULT` lists the unproven files in a sealed vault.
 // `bidfreeze rule VAULT WHICH --take VERSION --by NAME --why TEXT` records which version counts.
@@ -25,6 +26,7 @@ data Options {
   vault: cli.File,  // for the copies and the sealed bids, and new or empty at the start
   third: cli.File?,  // for rule, a doubt's number or a reason, and for release, a new folder
   deadline: time.Timestamp?,  // when bidding closes, as in 2027-03-01T12:00:00+01:00
+  was: time.Timestamp?,  // the vault's deadline until now, to move it from
   interval: Interval?,  // the time between provisional passes (1s by default)
   max_bid: MaxBid?,  // the most that one bid may add up to (10000000000 by default)
   choice: Choice?,  // the version that counts
@@ -42,6 +44,7 @@ Options is cli.Cli {
   vault as "VAULT",
   third as "WHICH_OR_OUT",
   deadline as "--deadline TIME",
+  was as "--was TIME",
   max_bid as "--max-bid BYTES",
   choice as "--take VERSION",
   by as "--by NAME"
@@ -65,12 +68,15 @@ fn main() -> u8 {
         release(options.vault.path(), out.setting())
       }
       else => {
-        options.check_only(["--deadline", "--interval", "--max-bid"])
+        options.check_only(["--deadline", "--was", "--interval", "--max-bid"])
         deadline = options.deadline else fail mistake("--deadline is needed")
+        was = options.was?.moment()
+        if was == deadline.moment() { fail mistake("--was is the same moment as --deadline") }
         close(
           options.first.path(),
           options.vault.path(),
           deadline.moment(),
+          was,
           options.interval else 1s,
           options.max_bid else 10_000_000_000,
         )
@@ -88,6 +94,7 @@ fn Options.check_only(self, allowed: [Str]) {
   given = [
     ("third operand", @third is not none),
     ("--deadline", @deadline is not none),
+    ("--was", @was is not none),
     ("--interval", @interval is not none),
     ("--max-bid", @max_bid is not none),
     ("--take", @choice is not none),
@@ -107,10 +114,11 @@ fn close(
   inbox_path: Path,
   vault_path: Path,
   deadline: Moment,
+  was: Moment?,
   interval: Duration,
   max_bid: MaxBid,
 ) {
-  all = freezing.freeze(inbox_path, vault_path, deadline, interval, max_bid)
+  all = freezing.freeze(inbox_path, vault_path, deadline, was, interval, max_bid)
   for summary in all {
     Console.print("{receipts.quote(summary.bidder)}: {summary.totals}")
   }

@@ -10,8 +10,9 @@ import io
 import sha256 { Sha256 }
 import ./bid_limits { MaxBid }
 import ./holdings { Holdings }
-import ./ledger { Ledger, Wanted }
+import ./ledger { Ledger, Move, Wanted }
 import ./passes
+import ./sealing
 import ./stamps { Stamp }
 import ./verdicts { StoredCopy }
 
@@ -60,16 +61,22 @@ pub type Vault {
   last_saved: List<u8> = [],
 }
 
-// Opens the vault, or starts one in a missing or empty folder.
+// Opens the vault, or starts one in a missing or empty folder. With `was`, its deadline is moved
+// from that. The ledger has both the deadline and its moves, so one save makes the whole move.
 pub fn open(
   path: Path,
   inbox_path: Path,
   inbox_folder: io.Folder,
   deadline: Moment,
   max_bid: MaxBid,
+  was: Moment? = none,
 ) -> Vault {
   if io.is_within(path, inbox_path) or io.is_within(inbox_path, path) {
     fail error.other("the inbox and the vault can't be inside one another")
+  }
+
+  if was is not none and not io.exists("{path}/{ledger_name}") {
+    fail error.other("the vault is new, so it has no deadline to move")
   }
 
   io.make_private_folders(path)
@@ -84,6 +91,12 @@ pub fn open(
   }
 
   var vault = Vault { ledger: load(folder, inbox, deadline), folder, path, inbox, lock }
+  if was is some(from) and not vault.ledger.was_last_moved(from, deadline) {
+    vault.move_deadline(from, deadline)
+  } else if vault.ledger.deadline != deadline {
+    fail another_deadline(vault.ledger.deadline)
+  }
+
   if not vault.ledger.adopt_limit(max_bid) and vault.ledger.max_bid is some(own) {
     fail error.other("the vault is for another limit, --max-bid {own}")
   }
@@ -99,6 +112,32 @@ pub fn open(
   vault
 }
 
+// This saves nothing, so a move that's refused here, or later in `open`, leaves no trace.
+fn Vault.move_deadline(edit self, from: Moment, to: Moment) {
+  own = @ledger.deadline
+  if sealing.is_sealed(@folder) {
+    fail error.other("the vault is sealed, so its deadline stays at {own}")
+  }
+
+  now = Clock.now()
+  last_saved = Stamp.of(file_details.metadata_of(@folder.open(ledger_name))).settled()
+  @ledger.move_deadline(Move { from, to, made: now }, min(last_saved, now)) catch refusal {
+    fail match refusal {
+      :closed => error.other("the vault has saved its closing pass, so its deadline stays at {own}")
+      :other_deadline => another_deadline(own)
+      :noted_since(known) => error.other(
+        "the vault noted changes until {known}, so its deadline, {own}, can only move to after that"
+      )
+    }
+  }
+
+  @check_none_lost()
+}
+
+fn another_deadline(own: Moment) -> error.Error {
+  error.other("the vault is for another deadline, {own}")
+}
+
 fn load(folder: io.Folder, inbox: InboxId, deadline: Moment) -> Ledger {
   contents = folder.read(ledger_name) catch io.Error { reason: :missing, .. } {
     if not folder.list_names().all(name => file_trees.is_unfinished(name)) {
@@ -109,10 +148,6 @@ fn load(folder: io.Folder, inbox: InboxId, deadline: Moment) -> Ledger {
   }
 
   saved = decode(contents) else fail error.other("the vault's ledger is damaged")
-  if saved.ledger.deadline != deadline {
-    fail error.other("the vault is for another deadline, {saved.ledger.deadline}")
-  }
-
   if saved.inbox != inbox {
     fail error.other("the vault is for another inbox, which was at {saved.inbox.path}")
   }

@@ -1,3 +1,4 @@
+import clock
 import system { FakeDisk }
 import ./passes { Entry, Pass }
 import ./verdicts { Sighting }
@@ -7,12 +8,17 @@ with Fs, Disk, FileInfo, FileControl = FakeDisk.new()
 const noon = Moment.from_seconds(1_900_000_000)
 const stamp = Stamp { inode: 1, size: 2, changed: noon - 3h }
 
-fn open_at(path: Path, deadline: Moment = noon, max_bid: MaxBid = 100) -> Vault {
-  open(path, "inbox", io.Folder.open_or_create("inbox"), deadline, max_bid)
+fn open_at(
+  path: Path,
+  deadline: Moment = noon,
+  max_bid: MaxBid = 100,
+  was: Moment? = none,
+) -> Vault {
+  open(path, "inbox", io.Folder.open_or_create("inbox"), deadline, max_bid, was)
 }
 
-fn refusal(path: Path, deadline: Moment = noon) -> Text {
-  _ = open_at(path, deadline) catch e { return "{e}" }
+fn refusal(path: Path, deadline: Moment = noon, was: Moment? = none) -> Text {
+  _ = open_at(path, deadline, was: was) catch e { return "{e}" }
   "it opened"
 }
 
@@ -114,4 +120,17 @@ test "a vault from before deadlines could be moved still opens" {
   _ = io.Folder.open_or_create("inbox")
   write_older_vault()
   expect open_at("vault").ledger.copy_numbers() == Set<Int>.of([0])
+}
+
+test "such a vault can be moved, back as far as its last save" {
+  _ = io.Folder.open_or_create("inbox")
+  _ = clock.sleep_until(noon - 1h)
+  write_older_vault()
+  _ = clock.sleep_until(noon - 1m)
+  expect refusal("vault", noon - 1h, was: noon).contains("can only move to after that")
+
+  to = each(noon - 59m, noon + 1h)
+  moved = open_at("vault", to, was: noon)
+  expect (moved.ledger.deadline, moved.ledger.moves.size) == (to, 1)
+  expect moved.ledger.copy_numbers() == Set<Int>.of([0])
 }
