@@ -5,7 +5,7 @@ import server/scenarios { HostProcess, main_host, read_file, run_command, start_
 import ./main
 import ./stamps { Stamp }
 import ./tender {
-  act, close_around, command, deadline, miss_the_last_passes, outcome, upload, wait_until,
+  act, close_around, command, deadline, miss_the_last_passes, outcome, tree, upload, wait_until,
 }
 
 // Any of these may be a file or a folder.
@@ -211,5 +211,35 @@ test "that holds too if the program is running, and bidders act in the middle of
     (process, truth) = open_tender(watched, unwatched, is_stopped: false)
     close_around(process, operation, () => { _ = play(late, "l") })
     check_outcome(truth, not late.is_empty())
+  })
+}
+
+test "and if the deadline is moved back to a time that has gone by, unless that's refused" (
+  watched: Steps,
+  late: Steps,
+  unwatched: Steps,
+) with scenarios {
+  set_time_limit(120s)
+  scenarios.run(main.main, autostart: false, () => {
+    for path in ["acme/a/x", "acme/b", "bolt/a"] { upload(path, "f{path.size}") }
+    first = files_in("inbox")
+    process = start_command("inbox vault --deadline {deadline + 1h}")
+    wait(2s)
+    in_time = [first] + play(watched, "w")
+    last_seen = files_in("inbox")
+    wait_until(100ms)
+    _ = play(late, "l")
+    process.signal(:kill)
+    _ = play(unwatched, "u")
+
+    before = tree("vault")
+    code = run_command("{command} --was {deadline + 1h}").exit_code
+    if code == 0 {
+      left_alone = last_seen.keys()
+      truth = Truth { first, in_time, last_seen, at_deadline: last_seen, left_alone }
+      check_outcome(truth, not (late + unwatched).is_empty())
+    } else {
+      expect code == 1 and not late.is_empty() and tree("vault") == before
+    }
   })
 }

@@ -1,7 +1,10 @@
 // These tests move the deadline, with the real main on a simulated machine.
 import io
+import sim
 import time
-import server/scenarios { CommandResult, main_host, read_file, run_command, start_command, wait }
+import server/scenarios {
+  CommandResult, main_host, power_loss, read_file, run_command, start_command, wait,
+}
 import ./main
 import ./tender { act, command, deadline, outcome, tree, upload, wait_until, watch_and_crash }
 
@@ -203,5 +206,126 @@ test "a wrong --was exits with 2" with scenarios {
 
     expect run_command("inbox vault --was {deadline}").exit_code == 2
     expect tree("vault") == before
+  })
+}
+
+type Change = rewritten | withdrawn | finished | moved_in
+
+test "the deadline isn't moved back past a change that the vault has noted" with scenarios {
+  with_tool(() => {
+    upload("acme/price", "100")
+    upload("bolt/annex/plan", "bridge")
+    change = each(Change.all)
+    var writer: io.File? = main_host().run_function(() => io.open_to_write("inbox/acme/slow"))
+    process = start_command(closing_at(1h))
+    wait_until(1s)
+    match change {
+      :rewritten => upload("acme/price", "90")
+      :withdrawn => act(top => top.remove("acme/price"))
+      :finished => main_host().run_function(() => (writer.take() else panic("it's open")).close())
+      :moved_in => act(top => top.rename("bolt/annex", "acme/annex"))
+    }
+
+    wait_until(5s)
+    process.signal(:kill)
+    expect_refused(moving(1h, 0s), "its deadline, 2027-03-01T10:00:30.000Z, can only move to after")
+  })
+}
+
+test "it's moved back to a time that has gone by, if nothing was noted since" with scenarios {
+  with_tool(() => {
+    for name in ["kept", "changed", "removed"] { upload("acme/{name}", "early") }
+    run_and_kill(closing_at(1h))
+    wait_until(1s)
+    if each(false, true) { run_and_kill(closing_at(1h)) }
+    upload("acme/changed", "later")
+    upload("acme/new", "later")
+    act(top => top.remove("acme/removed"))
+    wait_until(each(1m, 2h))
+
+    expect run_command(moving(1h, 0s)).exit_code == 0
+    expect outcome("acme/kept") == ("timely", "early")
+    expect outcome("acme/changed") == ("unproven", "early")
+    expect outcome("acme/removed") == ("unproven", "early")
+    expect outcome("acme/new") == ("late", none)
+    _ = check_moves("acme", [1h, 0s])
+  })
+}
+
+// Leaves a vault that has been moved once, to 5 s. Its one copy is all that's left of its file.
+fn prepare_second_move() {
+  upload("acme/price", "100")
+  for line in [command, moving(0s, 5s)] { run_and_kill(line) }
+  wait_until(11s)
+  upload("acme/price", "90")
+  act(top => top.sync_tree())
+  act(_ => io.sync_parent("inbox"))
+}
+
+// The vault has to be at one deadline or the other, with just the moves that lead there.
+fn check_whole_or_not_at_all() -> Bool {
+  is_moved = run_command(closing_at(1h)).stderr.contains("deadline, {deadline + 10s}")
+  if each(false, true) {
+    expect run_command(moving(5s, 10s)).exit_code == 0
+    _ = check_moves("acme", [0s, 5s, 10s])
+  } else {
+    expect run_command(closing_at(if is_moved { 10s } else { 5s })).exit_code == 0
+    _ = check_moves("acme", [0s, 5s, 10s][..if is_moved { 3 } else { 2 }])
+  }
+
+  expect outcome("acme/price") == ("unproven", "100")
+  is_moved
+}
+
+// The move has been saved by then. The tests of the close go on from there.
+const last_operation = 60
+
+test "a crash at any point of a move leaves all of it or none" with scenarios {
+  set_time_limit(120s)
+  with_tool(() => {
+    prepare_second_move()
+    operation = each(1..=last_operation)
+    is_power_cut = each(false, true)
+    process = start_command(moving(5s, 10s))
+    (_, crash) = sim.pause_at_file_operation(
+      operation,
+      1m,
+      () => process.wait_for_exit(1m),
+      _ => {
+        if is_power_cut { power_loss() } else { process.signal(:kill) }
+      },
+    )
+    expect crash is not none
+    is_moved = check_whole_or_not_at_all()
+    if operation == 1 { expect not is_moved }
+    if operation == last_operation { expect is_moved }
+  })
+}
+
+test "so does a disk error" with scenarios {
+  set_time_limit(120s)
+  with_tool(() => {
+    prepare_second_move()
+    call = each(0..=last_operation)
+    main_host().edit_disk(disk => disk.failing_calls = [call])
+    run = run_command(moving(5s, 10s))
+    is_moved = check_whole_or_not_at_all()
+    if run.exit_code == 0 or call == last_operation { expect is_moved }
+  })
+}
+
+test "of two moves at once, just one is made" with scenarios {
+  set_time_limit(120s)
+  with_tool(() => {
+    prepare_second_move()
+    first = start_command(moving(5s, 10s))
+    (first_code, second) = sim.pause_at_file_operation(
+      each(1..=last_operation),
+      1m,
+      () => first.wait_for_exit(1m),
+      _ => run_command(moving(5s, 8s)).exit_code,
+    )
+    expect (first_code, second) is (some(0), some(1)) | (some(1), some(0))
+    _ = check_moves("acme", [0s, 5s, if first_code == 0 { 10s } else { 8s }])
   })
 }
