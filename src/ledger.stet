@@ -22,6 +22,11 @@ pub type Ledger {
     if history is :seen(_, some(stored)) { stored.stamp.changed < @deadline }
   }
   claim if @closing is some(pass) { pass.started >= @deadline }
+  // The moves lead to the deadline with no gap, and none comes twice running.
+  claim every i in 0..@moves.size {
+    @moves[i].from != @moves[i].to
+      and @moves[i].to == if i + 1 < @moves.size { @moves[i + 1].from } else { @deadline }
+  }
 
 // A change of the deadline.
 pub data Move { from: Moment, to: Moment, made: Moment }
@@ -60,6 +65,24 @@ pub fn Ledger.was_last_moved(self, from: Moment, to: Moment) -> Bool {
 pub fn Ledger.move_deadline(edit self, move: Move, last_saved: Moment) {
   require move.from != move.to
 
+  // It changes the deadline and records that, or else does nothing. All the evidence is kept.
+  claim if succeeds {
+    identical(self, Ledger { ..old self, deadline: move.to, moves: @moves })
+      and @moves == old @moves + [move]
+      and @was_last_moved(move.from, move.to)
+  } else {
+    identical(self, old self)
+  }
+
+  // It's made just when the ledger is open and at the old deadline, and isn't being wound back.
+  claim succeeds
+    == (not (old self).is_closed()
+      and move.from == old @deadline
+      and (move.to > move.from or (old self).is_all_from_before(move.to, last_saved)))
+
+  // The harm: what was seen or copied late comes to count as seen or copied in time.
+  claim if @deadline < old @deadline and @has_noted_since(@deadline) { @histories.is_empty() }
+
   if @is_closed() { fail Refusal.closed }
   if move.from != @deadline { fail Refusal.other_deadline }
   if move.to < @deadline and @known_by(last_saved) is some(known) and known >= move.to {
@@ -68,6 +91,13 @@ pub fn Ledger.move_deadline(edit self, move: Move, last_saved: Moment) {
 
   @deadline = move.to
   @moves.push(move)
+}
+
+spec fn Ledger.is_all_from_before(self, time: Moment, last_saved: Moment) -> Bool {
+  every _, history in @histories {
+    (@last_noted else last_saved) < time
+      and if verdicts.last_copy(history) is some(stored) { stored.stamp.changed < time }
+  }
 }
 
 // Returns a time by which all that's noted was known, or none if nothing is. The copies' stamps
@@ -87,7 +117,7 @@ fn Ledger.history(self, path: Str) -> History { @histories.get(path) else :unsee
 // A pass that ends before the deadline is provisional, and the first to start after it is the
 // closing pass. One that straddles it counts for nobody, or it would favor whoever it saw first.
 pub fn Ledger.add_pass(edit self, take pass: Pass) {
-  claim @deadline == old @deadline
+  claim @deadline == old @deadline and @moves == old @moves
   claim if (old self).is_closed() { identical(self, old self) }
   claim if (old pass).started < @deadline <= (old pass).ended { identical(self, old self) }
   claim if (old pass).started >= @deadline {
@@ -124,6 +154,12 @@ pub fn Ledger.add_pass(edit self, take pass: Pass) {
     }
   }
 
+  // Whatever it changes is on record as noted no earlier than the pass ended.
+  claim if old @last_noted is some(before) { @has_noted_since(before) }
+  claim every path: Text {
+    @history(path) == (old self).history(path) or @has_noted_since((old pass).ended)
+  }
+
   if @is_closed() { return }
   if pass.started >= @deadline {
     @bidders.extend(pass.bidders())
@@ -155,6 +191,10 @@ fn Ledger.add_provisional(edit self, pass: Pass) {
   }
 }
 
+spec fn Ledger.has_noted_since(self, time: Moment) -> Bool {
+  @last_noted is some(noted) and noted >= time
+}
+
 // The passes have their own thread, so one may be added after a copy that was made later.
 fn later_of(noted: Moment?, time: Moment) -> Moment { max(noted else time, time) }
 
@@ -162,7 +202,7 @@ fn later_of(noted: Moment?, time: Moment) -> Moment { max(noted else time, time)
 pub fn Ledger.add_recheck(edit self, take recheck: Recheck) {
   require @is_closed() and @recheck is none
   claim @deadline == old @deadline and identical(@histories, old @histories)
-  claim @recheck == old recheck and @closing == old @closing
+  claim @recheck == old recheck and @closing == old @closing and @moves == old @moves
 
   @bidders.extend(recheck.pass.bidders())
   @recheck = recheck
@@ -278,7 +318,9 @@ fn Ledger.want(self, path: Str, stamp: Stamp) -> Wanted? {
 // Records a copy of a version that `wanted` returned since the last pass.
 pub fn Ledger.add_copy(edit self, path: Str, stored: StoredCopy, now: Moment) {
   require stored.stamp.changed < @deadline
-  claim @deadline == old @deadline
+  claim @deadline == old @deadline and @moves == old @moves
+  claim if old @last_noted is some(before) { @has_noted_since(before) }
+  claim @is_closed() or @has_noted_since(now)
 
   // The copy is kept, and one that's made after the close doesn't displace the earlier one.
   claim if @is_closed() {

@@ -28,6 +28,9 @@ pub fn write_up(evidence: Ledger) -> List<Receipt> {
     every j in 0..i { result[i].bidder != result[j].bidder }
   }
 
+  // It has every move of the deadline, in order, and no others.
+  claim every receipt in result { receipt.moves == evidence.moves }
+
   // It has a line for each of that bidder's paths, with that path's verdict, and no others.
   claim every receipt in result {
     receipt.deadline == evidence.deadline
@@ -49,6 +52,7 @@ pub fn write_up(evidence: Ledger) -> List<Receipt> {
   over_limit = evidence.over_limit()
   for at, path in paths {
     invariant every bidder in evidence.bidders { receipts.has(bidder) }
+    invariant every _, receipt in receipts { receipt.moves == evidence.moves }
     invariant every bidder, receipt in receipts {
       receipt.bidder == bidder
         and receipt.deadline == evidence.deadline

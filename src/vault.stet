@@ -71,6 +71,10 @@ pub fn open(
   max_bid: MaxBid,
   was: Moment? = none,
 ) -> Vault {
+  claim if succeeds { result.ledger.deadline == deadline }
+  claim if succeeds and was is some(from) { result.ledger.was_last_moved(from, deadline) }
+  claim if was is none { Ledger.move_deadline never called }
+
   if io.is_within(path, inbox_path) or io.is_within(inbox_path, path) {
     fail error.other("the inbox and the vault can't be inside one another")
   }
@@ -114,6 +118,8 @@ pub fn open(
 
 // This saves nothing, so a move that's refused here, or later in `open`, leaves no trace.
 fn Vault.move_deadline(edit self, from: Moment, to: Moment) {
+  claim never uses files except [files.read]
+
   own = @ledger.deadline
   if sealing.is_sealed(@folder) {
     fail error.other("the vault is sealed, so its deadline stays at {own}")
