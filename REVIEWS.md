@@ -73,3 +73,83 @@ In a scratch copy, `stet prove` passed with all of these slips, so README.md now
 - The sealed trees and OUT are synced before they're filled, and not after. Tests catch both.
 - Only the last ruling is saved. Tests catch it.
 - A bid that's over the limit loses all of its files. Tests catch it.
+
+## 2027-01-07, second review, of ba30ddc
+The code is the same as above. Tried on the built program, as root, on ext4:
+- Rivals who keep changing their own folders for minutes, or move one during the closing pass.
+- Vaults that were sealed by two older builds, run again and released. An older ledger put back.
+- 49,000 bidders, 99,000 files in one folder, and 49,000 folders, with only 256 open files allowed.
+  Each kept the 2 s margin, and was sealed in about 10 s or less, and released.
+- Names like the program's own files and drafts, or like its escapes for bytes that aren't UTF-8,
+  modification times from 1901 to 2446, and two tenders on one inbox at once.
+- The shortest and longest intervals, closed and full output streams, and a limit on file size that
+  stops a seal and a release until it's lifted.
+
+Not tried: a full disk, another user id, another file system, and a clock that's stepped.
+
+### Bugs
+Each of the first three was also run with Acme keeping still, which gave the right answer.
+
+**1. A rival who keeps touching smaller files stops my file from ever getting a provisional copy.** A
+late change then loses it altogether. Acme's bid is 5 GB, which is within the limit. In bash:
+
+    mkdir -p inbox/acme inbox/bolt && truncate -s 1000000 inbox/acme/{1..5000}
+    close=$(($(date +%s) + 120))
+    while ((EPOCHSECONDS < close)); do for f in inbox/acme/*; do touch $f; done; done &
+    tmp/main inbox vault --deadline "$(date -d @$close -Iseconds)" &
+    sleep 5; head -c 2000000 /dev/urandom > inbox/bolt/price.pdf
+    sleep 117; rm inbox/bolt/price.pdf; wait
+    tmp/main doubts vault | grep bolt
+
+- Right: Bolt's price is sealed, as timely or from an earlier copy. It was finished 115 s early, and
+  removed 2 s late. SPEC.md keeps the earlier copy when something changes late, and so does rule 5.
+  README.md only asks for time to copy everything once, and with Acme still, 55 s was enough.
+- Seen: `"bolt" "price.pdf" not-copied has:neither ruling:none`. Bolt's bid is empty, no ruling can
+  bring the file back, and there's no warning. It was the same with the file in place for 175 s.
+  "Smallest first" explains it, but NOTES.md doesn't say that a larger file's turn may never come.
+
+**2. Renaming one folder again and again makes the closing pass late, without a warning.** Acme has 980
+empty files below `acme/0/` and 15 nested folders with 250-byte names. Once a second for five minutes,
+until about 2 s before the deadline, it renames `0` to `1`, `1` to `2` and so on. Bolt closes `final`
+1 s before the deadline, and removes it 3 s after. The inbox has about 1,000 entries throughout.
+
+- Right: `final` is timely, and the bids are sealed at once. With Acme still, that took 0.4 s and 48 MB.
+  README.md has a "quick closing pass", saved within 0.5 s for a hundred times as many files.
+- Seen: `final` is unproven, "gone after the deadline", and not in the sealed bid. So it had no copy,
+  and the closing pass came over 3 s late. Nothing warned of that. The seal came after 41 s, in 3.1 GB
+  of memory. The ledger and Acme's receipt were 540 MB each, and the ledger grew for as long as Acme
+  went on. `--max-bid` counts none of it.
+
+**3. One bidder can keep the closing pass going for minutes.** Acme has the folders `00000` to `05999`,
+all empty but for `00000/b`, which has 10,000 empty files. From 40 ms before the deadline, each time
+that `b` is listed (inotify's IN_ACCESS), Acme waits 1 ms and moves it into the next folder. Bolt's
+`price` is there from the start, and is removed 30 s after the deadline.
+
+- Right: sealed in seconds, with `price` timely. With Acme still, that took 0.9 s and 30 MB.
+- Seen: Acme was still leading the pass on after 165 s, and the seal came after 220 s, in 4.4 GB. So a
+  rival decides how long everybody has to leave their folders alone: Bolt's `price` is unproven, with
+  its earlier copy. Acme's 10,000 files became 2,990,000 doubts, and `doubts` took 31 s. It did warn
+  that the close wasn't fully watched. With 2,000 folders the seal took 61 s, with no warning. It takes
+  a bidder who means harm, but no deep nesting, unlike the first review's second bug.
+
+**4. Running the close again can spoil an older vault that's already sealed.** It takes a vault from
+before `--max-bid` came in. With the build of 3f403f7, seal an inbox whose `acme/price` has 4 bytes and
+is timely. Then, with today's build:
+
+    tmp/main release vault out1                     # works
+    tmp/main inbox vault --deadline D --max-bid 3   # the same D; prints "1 timely", and exits with 0
+    tmp/main release vault out2                     # exit 1: the receipt "has been altered"
+
+- Right: the second release works. NOTES.md says that a vault that's already sealed stays as it is. It
+  also has an older vault take the first limit that it's given, but that can't fairly undo a seal.
+- Seen: the ledger is rewritten with the new limit, and any other is refused from then on. So the vault
+  can't be released again, and `doubts` lists the timely file as `over-limit` and open.
+
+### Known gaps, for the owner to decide
+Both were seen.
+- **An older ledger that's put back is believed.** NOTES.md says to put a damaged ledger back. With a
+  backup from a few seconds before, two files that had been copied in time were sealed as unproven.
+  Nothing said that the ledger was out of date, and putting the newer one back afterwards changed nothing.
+- **The check for writers can make a bidder's own write fail.** An uploader that kept opening its file
+  with `O_NONBLOCK` was refused with EAGAIN, once in 4 million tries over 19 s. README.md says that the
+  inbox is only read.
