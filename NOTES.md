@@ -1,12 +1,7 @@
 # Notes
 
 ## Open questions about the spec
-- **Can the deadline be moved back to a time that has already gone by?** Only if the vault has noted
-  no file, change, withdrawal or copy since that time. Otherwise the move is refused, since what the
-  vault keeps is no longer what stood then: it may hold late bytes, have dropped an earlier copy, or
-  have seen a file finished too late (rules 1, 5 and 8). The message says how far back it can go.
-- **Does a move need `--max-bid` again?** It does, if the vault's limit isn't the default. As on any
-  other run, a vault refuses another limit and gives its own, and the deadline isn't moved.
+None.
 
 ## Rules that must always hold
 1. Nothing that arrived or changed after the deadline gets into a sealed bid.
@@ -88,6 +83,11 @@
 - A vault is for one inbox, and its deadline only changes by `--was`. If another folder takes the
   inbox's place before the last 50 ms, the run stops. If that's only found afterwards, the bids are
   sealed from the old one, with a warning.
+- The deadline only goes back to a time that has gone by if the vault has noted no file, change,
+  withdrawal or copy since. Otherwise what it keeps is no longer what stood then (rules 1, 5 and 8), so
+  the move is refused, and the message says how far back it can go.
+- A move needs `--max-bid` again, if the vault's limit isn't the default. Given another limit, the
+  vault gives its own, and the deadline isn't moved.
 - Only the latest move's command can be run again as usual. An earlier one's is a new move if the
   deadline is back at its OLD, and is refused otherwise.
 - A vault that's missing a copy, or is for another inbox, can't be moved until that's put right.
