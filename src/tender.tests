@@ -4,6 +4,7 @@ import file_details
 import io
 import sim
 import server/scenarios { HostProcess, main_host, read_file, run_command, start_command }
+import ./stamps { Stamp }
 
 // A simulated run starts at nine o'clock.
 pub const deadline = Moment.from_seconds(1_803_891_630)
@@ -114,5 +115,18 @@ pub fn tree(folder: Path) -> List<(Text, List<u8>)> {
     top = io.Folder.open_to_read(folder)
     files = top.walk("", _ => true).filter(entry => entry.stat.kind != :folder)
     files.map(file => (file.name, top.read(file.name)))
+  })
+}
+
+// Returns the stamp of a folder and of everything in it. Any change there gives another answer.
+pub fn stamps_in(folder: Path) -> List<(Text, Stamp)> {
+  main_host().run_function(() => {
+    top = io.Folder.open_to_read(folder)
+    below = top.walk("", _ => true).map(entry => {
+      metadata = file_details.metadata_in(top, entry.name) else panic("it was listed")
+      (entry.name, Stamp.of(metadata))
+    })
+
+    below + [("", Stamp.of(file_details.metadata_of(top)))]
   })
 }
