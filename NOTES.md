@@ -23,6 +23,7 @@ None.
 13. Before the deadline, the vault keeps at most twice the limit in copies for one bidder.
 14. My receipt shows every move of the deadline, once each.
 15. A move is made whole or not at all, even if the program is killed.
+16. No run of the close changes a vault that isn't its own.
 
 ## Other rules
 - Whether an unproven file counts is the agency's decision. The sealed bid holds the last copy known
@@ -83,6 +84,9 @@ None.
 - A vault is for one inbox, and its deadline only changes by `--was`. If another folder takes the
   inbox's place before the last 50 ms, the run stops. If that's only found afterwards, the bids are
   sealed from the old one, with a warning.
+- A run or a ruling keeps to the folder that it opened, even if that's renamed, or VAULT is a link
+  that's pointed elsewhere. If the folder is removed or emptied, or gets a ledger that the run didn't
+  write, the run says so after its next pass, and exits with 1.
 - The deadline only goes back to a time that has gone by if the vault has noted no file, change,
   withdrawal or copy since. Otherwise what it keeps is no longer what stood then (rules 1, 5 and 8), so
   the move is refused, and the message says how far back it can go.

@@ -214,7 +214,7 @@ fn Run.checkpoint(edit self, last_call: Moment) {
       fail error.other("the copies may not have reached the disk: {e}")
     }
 
-    @store.save(last_call) catch e {
+    @store.save(last_call) catch io.Error(e) {
       if tasks.is_canceled() { fail OutOfTime {} }
       @notices.give("the ledger wasn't saved: {e}")
     }

@@ -127,7 +127,7 @@ fn close(
 }
 
 fn list_doubts(vault_path: Path) {
-  sealed = open_and_warn(vault_path)
+  sealed = open_and_warn(io.Folder.open_to_read(vault_path))
   docket = sealed.read_docket()
   all = doubts.list(sealed.receipts)
   for doubt in all { Console.print(doubt.text(docket.ruled(doubt.place))) }
@@ -142,9 +142,8 @@ fn rule(vault_path: Path, options: Options) {
   choice = options.choice else fail mistake("--take is needed")
   by = options.by else fail mistake("--by is needed")
   why = options.why else fail mistake("--why is needed")
-  for doubt in open_and_warn(vault_path).rule(which, choice, by, why) {
-    Console.print(doubt.text(choice))
-  }
+  sealed = open_and_warn(io.Folder.open_to_edit(vault_path))
+  for doubt in sealed.rule(which, choice, by, why) { Console.print(doubt.text(choice)) }
 }
 
 fn release(vault_path: Path, out: Setting) {
@@ -158,8 +157,8 @@ fn release(vault_path: Path, out: Setting) {
 }
 
 // A receipt that's amiss only stops a release, but it's better to hear of it before the rulings.
-fn open_and_warn(vault_path: Path) -> SealedVault {
-  sealed = sealed_vaults.open(vault_path)
+fn open_and_warn(take folder: io.Folder) -> SealedVault {
+  sealed = sealed_vaults.open(folder)
   var notices = Warnings.new()
   sealed.check_receipts() catch e { notices.give("{e}") }
   sealed

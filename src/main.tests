@@ -203,7 +203,7 @@ fn crash_and_pass_the_deadline() {
   act(_ => io.sync_parent("inbox"))
 }
 
-const last_operation = 350
+const last_operation = 400
 
 test "a crash at any point of the close loses nothing" with scenarios {
   set_time_limit(120s)

@@ -18,7 +18,7 @@ pub fn release(vault_path: Path, out: Setting) -> List<Summary> {
     SealedVault.check_receipts returned _ and rulings.Docket.open_count returned 0
   }
 
-  sealed = sealed_vaults.open(vault_path)
+  sealed = sealed_vaults.open(io.Folder.open_to_read(vault_path))
   path: Path = "{out}"
   if io.is_within(path, vault_path) { fail error.other("{path} is inside the vault") }
   if io.exists(path) { fail error.other("{path} already exists") }

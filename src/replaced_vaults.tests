@@ -49,6 +49,7 @@ fn prepare(how: Replacement) {
 
 // Puts the other tender in the vault's place. The first vault is then `vault.old`, if it's kept.
 fn replace_vault(how: Replacement) {
+  main_host().edit_disk(disk => disk.ignores_modes = true)  // Sealed trees are read-only.
   main_host().run_function(() => match how {
     :renamed => {
       io.rename("vault", "vault.old")
@@ -64,10 +65,14 @@ fn replace_vault(how: Replacement) {
     }
     :emptied => {
       for name in io.list_names("vault") { io.remove_tree("vault/{name}") }
-      file_details.chmod("other/sealed", 0o700)
       for name in io.list_names("other") { io.rename("other/{name}", "vault/{name}") }
     }
   })
+}
+
+// No pass saw them finished, so they're a doubt.
+fn settle_the_terms() {
+  expect run_command(ruling("1", "set-aside").replace("vault", "vault.old")).exit_code == 0
 }
 
 test "however its vault is replaced, a run seals its own, or says by its next pass that it's lost"
@@ -76,14 +81,17 @@ test "however its vault is replaced, a run seals its own, or says by its next pa
     how = each(Replacement.all)
     prepare(how)
     process = start_command(command)
-    wait_until(each(-19500ms, -1400ms, -30ms))
+    offset = each(-19500ms, -1400ms, -30ms)
+    wait_until(offset)
     main_host().pause(20ms)
     replace_vault(how)
     before = stamps_in("vault")
-    if each(false, true) { upload("acme/terms", "net 30") }
+    has_news = each(false, true)
+    if has_news { upload("acme/terms", "net 30") }
 
     if how is :renamed | :relinked {
       expect process.wait_for_exit(1m) == 0
+      if has_news and offset == -30ms { settle_the_terms() }
       expect_released("vault.old", "100")
     } else {
       expect process.wait_for_exit(1s) == 1
@@ -124,6 +132,7 @@ test "nor does it touch the other vault, at whichever step of the close that com
     upload("acme/terms", "net 30")
     wait_until(1s)
     if replace_during(command, how, 300) == 0 and how != :removed {
+      settle_the_terms()
       expect_released("vault.old", "100")
     }
   })

@@ -24,14 +24,11 @@ pub type SealedVault {
   pub readonly receipts: List<Receipt>,
   receipts_sha256: Text,
   folder: io.Folder,
-  path: Path,
 }
 
-// This takes no lock, and changes nothing.
-pub fn open(path: Path) -> SealedVault {
+// This takes no lock, and changes nothing. For a ruling, `folder` has to be open to edit.
+pub fn open(take folder: io.Folder) -> SealedVault {
   claim never uses files except [files.read]
-
-  folder = io.Folder.open_to_read(path)
 
   // The ledger is read second, since it's final by the time that the bids are sealed.
   if not sealing.is_sealed(folder) { fail error.other("the vault isn't sealed") }
@@ -41,20 +38,14 @@ pub fn open(path: Path) -> SealedVault {
   all = receipts.write_up(evidence)
   var hash = Sha256.new()
   for receipt in all { hash.add(receipt.text()) }
-  SealedVault { receipts: all, receipts_sha256: codec.hex(hash.digest()), folder, path }
+  SealedVault { receipts: all, receipts_sha256: codec.hex(hash.digest()), folder }
 }
-
-fn SealedVault.record_path(self) -> Path { "{@path}/{record_name}" }
 
 pub fn SealedVault.read_docket(self) -> Docket {
   contents = @folder.read(record_name) catch io.Error { reason: :missing, .. } {
     return Docket.new()
   }
 
-  @decode(contents)
-}
-
-fn SealedVault.decode(self, contents: [u8]) -> Docket {
   var docket = Docket.new()
   if vault.checked_body(contents) is some(body)
       and bytes.try_decode<Record>(body) is some(record)
@@ -70,18 +61,16 @@ fn SealedVault.decode(self, contents: [u8]) -> Docket {
 // is judged with all those before it.
 pub fn SealedVault.rule(self, which: Which, choice: Choice, by: Str, why: Str) -> List<Doubt> {
   // It writes the record, and nothing else.
-  claim never uses files except [files.read, io.update_private]
-  claim before io.update_private(target, _, _, _) { target == @record_path() }
-  claim if succeeds { io.update_private returned _ }
+  claim never uses files except [files.read, io.Folder.lock, vault.save_private]
+  claim before vault.save_private(_, name, _) { name == "rulings" }
+  claim if succeeds { vault.save_private returned _ }
 
-  var covered = List<Doubt>()
-  io.update_private(@record_path(), contents => {
-    var docket = if contents is some(saved) { @decode(saved) } else { Docket.new() }
-    covered = docket.rule(@receipts, which, choice, Clock.now(), by, why)
-    record = Record { receipts_sha256: @receipts_sha256, rulings: docket.rulings }
-    vault.with_checksum(bytes.encode(record))
-  })
-
+  // The lock on the vault itself is the close's.
+  _lock = @folder.subfolder(sealing.sealed_name).lock()
+  var docket = @read_docket()
+  covered = docket.rule(@receipts, which, choice, Clock.now(), by, why)
+  record = Record { receipts_sha256: @receipts_sha256, rulings: docket.rulings }
+  vault.save_private(@folder, record_name, vault.with_checksum(bytes.encode(record)))
   covered
 }
 

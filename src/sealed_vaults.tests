@@ -17,7 +17,8 @@ fn printed(line: Str) -> CommandResult { CommandResult { stdout: "{line}\n" } }
 
 fn choices_on_record() -> List<Choice> {
   main_host().run_function(() => {
-    docket = open("vault").read_docket() catch _ { panic("the record can be read") }
+    sealed = open(io.Folder.open_to_read("vault"))
+    docket = sealed.read_docket() catch _ { panic("the record can be read") }
     docket.rulings.map(made => made.choice)
   })
 }

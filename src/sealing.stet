@@ -8,7 +8,7 @@ import ./receipts { Receipt }
 import ./vault
 import ./verdicts { StoredCopy }
 
-const sealed_name = "sealed"
+pub const sealed_name = "sealed"
 const draft_name = "sealing"
 
 pub fn is_sealed(top: io.Folder) -> Bool { top.exists(sealed_name) }

@@ -3,6 +3,7 @@
 // the next one carries on.
 import bytes { Bytes }
 import codec
+import cores
 import error
 import file_details
 import file_trees
@@ -18,6 +19,7 @@ import ./verdicts { StoredCopy }
 
 const ledger_name = "ledger"
 const copies_name = "copies"
+const checksum_bytes = 32
 
 // The inode tells the real inbox from, say, its empty mount point, where every file would seem to
 // have been withdrawn.
@@ -33,9 +35,18 @@ fn decode(contents: [u8]) -> Saved? { bytes.try_decode<Saved>(try checked_body(c
 pub fn with_checksum(body: [u8]) -> List<u8> { concat([sha256.sha256(body), body]) }
 
 pub fn checked_body(contents: [u8]) -> [u8]? {
-  checksum = try contents.slice(0, 32)
-  body = contents[32..]
+  checksum = try contents.slice(0, checksum_bytes)
+  body = contents[checksum_bytes..]
   if checksum == sha256.sha256(body)[..] { body } else { none }
+}
+
+// Like `io.save_private`, in an open folder. A file that was put back may have another mode.
+pub fn save_private(top: io.Folder, name: Str, contents: [u8]) {
+  if file_details.metadata_in(top, name) is some(found) and found.mode != 0o600 {
+    file_details.set_metadata(top, name, mode: 0o600)
+  }
+
+  top.save(name, contents, mode: 0o600)
 }
 
 // A copy that has been begun. `hash` is of the `copied` bytes that `file` has so far.
@@ -47,18 +58,19 @@ pub data Draft {
   copied: Int = 0,
 }
 
+// It doesn't keep its path, which may come to lead to another vault. All goes through `folder`.
 pub type Vault {
   pub ledger: Ledger,
   pub drafts: Map<Text, Draft> = Map(),  // The copies that have given way to other work, by path.
   pub readonly folder: io.Folder,
-  path: Path,
   inbox: InboxId,
   lock: io.Lock,
   next_number: Size = 0,
   // Every copy on the disk, even a draft or one that was replaced.
   held: Holdings = Holdings.new(),
   unsynced: List<Size> = [],
-  last_saved: List<u8> = [],
+  // The saved ledger has one of these. A save that failed may still have replaced the file.
+  checksums: List<List<u8>> = [],
 }
 
 // Opens the vault, or starts one in a missing or empty folder. With `was`, its deadline is moved
@@ -94,7 +106,7 @@ pub fn open(
     inode: file_details.metadata_of(inbox_folder).inode,
   }
 
-  var vault = Vault { ledger: load(folder, inbox, deadline), folder, path, inbox, lock }
+  var vault = Vault { ledger: load(folder, inbox, deadline), folder, inbox, lock }
   if was is some(from) and not vault.ledger.was_last_moved(from, deadline) {
     vault.move_deadline(from, deadline)
   } else if vault.ledger.deadline != deadline {
@@ -228,9 +240,14 @@ pub fn Vault.add_copy(edit self, path: Str, stored: StoredCopy) {
 // back. So the run has to end without saving.
 pub fn Vault.sync_copies(edit self) {
   if @unsynced.is_empty() { return }
-  var paths: List<Path> = ["{@path}/copies"]
-  for number in @unsynced { paths.push("{@path}/copies/{number}") }
-  io.sync_all(paths)
+  var paths: List<Text> = [copies_name]
+  for number in @unsynced { paths.push(copy_path(number)) }
+
+  // By itself, this sync would carry on past the caller's time limit.
+  cores.without_blocking(() => @folder.sync_all(paths)) catch cores.Interrupted(_) {
+    fail @folder.error(copies_name, :canceled)
+  }
+
   @unsynced.clear()
 }
 
@@ -239,11 +256,16 @@ pub fn Vault.sync_copies(edit self) {
 pub fn Vault.save(edit self, give_up_at: Moment? = none) {
   require @unsynced.is_empty()
 
+  if @is_lost() {
+    fail error.other("this run has lost its vault, which has been removed or overwritten")
+  }
+
   contents = encode(Saved { inbox: @inbox, ledger: @ledger })
-  if contents == @last_saved { return }
-  @last_saved.clear()  // A save that fails may still have replaced the file.
-  io.save_private("{@path}/ledger", contents)
-  @last_saved = contents
+  checksum = copy contents[..checksum_bytes]
+  if @checksums == [checksum] { return }
+  @checksums.push_unique(checksum)
+  save_private(@folder, ledger_name, contents)
+  @checksums = [checksum]
 
   if not @drafts.is_empty() {
     wanted = @ledger.wanted()
@@ -256,6 +278,18 @@ pub fn Vault.save(edit self, give_up_at: Moment? = none) {
     if give_up_at is some(limit) and Clock.now() >= limit { return }
     if not needed.has(number) { @remove_copy(number) }
   }
+}
+
+// Whether the folder has been removed or emptied since the first save, or has a ledger that this
+// run didn't write. A ledger that's only missing or damaged is put right by the next save.
+fn Vault.is_lost(self) -> Bool {
+  if @checksums.is_empty() { return false }
+  file = @folder.open(ledger_name) catch io.Error { reason: :missing, .. } {
+    return not @folder.exists(copies_name)
+  }
+
+  checksum = file.read_exact(0, checksum_bytes) else return false
+  not @checksums.has(checksum) and checked_body(file.read_all()) is not none
 }
 
 // For when the sealed bids have links to all the copies that matter.
