@@ -23,7 +23,7 @@ None.
 13. Before the deadline, the vault keeps at most twice the limit in copies for one bidder.
 14. My receipt shows every move of the deadline, once each.
 15. A move is made whole or not at all, even if the program is killed.
-16. No run of the close changes a vault that isn't its own.
+16. No run of the close changes a vault that's sealed, or one that isn't its own.
 
 ## Other rules
 - Whether an unproven file counts is the agency's decision. The sealed bid holds the last copy known
@@ -98,8 +98,10 @@ None.
 - A vault from before `--was` came in doesn't say when it last noted anything. Until it next does,
   that's taken to be when its ledger was last saved.
 - Times are kept to the microsecond, so an OLD and a NEW within the same one are the same moment.
-- A vault that's already sealed stays as it is, and a second run prints the totals on its receipts. An
-  older vault that isn't sealed yet is judged by today's rules.
+- A second run on a sealed vault prints the totals on its receipts, or exits with 1 if the ledger there
+  is from before the close. A run that's killed just after the seal can leave VAULT/copies, which then
+  stays. Nothing needs it, and it can be removed by hand.
+- An older vault that isn't sealed yet is judged by today's rules.
 - A vault that was sealed before `--max-bid` came in is only released if today's rules give the same
   receipts. Otherwise they can't be told from altered ones: `release` refuses, and `doubts` and `rule`
   warn, and go by today's rules.

@@ -51,28 +51,43 @@ fn close_and_seal(
   interval: Duration,
   max_bid: MaxBid,
 ) -> List<Summary> {
+  // The harm: running the close again changes a vault that's sealed.
+  claim before Run.finish(_, _, _) { last sealing.is_sealed returned false }
+  claim never uses files except [files.read, vault.open, io.Folder.sync, Run.finish]
+
   var notices = Warnings.new()
   file_systems.check(top, edit notices)
   store = vault.open(vault_path, inbox_path, top, deadline, max_bid, was)
-  is_sealed = sealing.is_sealed(store.folder)
-  if not is_sealed { store.check_none_lost() }
+  if sealing.is_sealed(store.folder) { return summaries_as_sealed(store) }
 
   var run = Run { top, store, notices }
-  if not run.store.ledger.is_closed() { run.watch_until_closed(inbox_path, interval) }
-  if not is_sealed { run.copy_the_rest() }
+  run.finish(inbox_path, interval)
+}
 
-  all = receipts.write_up(run.store.ledger)
-  sealing.seal(run.store.folder, all)
-  run.store.remove_copies()
-  all.map(receipt => {
-    earlier = if is_sealed {
-      sealing.totals_as_sealed(run.store.folder, receipt.bidder)
-    } else {
-      none
-    }
+fn summaries_as_sealed(store: Vault) -> List<Summary> {
+  if not store.ledger.is_closed() {
+    fail error.other(
+      "the vault is sealed, but its ledger is from before the close: put the last one back"
+    )
+  }
 
-    Summary { bidder: receipt.bidder, totals: earlier else receipt.totals() }
+  // The run that sealed it may not have lived to sync the rename.
+  store.folder.sync()
+  receipts.write_up(store.ledger).map(receipt => {
+    totals = sealing.totals_as_sealed(store.folder, receipt.bidder) else receipt.totals()
+    Summary { bidder: receipt.bidder, totals }
   })
+}
+
+fn Run.finish(edit self, inbox_path: Path, interval: Duration) -> List<Summary> {
+  @store.check_none_lost()
+  if not @store.ledger.is_closed() { @watch_until_closed(inbox_path, interval) }
+  @copy_the_rest()
+
+  all = receipts.write_up(@store.ledger)
+  sealing.seal(@store.folder, all)
+  @store.remove_copies()
+  all.map(receipt => Summary { bidder: receipt.bidder, totals: receipt.totals() })
 }
 
 fn Run.watch_until_closed(edit self, inbox_path: Path, interval: Duration) {

@@ -43,13 +43,11 @@ pub data Wanted { path: Text, stamp: Stamp }
 
 pub fn Ledger.new(deadline: Moment) -> Ledger { Ledger { deadline } }
 
-// Returns false if the ledger already has another limit, which it keeps.
-pub fn Ledger.adopt_limit(edit self, max_bid: MaxBid) -> Bool {
+// A ledger that already has a limit keeps it.
+pub fn Ledger.adopt_limit(edit self, max_bid: MaxBid) {
   claim identical(self, Ledger { ..old self, max_bid: old @max_bid else max_bid })
-  claim result == (@max_bid == max_bid)
 
   if @max_bid is none { @max_bid = max_bid }
-  @max_bid == max_bid
 }
 
 pub fn Ledger.is_closed(self) -> Bool { @closing is not none }

@@ -12,7 +12,7 @@ import ./rulings { Docket, Released, Ruling, Which }
 import ./sealing
 import ./vault
 
-// The rulings are kept apart from the ledger, which is saved again each time that the close is run.
+// The rulings are kept apart from the ledger, which never changes once the bids are sealed.
 const record_name = "rulings"
 
 // The SHA-256 of all the receipts keeps another tender's record from passing for this one's.

@@ -23,9 +23,7 @@ pub fn seal(top: io.Folder, all: [Receipt]) {
     every receipt in all { add_bid(_, receipt) returned _ }
   }
 
-  // The run that sealed them may not have lived to sync the rename.
-  if is_sealed(top) { return top.sync() }
-
+  if is_sealed(top) { return }
   if top.exists(draft_name) {
     set_folder_modes(top, 0o700)
     top.remove_tree(draft_name)

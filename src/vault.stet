@@ -75,6 +75,7 @@ pub type Vault {
 
 // Opens the vault, or starts one in a missing or empty folder. With `was`, its deadline is moved
 // from that. The ledger has both the deadline and its moves, so one save makes the whole move.
+// A sealed vault is only read.
 pub fn open(
   path: Path,
   inbox_path: Path,
@@ -85,7 +86,18 @@ pub fn open(
 ) -> Vault {
   claim if succeeds { result.ledger.deadline == deadline }
   claim if succeeds and was is some(from) { result.ledger.was_last_moved(from, deadline) }
+  claim if succeeds and result.ledger.max_bid is some(own) { own == max_bid }
   claim if was is none { Ledger.move_deadline never called }
+
+  // The harm: a sealed vault's ledger changes, and no longer gives its receipts.
+  claim before Vault.prepare(_, _) { last sealing.is_sealed returned false }
+  claim never uses files except [
+    files.read,
+    io.make_private_folders,
+    io.Folder.open_to_edit,
+    io.Folder.lock,
+    Vault.prepare,
+  ]
 
   if io.is_within(path, inbox_path) or io.is_within(inbox_path, path) {
     fail error.other("the inbox and the vault can't be inside one another")
@@ -113,19 +125,28 @@ pub fn open(
     fail another_deadline(vault.ledger.deadline)
   }
 
-  if not vault.ledger.adopt_limit(max_bid) and vault.ledger.max_bid is some(own) {
+  if vault.ledger.max_bid is some(own) and own != max_bid {
     fail error.other("the vault is for another limit, --max-bid {own}")
   }
 
-  // Even an old ledger is saved again, since the run that wrote it may not have lived to sync it.
-  vault.save()
-  vault.folder.make_folders(copies_name, mode: 0o700)
-  if vault.stored_numbers().max() is some(last) { vault.next_number = last + 1 }
-  for (path_in_inbox, stored) in vault.ledger.earlier_copies() {
-    vault.held.add(stored.number, passes.bidder_of(path_in_inbox), stored.stamp.size)
-  }
-
+  if not sealing.is_sealed(vault.folder) { vault.prepare(max_bid) }
   vault
+}
+
+// Gets a vault that isn't sealed ready for more copies.
+fn Vault.prepare(edit self, max_bid: MaxBid) {
+  claim @ledger.deadline == old @ledger.deadline and @ledger.moves == old @ledger.moves
+  claim @ledger.max_bid == (old @ledger.max_bid else max_bid)
+
+  @ledger.adopt_limit(max_bid)
+
+  // Even an old ledger is saved again, since the run that wrote it may not have lived to sync it.
+  @save()
+  @folder.make_folders(copies_name, mode: 0o700)
+  if @stored_numbers().max() is some(last) { @next_number = last + 1 }
+  for (path, stored) in @ledger.earlier_copies() {
+    @held.add(stored.number, passes.bidder_of(path), stored.stamp.size)
+  }
 }
 
 // This saves nothing, so a move that's refused here, or later in `open`, leaves no trace.
