@@ -36,3 +36,45 @@ test "a rival who keeps touching smaller files doesn't cost me mine" with scenar
     expect outcome("bolt/price") == ("unproven", "95")
   })
 }
+
+// Each of these gives the rival more to copy than there's time for. A folder that's renamed does so
+// without giving any file a new stamp.
+type Trick = touches | adds_files | renames_folder
+
+fn play(trick: Trick, rival: Str, turn: Int) {
+  act(top => match trick {
+    :touches => touch_some(top, rival, turn)
+    :adds_files => for number in turn * 10..(turn + 1) * 10 {
+      top.save("{rival}/0/{number + rival_files}", "1", durable: false)
+      top.remove("{rival}/0/{number}", durable: false)
+    }
+    :renames_folder => if turn % 30 == 0 {
+      top.rename("{rival}/{turn / 30}", "{rival}/{turn / 30 + 1}", durable: false)
+    }
+  })
+}
+
+// The rival's files take 0.8 s to copy, so README.md has mine wait 1.6 s, besides the saves.
+test "whatever a rival keeps doing, my file only waits for those that came before it"
+    with scenarios {
+  set_time_limit(120s)
+  with_tool(() => {
+    trick = each(Trick.all)
+    (rival, price) = each(("acme", "9".repeat(3 << 20)), ("zinc", "95"))
+    for number in 0..rival_files { upload("{rival}/0/{number}", "1") }
+    process = start_command("{command} --interval 50ms")
+    for turn in 0..250 {
+      play(trick, rival, turn)
+      if turn == 20 { upload("bolt/price", price) }
+      wait(10ms)
+    }
+
+    process.signal(:kill)
+    act(top => top.remove_tree(rival, durable: false))
+    wait_until(2s)
+    upload("bolt/price", "late")
+    expect run_command(command).exit_code == 0
+    is_kept = outcome("bolt/price") == ("unproven", price)
+    expect is_kept
+  })
+}
