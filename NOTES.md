@@ -24,6 +24,7 @@ None.
 14. My receipt shows every move of the deadline, once each.
 15. A move is made whole or not at all, even if the program is killed.
 16. No run of the close changes a vault that's sealed, or one that isn't its own.
+17. However long a rival keeps changing its files, my finished file gets its turn to be copied.
 
 ## Other rules
 - Whether an unproven file counts is the agency's decision. The sealed bid holds the last copy known
@@ -49,15 +50,18 @@ None.
   finds it so, that version is unproven, unless it had already been copied. A file whose writer closes
   it between the last 50 ms and the end of the closing pass is unproven either way.
 - A file whose writers Linux won't report waits 1 s for each 10 MB, up to 215 s, before it gets a
-  provisional copy. It has no margins, and rivals' smaller files are copied before it.
+  provisional copy. It has no margins, and then waits its turn like any other.
 - Everyone is judged as if the closing pass had come to them last. What changes once it has ended
   isn't on the receipt, unless that spoils a copy that's still to be made.
 - Any change counts, even `chmod` or a new hard link.
 - A file that's missing at the close is withdrawn if a pass saw it gone, or if its folder hadn't
   changed since before the deadline. Otherwise its earlier copy is sealed as unproven.
-- Files are copied smallest first, across all bidders. A long copy pauses for each new pass and the
-  smaller files that it found. Provisional work stops 50 ms before the deadline, and a copy that's cut
-  short then starts again after the closing pass.
+- Files that one pass found are copied smallest first, across all bidders, and so is all that's left at
+  the close. A long copy pauses for each new pass, and shares the time with the smaller files that it
+  found. A file's wait starts again if it changes, if its copy fails or has no room, or if the program
+  is restarted.
+- Provisional work stops 50 ms before the deadline, and a copy that's cut short then starts again after
+  the closing pass.
 - A file that's over the limit says so on its receipt, whatever other doubts there are. Its earlier
   copy may be of that very version. Each name of a hard link counts toward the limit, and
   `--max-bid` can't be above 2^63 - 1. Leaving it out is the same as giving the default, so a vault

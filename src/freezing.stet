@@ -10,15 +10,20 @@ import ./bid_limits { MaxBid }
 import ./copying { SourceFailed }
 import ./file_systems
 import ./inbox { OutOfTime }
+import ./ledger { Wanted }
 import ./lookout { Duty, Reports, Thread, Tray }
 import ./passes { Pass }
 import ./receipts
 import ./sealing
+import ./turns { Turns }
 import ./vault { Vault }
 import ./warnings { Warnings }
 import ./watching { InboxWatch }
 
-type Run { top: read io.Folder, store: Vault, notices: Warnings }
+// A provisional copy pauses this often, to see whose turn it is.
+const longest_turn = 20ms
+
+type Run { top: read io.Folder, store: Vault, notices: Warnings, turns: Turns = Turns.new() }
 
 pub data Summary { bidder: Text, totals: Text }
 
@@ -191,34 +196,48 @@ fn Run.provisional_round(edit self, last_call: Moment) {
   // A withdrawal is saved at once, so that a crash can't bring the file back.
   @checkpoint(last_call)
 
-  // However slow all that is, copying gets at least as much time before the next report's turn.
-  queue = @store.ledger.wanted()
+  // However slow all that is, copying gets at least as much time before the next report.
+  @turns.update(@store.ledger.wanted())
   ended = Clock.now()
-  turn_ends = ended + (ended - started)
-  for wanted in queue {
+  round_ends = ended + (ended - started)
+  while @turns.next() is some(turn) {
     inbox.check_time(last_call)
-    if is_turn_over(turn_ends) { break }
-    copying.copy_version(
-      edit @store,
-      @top,
-      wanted,
-      last_call,
-      0s,
-      () => is_turn_over(turn_ends),
-    ) catch e {
-      match e {
-        OutOfTime(_) => fail OutOfTime {}
-        SourceFailed(failure) => @warn_unless_changed(failure)
-        io.Error(cause) => @warn_not_copied(wanted.path, cause)
-      }
-    }
+    if is_round_over(round_ends) { break }
+    began = Clock.monotonic()
+    has_paused = @copy_early(turn.version, last_call, () => {
+      is_round_over(round_ends) or Clock.monotonic() - began >= longest_turn
+    })
+
+    @turns.end(turn, Clock.monotonic() - began, has_paused)
   }
 
   @checkpoint(last_call)
 }
 
+// Returns true if the copy has paused, and false if it's made or can't be for now.
+fn Run.copy_early(
+  edit self,
+  wanted: Wanted,
+  last_call: Moment,
+  should_pause: fn() -> Bool,
+) -> Bool {
+  copying.copy_version(edit @store, @top, wanted, last_call, 0s, should_pause) catch e {
+    match e {
+      OutOfTime(_) => fail OutOfTime {}
+      SourceFailed(failure) => @warn_unless_changed(failure)
+      io.Error(cause) => @warn_not_copied(wanted.path, cause)
+    }
+
+    return false
+  }
+
+  @store.has_begun(wanted)
+}
+
 // A new report may bring smaller files, or a withdrawal, so even a copy that's under way gives way.
-fn is_turn_over(turn_ends: Moment) -> Bool { Clock.now() >= turn_ends and not Reports.is_empty() }
+fn is_round_over(round_ends: Moment) -> Bool {
+  Clock.now() >= round_ends and not Reports.is_empty()
+}
 
 // A slow disk mustn't delay the closing pass, so this stops waiting for it at `last_call`.
 fn Run.checkpoint(edit self, last_call: Moment) {

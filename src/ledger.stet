@@ -251,7 +251,7 @@ pub fn Ledger.wanted(self) -> List<Wanted> {
 
   over_limit = @over_limit()
   versions = @uncopied().filter(version => not over_limit.has(version.path))
-  versions.sorted_by(version => (version.stamp.size, version.stamp.changed))
+  versions.sorted_by(version => (version.stamp.size, version.stamp.changed, version.stamp.inode))
 }
 
 fn Ledger.uncopied(self) -> List<Wanted> {

@@ -5,6 +5,7 @@ import io
 import system { FileTime }
 import server/scenarios { run_command, start_command, wait }
 import ./main
+import ./stamps { Stamp }
 import ./tender { act, command, deadline, outcome, upload, wait_until }
 
 fn with_tool(scene: fn()) { scenarios.run(main.main, autostart: false, scene) }
@@ -77,4 +78,65 @@ test "whatever a rival keeps doing, my file only waits for those that came befor
     is_kept = outcome("bolt/price") == ("unproven", price)
     expect is_kept
   })
+}
+
+// A version here takes as many milliseconds to copy as it has bytes, and pauses after each 20.
+type Cost = Int where 1 <= it <= 100
+type Costs = List<Cost> where it.size <= 6
+
+// One that's `stuck` fails each time, after all its work.
+data Job { version: Wanted, left: Int, is_stuck: Bool }
+
+fn job(inode: Int, size: Int, is_stuck: Bool = false) -> Job {
+  stamp = Stamp { inode, size, changed: Moment.from_ms(-inode) }
+  Job { version: Wanted { path: "{inode}", stamp }, left: size, is_stuck }
+}
+
+test "a version waits at most twice as long as it and those before it take" (
+  before: Costs,
+  are_stuck: Bool,
+  mine: Cost,
+  each_round: Costs,
+  turns_in_a_round: Cost,
+) {
+  var turns = Turns.new(), jobs = List<Job>(), count = 1, waited = 0
+  for cost in before {
+    jobs.push(job(count, cost, are_stuck))
+    count += 1
+  }
+
+  jobs.push(job(0, mine))
+  loop {
+    turns.update(jobs.map(job => job.version).sorted_by(version => version.stamp.size))
+    for _ in 0..turns_in_a_round {
+      turn = turns.next() else panic("mine is still waiting")
+      at = jobs.find_where(job => job.version == turn.version) else panic("it's wanted")
+      spent = min(jobs[at].left, 20)
+      jobs[at].left -= spent
+      waited += spent
+      expect waited <= 2 * (before.sum() + mine) + 40
+      turns.end(turn, Duration.from_ms(spent), has_paused: jobs[at].left > 0)
+      if jobs[at].left > 0 { continue }
+      if turn.version.path == "0" { return }
+      if jobs[at].is_stuck { jobs[at].left = turn.version.stamp.size } else { _ = jobs.remove(at) }
+    }
+
+    for cost in each_round {
+      jobs.push(job(count, cost))
+      count += 1
+    }
+  }
+}
+
+test "a small version that comes later still gets half of the time" {
+  (large, small) = (job(1, 1000).version, job(2, 10).version)
+  var turns = Turns.new()
+  turns.update([large])
+  turns.end(turns.next() else panic("one is waiting"), 5s, has_paused: true)
+  turns.update([small, large])
+  for expected in [small, large, small, large] {
+    turn = turns.next() else panic("two are waiting")
+    expect turn.version == expected
+    turns.end(turn, 20ms, has_paused: true)
+  }
 }

@@ -225,9 +225,13 @@ pub fn is_intact(top: io.Folder, stored: StoredCopy) -> Bool {
 // Returns where a copy is, below the vault.
 pub fn copy_path(number: Size) -> Text { "{copies_name}/{number}" }
 
+pub fn Vault.has_begun(self, wanted: Wanted) -> Bool {
+  @drafts.get(wanted.path)?.stamp == wanted.stamp
+}
+
 // Whether this version may be copied now. One that has been begun already has its room.
 pub fn Vault.has_room(self, wanted: Wanted) -> Bool {
-  if @ledger.is_closed() or @drafts.get(wanted.path)?.stamp == wanted.stamp { return true }
+  if @ledger.is_closed() or @has_begun(wanted) { return true }
   max_bid = @ledger.max_bid else panic("an open vault has a limit")
   @held.has_room(passes.bidder_of(wanted.path), wanted.stamp.size, max_bid)
 }
