@@ -4,7 +4,7 @@
 import os, subprocess, sys, time
 
 sys.path.insert(0, os.path.join(os.path.dirname(os.path.abspath(__file__)), "../test"))
-from tenders import freeze, outcome, wait_until, write
+from tenders import fill_chain, freeze, outcome, read, run, tree, wait_until, write
 
 
 def a_rival_keeps_touching_its_files():
@@ -25,7 +25,33 @@ def a_rival_keeps_touching_its_files():
     assert outcome("vault1", "bolt", "price.pdf")[1] == price
 
 
+def a_rival_keeps_renaming_a_folder():
+    fill_chain("renamed/acme/0", ["n" * 250] * 15, 980)
+    started = time.time()
+    deadline = started + 302
+    process = freeze("renamed", "vault2", deadline)
+    for number in range(300):
+        wait_until(started + number + 1)
+        os.rename(f"renamed/acme/{number}", f"renamed/acme/{number + 1}")
+    wait_until(deadline - 1)
+    write("renamed/bolt/final", b"90")
+    wait_until(deadline + 3)
+    os.remove("renamed/bolt/final")
+    _, status, usage = os.wait4(process.pid, 0)
+    took, megabytes = time.time() - deadline, usage.ru_maxrss >> 10
+    print(f"It had ended {took:.1f} s after the deadline, and took {megabytes} MB.")
+
+    assert status == 0 and took < 10 and megabytes < 1000
+    assert outcome("vault2", "bolt", "final") == ("timely", b"90")
+    receipt = read("vault2/sealed/acme/receipt.txt")
+    assert b"\nFiles: 980 timely, 0 late, 0 unproven, 10000 withdrawn\nLeft out: " in receipt
+    bid = tree("vault2/sealed/acme/bid")
+    assert len(bid) == 980 and all(path.startswith(b"300/") for path in bid)
+    assert run("release", "vault2", "out").returncode == 0
+
+
 try:
     a_rival_keeps_touching_its_files()
+    a_rival_keeps_renaming_a_folder()
 finally:
     subprocess.run(["chmod", "-R", "u+rwx", "."], check=True)

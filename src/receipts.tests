@@ -95,3 +95,25 @@ test "no name can break out of its quotes" (name: List<u8>) {
   quoted = quote(system.decode_file_name(name))
   expect quoted.count("\"") == 2 and not quoted.char_list().any(char => char.is_unsafe_to_print())
 }
+
+// A pass that finds `count` files in one folder for each pair.
+fn pass_over(started: Moment, folders: [(Text, Int)]) -> Pass {
+  paths = folders.flat_map(((folder, count)) => List.filled_by(count, at => "{folder}/{at}"))
+  pass_at(started, paths.map(path => (path[..], morning)))
+}
+
+const left_out = "\nLeft out: some withdrawn names. The vault keeps only 10,000 for each bidder.\n"
+
+test "a folder that's renamed again and again leaves 10,000 withdrawn names, and a word of the rest" {
+  var evidence = Ledger.new(noon)
+  for name in 0..=15 {
+    evidence.add_pass(pass_over(noon - 1m, [("acme/{name}", 980)]))
+  }
+
+  evidence.add_pass(pass_over(noon, [("acme/15", 980)]))
+
+  [acme, bolt] = write_up(evidence) else panic("there are two bidders")
+  expect acme.totals() == "0 timely, 0 late, 980 unproven, 10000 withdrawn"
+  expect acme.text().contains(left_out) and not bolt.text().contains(left_out)
+  expect totals_in(acme.text()) == acme.totals()
+}

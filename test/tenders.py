@@ -56,3 +56,16 @@ def outcome(vault, bidder, name):
 
 def wait_until(moment):
     time.sleep(max(0, moment - time.time()))
+
+
+def fill_chain(top, folders, count):
+    """Puts empty files at the end of a chain of folders, whose path may be too long to use."""
+    os.makedirs(top)
+    handle = os.open(top, os.O_RDONLY)
+    for name in folders:
+        os.mkdir(name, dir_fd=handle)
+        handle, above = os.open(name, os.O_RDONLY, dir_fd=handle), handle
+        os.close(above)
+    for number in range(count):
+        os.mknod(f"{number}", dir_fd=handle)
+    os.close(handle)
