@@ -117,3 +117,36 @@ test "a folder that's renamed again and again leaves 10,000 withdrawn names, and
   expect acme.text().contains(left_out) and not bolt.text().contains(left_out)
   expect totals_in(acme.text()) == acme.totals()
 }
+
+test "each bidder's withdrawn names are kept up to the limit, and nothing else is forgotten" {
+  set_time_limit(120s)
+  (acmes, bolts) = each((10_000, 10_000), (10_001, 1), (1, 10_001), (24_000, 12_000))
+  rounds = each(1, 3)
+
+  // Each has a file that stays, with a copy, and one that's out of sight after the first pass.
+  var evidence = Ledger.new(noon)
+  staying = [("acme/stays", 1), ("bolt/stays", 1)].map(((folder, count)) => (copy folder, count))
+  evidence.add_pass(pass_over(noon - 1h, staying + [("acme/hidden", 1), ("bolt/hidden", 1)]))
+  for number, path in ["acme/stays/0", "acme/hidden/0", "bolt/stays/0", "bolt/hidden/0"] {
+    evidence.add_copy(path, StoredCopy { number, stamp: version(morning), sha256: "" }, noon - 1h)
+  }
+
+  for round in 0..rounds + 2 {
+    coming = [("acme", acmes), ("bolt", bolts)].map(((bidder, total)) => {
+      count = if round < rounds { total * (round + 1) / rounds - total * round / rounds } else { 0 }
+      ("{bidder}/{round}", count)
+    })
+
+    var pass = pass_over(if round > rounds { noon } else { noon - 1m }, staying + coming)
+    for bidder in ["acme", "bolt"] { pass.entries["{bidder}/hidden"] = :folder(morning, none) }
+    evidence.add_pass(pass)
+  }
+
+  for receipt in write_up(evidence) {
+    total = if receipt.bidder == "acme" { acmes } else { bolts }
+    expect receipt.totals() == "1 timely, 0 late, 2 unproven, {min(total, 10_000)} withdrawn"
+    expect receipt.text().contains(left_out) == (total > 10_000)
+    expect receipt.lines.filter(line => line.verdict.sealed is not none).map(line => line.path)
+      == ["hidden/0", "stays/0"]
+  }
+}
