@@ -56,6 +56,11 @@ None.
 - Any change counts, even `chmod` or a new hard link.
 - A file that's missing at the close is withdrawn if a pass saw it gone, or if its folder hadn't
   changed since before the deadline. Otherwise its earlier copy is sealed as unproven.
+- The withdrawn names that are dropped are those that were first seen earliest. A receipt can list more
+  than 10,000, since those that only the closing pass finds gone are all on it. Its `Left out:` line
+  stays even if the dropped files have all been put back. An older vault that isn't sealed drops its
+  excess at its next provisional pass.
+- A warning is given once, but may come again if 100,000 others have come up since it last did.
 - Files that one pass found are copied smallest first, across all bidders, and so is all that's left at
   the close. A long copy pauses for each new pass, and shares the time with the smaller files that it
   found. A file's wait starts again if it changes, if its copy fails or has no room, or if the program

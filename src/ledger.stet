@@ -6,6 +6,9 @@ import ./rechecks { Recheck }
 import ./stamps { Stamp }
 import ./verdicts { Activity, Finding, History, StoredCopy, Verdict }
 
+// The most withdrawn names that are kept for one bidder. All of the ledger is saved at the close.
+pub const max_withdrawn = 10_000
+
 pub type Ledger {
   pub readonly deadline: Moment,
   pub readonly bidders: Set<Text> = Set(),
@@ -16,7 +19,8 @@ pub type Ledger {
   pub readonly max_bid: MaxBid? = none,  // A new ledger has none yet, and nor has an older vault's.
   // When `histories` last changed. An older vault's ledger doesn't say.
   last_noted: Moment? = none,
-  pub readonly moves: List<Move> = [],  // Oldest first.
+  pub readonly moves: List<Move> = [],       // Oldest first.
+  pub readonly abridged: Set<Text> = Set(),  // The bidders who have had withdrawn names dropped.
 }
   claim every _, history in @histories {
     if history is :seen(_, some(stored)) { stored.stamp.changed < @deadline }
@@ -152,6 +156,13 @@ pub fn Ledger.add_pass(edit self, take pass: Pass) {
     }
   }
 
+  // The harm: a name is dropped, and its bidder isn't told.
+  claim every path, _ in old @histories {
+    @histories.has(path) or @abridged.has(passes.bidder_of(path))
+  }
+
+  claim every bidder in old @abridged { @abridged.has(bidder) }
+
   // Whatever it changes is on record as noted no earlier than the pass ended.
   claim if old @last_noted is some(before) { @has_noted_since(before) }
   claim every path: Text {
@@ -165,6 +176,7 @@ pub fn Ledger.add_pass(edit self, take pass: Pass) {
   } else if pass.ended < @deadline {
     @bidders.extend(pass.bidders())
     @add_provisional(pass)
+    @drop_excess_withdrawn(pass.ended)
   }
 }
 
@@ -182,11 +194,35 @@ fn Ledger.add_provisional(edit self, pass: Pass) {
   }
 
   for path, edit history in @histories {
-    if pass.find(path) is :absent(_) | :special(_) and history != :withdrawn {
+    if history != :withdrawn and pass.find(path) is :absent(_) | :special(_) {
       history = :withdrawn
       @last_noted = later_of(@last_noted, pass.ended)
     }
   }
+}
+
+// A withdrawn file has no copy, so dropping its name can't get it into a bid.
+fn Ledger.drop_excess_withdrawn(edit self, now: Moment) {
+  excess = @excess_withdrawn()
+  if excess.is_empty() { return }
+  for path in excess { @abridged.add(passes.bidder_of(path)) }
+  @histories.retain((path, _) => not excess.has(path))
+  @last_noted = later_of(@last_noted, now)
+}
+
+// Returns each bidder's withdrawn paths, apart from the last that were first seen.
+fn Ledger.excess_withdrawn(self) -> Set<Text> {
+  claim every path in result { @history(path) == :withdrawn }
+
+  var counts = Map<Text, Int>(), excess = Set<Text>()
+  for path, history in reverse @histories {
+    if history != :withdrawn { continue }
+    edit count = counts.get_or_insert(passes.bidder_of(path), 0)
+    count += 1
+    if count > max_withdrawn { excess.add(path) }
+  }
+
+  excess
 }
 
 spec fn Ledger.has_noted_since(self, time: Moment) -> Bool {

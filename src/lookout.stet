@@ -110,6 +110,8 @@ fn look(top: io.Folder, give_up_at: Moment, edit finished: Map<Text, Stamp>) -> 
     return Report { pass: none, notices }
   }
 
+  // A pass that ran out of time may not have come to them all.
+  if Clock.now() < give_up_at { finished.retain((path, _) => pass.entries.has(path)) }
   for path, entry in pass.entries {
     if entry is :file(sighting, _) and sighting.activity == :at_rest {
       finished[path] = sighting.stamp

@@ -12,6 +12,7 @@ pub data Receipt {
   deadline: Moment,
   moves: List<Move> = [],
   max_bid: Int? = none,
+  is_abridged: Bool = false,  // Whether some withdrawn names are left out.
   lines: List<Line> = [],
 }
 
@@ -31,6 +32,9 @@ pub fn write_up(evidence: Ledger) -> List<Receipt> {
   // It has every move of the deadline, in order, and no others.
   claim every receipt in result { receipt.moves == evidence.moves }
 
+  // It says so just if some of its bidder's withdrawn names have been dropped.
+  claim every receipt in result { receipt.is_abridged == evidence.abridged.has(receipt.bidder) }
+
   // It has a line for each of that bidder's paths, with that path's verdict, and no others.
   claim every receipt in result {
     receipt.deadline == evidence.deadline
@@ -45,6 +49,7 @@ pub fn write_up(evidence: Ledger) -> List<Receipt> {
       deadline: evidence.deadline,
       moves: evidence.moves,
       max_bid: evidence.max_bid,
+      is_abridged: evidence.abridged.has(bidder),
     }
   }
 
@@ -56,6 +61,7 @@ pub fn write_up(evidence: Ledger) -> List<Receipt> {
     invariant every bidder, receipt in receipts {
       receipt.bidder == bidder
         and receipt.deadline == evidence.deadline
+        and receipt.is_abridged == evidence.abridged.has(bidder)
         and receipt.lines == paths[..at].filter_map(done => line_on(bidder, evidence, done))
     }
 
@@ -96,6 +102,11 @@ pub fn Receipt.text(self) -> Text {
   }
 
   text.add("Files: {@totals()}\n")
+  if @is_abridged {
+    kept = ledger.max_withdrawn.with_commas()
+    text.add("Left out: some withdrawn names. The vault keeps only {kept} for each bidder.\n")
+  }
+
   for line in @lines { text.add("\n{line.text(@max_bid)}") }
   text
 }
