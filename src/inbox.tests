@@ -131,6 +131,22 @@ test "that limit counts a name's own bytes, even if they aren't UTF-8" {
   expect look().find(too_long) == :hidden
 }
 
+test "every kind of pass sees 100 folders down, and takes nothing deeper to be gone" {
+  deepest = "acme/" + "a/".repeat(100)
+  _ = fill([deepest + "price", deepest + "a/price"])
+  var warnings = Warnings.new()
+  changes = Changes { touched: Set<Text>.of(["acme"]) }
+  pass = match each(0..3) {
+    0 => look(Clock.now() + 1h)
+    1 => look()
+    else => recheck(io.Folder.open_to_read("inbox"), changes, edit warnings).pass
+  }
+
+  expect pass.find(deepest + "price") is :file(_, _)
+  expect pass.find(deepest + "a/price") == :hidden
+  expect pass.reportable_paths().sorted() == [deepest + "a/", deepest + "price"]
+}
+
 test "a pass gives up when its time is over" {
   _ = fill(["acme/a"])
   expect look(Clock.now()) fails OutOfTime {}

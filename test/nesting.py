@@ -1,6 +1,6 @@
 #!/usr/bin/env python3
 # One bidder's deep folders mustn't hold up everybody's seal, or the release.
-import subprocess, time
+import os, subprocess, time
 from tenders import fill_chain, freeze, outcome, read, run, write
 
 
@@ -19,12 +19,28 @@ def seal_and_release(home):
     return read(f"{home}/vault/sealed/acme/receipt.txt")
 
 
-def a_chain_of_2040_folders():
-    fill_chain("chain/inbox/acme", ["a"] * 2040, 2000)
-    seal_and_release("chain")
+def one_chain(depth):
+    fill_chain(f"chain{depth}/inbox/acme", ["a"] * depth, 2000)
+    receipt = seal_and_release(f"chain{depth}")
+    if depth <= 100:
+        assert b"\nFiles: 2000 timely, 0 late, 0 unproven, 0 withdrawn\n" in receipt
+    else:
+        assert b"\nFiles: 0 timely, 0 late, 1 unproven, 0 withdrawn\n" in receipt
+        assert b'\nunproven "%b"\n' % (b"a/" * 101) in receipt
+
+
+def many_chains_with_a_file_at_every_level():
+    for chain in range(10):
+        top = f"chains/inbox/acme/{chain}"
+        fill_chain(top, ["a"] * 1500, 0)
+        for level in range(1500):
+            os.mknod(f"{top}/{'a/' * level}price")
+    assert b"\nFiles: 1000 timely, 0 late, 10 unproven," in seal_and_release("chains")
 
 
 try:
-    a_chain_of_2040_folders()
+    for depth in [2040, 101, 100]:
+        one_chain(depth)
+    many_chains_with_a_file_at_every_level()
 finally:
     subprocess.run("chmod -R u+rwx . && rm -rf chain*", shell=True, check=True)
