@@ -79,6 +79,8 @@ None.
 - Links, pipes, devices, hard links to a file whose owner isn't its folder's, other mounts, and paths
   of over 4,095 bytes are listed as unproven, and never opened. So is a folder that's nested too deep
   for the hard limit on open files.
+- A folder that's too deep is one doubt, with the reason `unreadable`, and its files aren't listed. If
+  an older vault that isn't sealed had noted them, they're unproven, with any earlier copies sealed.
 - Anything directly in the inbox that isn't a folder is ignored, with a warning.
 - Every folder that was ever seen in the inbox gets a receipt, even if it's empty, late or gone.
 - A sealed bid keeps names and bytes, but not empty folders, owners, modes or times. Only the vault's

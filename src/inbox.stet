@@ -6,13 +6,21 @@ import system
 import tasks
 import unix { Metadata }
 import ./passes { Entry, Pass }
+import ./receipts
 import ./rechecks { Changes, Recheck }
 import ./stamps { Stamp }
 import ./verdicts { Activity, Sighting }
 import ./warnings { Warnings }
 
-// Linux's own limit on a path. Without it, one bidder's endless nesting would hold up everyone.
+// Linux's own limit on a path.
 pub const max_path_bytes = 4095
+
+// No folder is entered that's further than this below its bidder's own. Each step of a path has its
+// cost, in every pass and at the seal, so one bidder's nesting would hold up everyone.
+const max_depth = 100
+
+// Whether the passes keep out of a folder, and so don't see what's in it.
+pub fn is_too_deep(folder: [u8]) -> Bool { folder.count(byte => byte == '/') > max_depth }
 
 // How many entries of each bidder's a provisional pass looks at in its first round.
 const first_share = 1000
@@ -167,7 +175,12 @@ fn Walk.visit(
       @entries[below] = :unknown
     } else if metadata.kind == :folder {
       subfolder = Subfolder { path: below, listed: metadata, since: below_since }
-      if @is_provisional() {
+      if is_too_deep(below) {
+        warnings.give(
+          "{receipts.quote(passes.bidder_of(below))} has folders that are too deep to read"
+        )
+        @entries[below] = :folder(below_since, none)
+      } else if @is_provisional() {
         @entries[below] = :folder(below_since, none)
         @put_off.push(subfolder)
       } else {

@@ -109,8 +109,10 @@ fn next_batch(edit tree: TreeWatch, until: Moment, give_up_at: Moment) -> List<C
   batch
 }
 
-// No pass looks at a path that's too long. Skipping everything is how a read is cut short, after
-// which the watch is no use.
+// No pass looks at a path that's too long or too deep. Skipping everything is how a read is cut
+// short, after which the watch is no use.
 fn is_skipped(path: [u8], give_up_at: Moment) -> Bool {
-  path.size > inbox.max_path_bytes or Clock.now() >= give_up_at
+  path.size > inbox.max_path_bytes
+    or inbox.is_too_deep(path.cut_last('/').0)
+    or Clock.now() >= give_up_at
 }

@@ -126,11 +126,13 @@ def endless_nesting_spoils_only_itself():
         os.mkdir("d", dir_fd=folder)
         folder, above = os.open("d", os.O_RDONLY, dir_fd=folder), folder
         os.close(above)
-    write("deep/acme/" + "d/" * 900 + "price", b"101")
+    for depth in [100, 900]:
+        write("deep/acme/" + "d/" * depth + "price", b"101")
     time.sleep(0.2)
     assert freeze("deep", "vault3", time.time() + 3).wait() == 0
-    assert outcome("vault3", "acme", "d/" * 900 + "price") == ("timely", b"101")
-    assert b"\nunproven \"d/d/" in read("vault3/sealed/acme/receipt.txt")
+    assert outcome("vault3", "acme", "d/" * 100 + "price") == ("timely", b"101")
+    assert outcome("vault3", "acme", "d/" * 101) == ("unproven", None)
+    assert len(tree("vault3/sealed/acme/bid")) == 2
     assert outcome("vault3", "bolt", "price") == ("timely", b"200")
 
 
