@@ -146,3 +146,5 @@ pub fn parent(path: Str) -> Str {
   (before, after) = path.cut_last('/')
   if after is none { "" } else { before }
 }
+
+pub fn name_of(path: Str) -> Str { path.cut_last('/').1 else path }

@@ -4,6 +4,7 @@ import error
 import io
 import sha256
 import system { Setting }
+import ./deep_folders
 import ./doubts
 import ./passes
 import ./receipts { Receipt }
@@ -72,8 +73,8 @@ fn add_bid(
   var sums = List<u8>()
   for file in files {
     path = "bid/{file.path}"
-    home.make_folders(passes.parent(path), durable: false)
-    target = home.create_new(path, none, mode: 0o400)
+    folder = deep_folders.open_or_make(home, passes.parent(path))
+    target = folder.create_new(passes.name_of(path), none, mode: 0o400)
     sealed.copy_out(receipt.bidder, file, target)
     target.close()
     sums.extend(checksum_line(file.stored.sha256, path))

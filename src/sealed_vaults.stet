@@ -6,7 +6,9 @@ import error
 import io
 import sha256 { Sha256 }
 import system
+import ./deep_folders
 import ./doubts { Choice, Doubt }
+import ./passes
 import ./receipts { Receipt }
 import ./rulings { Docket, Released, Ruling, Which }
 import ./sealing
@@ -96,7 +98,7 @@ pub fn SealedVault.copy_out(self, bidder: Str, file: Released, target: io.File) 
 }
 
 fn SealedVault.open_sealed(self, path: Str, size: Int) -> io.File {
-  file = @folder.open(path) catch e {
+  file = deep_folders.open(@folder, passes.parent(path)).open(passes.name_of(path)) catch e {
     fail trouble(
       path,
       if e.reason == :missing { "is missing" } else { "can't be read: {e.reason}" },

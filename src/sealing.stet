@@ -3,6 +3,9 @@
 import error
 import file_details
 import io
+import system
+import unix { FileControl }
+import ./deep_folders
 import ./passes
 import ./receipts { Receipt }
 import ./vault
@@ -89,7 +92,7 @@ fn add_bid(top: io.Folder, receipt: Receipt) {
 
 // The link is to the vault's own copy, never to the bidder's file.
 fn link(top: io.Folder, stored: StoredCopy, path: Str) {
-  claim before file_details.make_hard_link_in(_, _, _) { vault.is_intact(_, stored) returned true }
+  claim before FileControl.link_in(_, _, _, _) { vault.is_intact(_, stored) returned true }
 
   if not vault.is_intact(top, stored) {
     fail error.other(
@@ -97,8 +100,12 @@ fn link(top: io.Folder, stored: StoredCopy, path: Str) {
     )
   }
 
-  top.make_folders(passes.parent(path), durable: false)
-  file_details.make_hard_link_in(top, vault.copy_path(stored.number), path)
+  folder = deep_folders.open_or_make(top, passes.parent(path))
+  name = passes.name_of(path)
+  top.with_parent(vault.copy_path(stored.number), (copies, number) => {
+    linked = FileControl.link_in(copies.handle, number, folder.handle, system.raw_name_bytes(name))
+    if linked is :failed(reason) { fail folder.error(name, reason) }
+  })
 }
 
 // Sets the mode of the draft, and of every folder below it. This keeps no folder open, since a bid
