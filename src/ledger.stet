@@ -203,6 +203,19 @@ fn Ledger.add_provisional(edit self, pass: Pass) {
 
 // A withdrawn file has no copy, so dropping its name can't get it into a bid.
 fn Ledger.drop_excess_withdrawn(edit self, now: Moment) {
+  claim @deadline == old @deadline and @moves == old @moves and @closing == old @closing
+  claim every path, history in @histories { (old @histories).get(path) == history }
+  claim every path, history in old @histories {
+    @histories.get(path) == history
+      or (history == :withdrawn
+        and not @histories.has(path)
+        and @abridged.has(passes.bidder_of(path))
+        and @has_noted_since(now))
+  }
+
+  claim every bidder in old @abridged { @abridged.has(bidder) }
+  claim if old @last_noted is some(before) { @has_noted_since(before) }
+
   excess = @excess_withdrawn()
   if excess.is_empty() { return }
   for path in excess { @abridged.add(passes.bidder_of(path)) }
