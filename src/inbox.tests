@@ -152,6 +152,28 @@ test "a pass gives up when its time is over" {
   expect look(Clock.now()) fails OutOfTime {}
 }
 
+// No copy is made of what a pass finds until it has ended.
+test "a rival can't draw out a provisional pass by moving a folder on ahead of it" {
+  top = io.Folder.open_or_create("inbox")
+  for number in 10..=40 { top.make_folders("acme/{number}") }
+  var at = each(10, 40), visits = 0, warnings = Warnings.new()
+  step = if at == 10 { 1 } else { -1 }
+  _ = fill(["acme/{at}/b/file", "bolt/price"])
+  pass = make_pass(top, Clock.now() + 1h, edit warnings, (path, _) => {
+    if path.starts_with("acme/") {
+      visits += 1
+      top.rename("acme/{at}/b", "acme/{at + step}/b") catch _ {}
+      at += step
+    }
+
+    none
+  })
+
+  expect visits == 1 and pass.find("bolt/price") is :file(_, _)
+  expect pass.find("acme/{at}/b/file") is :hidden | :absent(_)
+  expect look(Clock.now() + 1h).find("acme/{at}/b/file") is :file(_, _)
+}
+
 // The fake disk takes 2 ms to list a folder, so no pass here gets through the rival's.
 test "a rival can't keep a pass from smaller bidders, whatever its name or shape" {
   set_time_limit(120s)
