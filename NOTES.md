@@ -45,6 +45,8 @@ None.
   end of its round. One that runs out of time only counts for the smaller bids.
 - Folders and links count as files, for the margins. If one bidder has far more, the smaller bids are
   still seen in time, but that one may not be.
+- A provisional pass that comes to a folder a second time, since it has been moved, leaves it for the
+  next.
 - What the passes saw is lost if the program is stopped before it has saved the ledger.
 - A file that's open for writing, or under a write lease, gets no provisional copy. If the closing pass
   finds it so, that version is unproven, unless it had already been copied. A file whose writer closes

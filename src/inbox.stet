@@ -36,8 +36,9 @@ type Scope = everything | affected(Changes, folders_above: Set<Text>)
 // A folder that has been found, and has yet to be entered.
 data Subfolder { path: Text, listed: Metadata, since: Moment }
 
-// How far a provisional pass has got with one bidder. `used` is of its share.
-data Progress { to_do: List<Subfolder>, used: Int = 0 }
+// How far a provisional pass has got with one bidder. `used` is of its share, and `entered` has
+// the change time of each folder so far, by inode.
+data Progress { to_do: List<Subfolder>, used: Int = 0, entered: Map<Int, Moment> = Map() }
 
 type Walk {
   started: Moment,
@@ -123,6 +124,11 @@ fn Walk.take_turn(
   while bid.to_do.last() is some(last) and last.listed.size / 32 <= share - bid.used {
     check_time(@give_up_at)
     next = bid.to_do.remove(bid.to_do.size - 1)
+
+    // One that turns up again has been moved, and is left for the next pass. Or its bidder could
+    // lead this one on and on, while nobody's files were copied.
+    changed = next.listed.changed.moment()
+    if bid.entered.get_or_insert(next.listed.inode, changed) != changed { continue }
     before = @entries.size
     @enter(inbox, next.path, next, edit warnings, known)
     bid.used += (@entries.size - before + 1) * (1 + next.path.size / 256)
