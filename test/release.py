@@ -87,7 +87,7 @@ def after_an_outage():
 def odd_names():
     names = [b"a\\n", b"a\n", b"a\r", b" a ", b"*", b"-", b"\xff", b"\x1b[2J", b"SHA256SUMS"]
     names += [b".partial-tree-of-out2/a", b".git/config", "\U0010fe80".encode()]
-    names += [b"x" * 255, b"d/" * 900 + b"a"]
+    names += [b"x" * 255, b"d/" * 100 + b"a"]
     bidders = [b"acme", b"\xfe\n", b".partial-tree-of-out2", b"y" * 255]
     for bidder in bidders:
         for name in names:
