@@ -9,6 +9,7 @@ import file_details
 import file_trees
 import io
 import sha256 { Sha256 }
+import unix { FileControl }
 import ./bid_limits { MaxBid }
 import ./holdings { Holdings }
 import ./ledger { Ledger, Move, Wanted }
@@ -20,6 +21,9 @@ import ./verdicts { StoredCopy }
 const ledger_name = "ledger"
 const copies_name = "copies"
 const checksum_bytes = 32
+
+// For more copies than this, it's quicker to sync the whole file system.
+const max_synced_singly = 32
 
 // The inode tells the real inbox from, say, its empty mount point, where every file would seem to
 // have been withdrawn.
@@ -265,15 +269,29 @@ pub fn Vault.add_copy(edit self, path: Str, stored: StoredCopy) {
 // back. So the run has to end without saving.
 pub fn Vault.sync_copies(edit self) {
   if @unsynced.is_empty() { return }
-  var paths: List<Text> = [copies_name]
-  for number in @unsynced { paths.push(copy_path(number)) }
+  if @unsynced.size <= max_synced_singly or not sync_file_system(@folder) {
+    var paths: List<Text> = [copies_name]
+    for number in @unsynced { paths.push(copy_path(number)) }
 
-  // By itself, this sync would carry on past the caller's time limit.
-  cores.without_blocking(() => @folder.sync_all(paths)) catch cores.Interrupted(_) {
-    fail @folder.error(copies_name, :canceled)
+    // By itself, this sync would carry on past the caller's time limit.
+    cores.without_blocking(() => @folder.sync_all(paths)) catch cores.Interrupted(_) {
+      fail @folder.error(copies_name, :canceled)
+    }
   }
 
   @unsynced.clear()
+}
+
+// Returns false if the system can't, or is already at it. `Folder.sync_all` would do this too, but
+// takes four times as long over many copies.
+fn sync_file_system(top: io.Folder) -> Bool {
+  match FileControl.sync_filesystem(top.handle) {
+    :done => true
+    :failed(:invalid | :busy) => false
+    :failed(reason) => fail top.error(copies_name, reason)
+    :timed_out | :canceled => fail top.error(copies_name, :canceled)
+    :malformed => fail top.error(copies_name, :other)
+  }
 }
 
 // Saves the ledger if it has changed, and then removes the copies and drafts that it has no more

@@ -134,3 +134,33 @@ test "such a vault can be moved, back as far as its last save" {
   expect (moved.ledger.deadline, moved.ledger.moves.size) == (to, 1)
   expect moved.ledger.copy_numbers() == Set<Int>.of([0])
 }
+
+test "copies survive a power cut, whether they're synced singly or all at once" {
+  var vault = open_at("vault")
+  see(edit vault, true)
+  for _ in 0..max_synced_singly + each(0, 1) {
+    draft = vault.create_copy(Wanted { path: "acme/bid", stamp })
+    draft.file.add("99")
+    vault.add_copy("acme/bid", StoredCopy { number: draft.number, stamp, sha256: "" })
+  }
+
+  vault.sync_copies()
+  names = io.list_names("vault/copies")
+  _ = take vault
+  Disk.restart(each(0..10))
+  for name in names { expect io.read_text("vault/copies/{name}") == "99" }
+}
+
+test "a ledger that's missing, damaged or read-only is put right by the next save" {
+  var vault = open_at("vault")
+  match each(0..4) {
+    0 => io.remove("vault/ledger")
+    1 => io.save("vault/ledger", "short")
+    2 => io.save("vault/ledger", "x".repeat(100))
+    else => file_details.chmod("vault/ledger", 0o444)
+  }
+
+  store_bid(edit vault)
+  expect read_ledger(vault.folder).copy_numbers() == Set<Int>.of([0])
+  expect file_details.metadata("vault/ledger", false)?.mode == 0o600
+}
