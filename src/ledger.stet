@@ -250,6 +250,7 @@ pub fn Ledger.add_recheck(edit self, take recheck: Recheck) {
   require @is_closed() and @recheck is none
   claim @deadline == old @deadline and identical(@histories, old @histories)
   claim @recheck == old recheck and @closing == old @closing and @moves == old @moves
+  claim @abridged == old @abridged
 
   @bidders.extend(recheck.pass.bidders())
   @recheck = recheck
@@ -365,7 +366,7 @@ fn Ledger.want(self, path: Str, stamp: Stamp) -> Wanted? {
 // Records a copy of a version that `wanted` returned since the last pass.
 pub fn Ledger.add_copy(edit self, path: Str, stored: StoredCopy, now: Moment) {
   require stored.stamp.changed < @deadline
-  claim @deadline == old @deadline and @moves == old @moves
+  claim @deadline == old @deadline and @moves == old @moves and @abridged == old @abridged
   claim if old @last_noted is some(before) { @has_noted_since(before) }
   claim @is_closed() or @has_noted_since(now)
 

@@ -24,6 +24,11 @@ pub fn Turns.new() -> Turns { Turns {} }
 pub fn Turns.update(edit self, take wanted: List<Wanted>) {
   claim every version: Wanted { @waiting.has(version) == (old wanted).has(version) }
 
+  // Those that were already waiting keep their order.
+  claim @by_age.ends_with(
+    (old @by_age).filter(version => (old @waiting).has(version) and @waiting.has(version))
+  )
+
   // The harm: a new or changed file gets ahead of one that was already waiting.
   claim every i in 0..@by_age.size {
     every j in i..@by_age.size {

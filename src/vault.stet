@@ -46,6 +46,10 @@ pub fn checked_body(contents: [u8]) -> [u8]? {
 
 // Like `io.save_private`, in an open folder. A file that was put back may have another mode.
 pub fn save_private(top: io.Folder, name: Str, contents: [u8]) {
+  claim never uses files except [files.read, file_details.set_metadata, io.Folder.save]
+  claim before io.Folder.save(_, target, _, _, _) { target == name }
+  claim if succeeds { io.Folder.save returned _ }
+
   if file_details.metadata_in(top, name) is some(found) and found.mode != 0o600 {
     file_details.set_metadata(top, name, mode: 0o600)
   }
