@@ -219,6 +219,7 @@ fn Ledger.drop_excess_withdrawn(edit self, now: Moment) {
   excess = @excess_withdrawn()
   if excess.is_empty() { return }
   for path in excess { @abridged.add(passes.bidder_of(path)) }
+  prove every path in excess { @abridged.has(passes.bidder_of(path)) }
   @histories.retain((path, _) => not excess.has(path))
   @last_noted = later_of(@last_noted, now)
 }
