@@ -1,13 +1,5 @@
 import server/scenarios { read_file, run_command, start_command }
-import ./main
-import ./tender { act, command, outcome, upload, wait_until }
-
-fn with_tool(scene: fn()) { scenarios.run(main.main, autostart: false, scene) }
-
-fn set_aside(path: Str) -> Text? {
-  (bidder, below) = path.cut('/')
-  read_file("vault/sealed/{bidder}/set-aside/{below else ""}")
-}
+import ./tender { act, command, outcome, set_aside, upload, wait_until, with_tool }
 
 test "the smallest files of each bid come first, with ties by path" with scenarios {
   with_tool(() => {

@@ -1,8 +1,5 @@
 import server/scenarios { CommandResult, main_host, run_command, start_command, write_file }
-import ./main
-import ./tender { command, remove_inbox, seal_after_an_outage, upload, wait_until }
-
-fn with_tool(scene: fn()) { scenarios.run(main.main, autostart: false, scene) }
+import ./tender { command, remove_inbox, seal_after_an_outage, upload, wait_until, with_tool }
 
 const after_the_outage = """
   1 "acme" "price" not-seen-finished has:both ruling:open

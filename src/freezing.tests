@@ -1,11 +1,10 @@
 // Plays generated tenders, and compares what's sealed with what really was in the inbox.
 import file_details
 import system { FileTime }
-import server/scenarios { HostProcess, main_host, read_file, run_command, start_command, wait }
-import ./main
-import ./stamps { Stamp }
+import server/scenarios { HostProcess, run_command, start_command, wait }
 import ./tender {
-  act, close_around, command, deadline, miss_the_last_passes, outcome, tree, upload, wait_until,
+  act, close_around, command, deadline, miss_the_last_passes, outcome, set_aside, stamps_in, tree,
+  upload, wait_until, with_tool,
 }
 
 // Any of these may be a file or a folder.
@@ -50,20 +49,7 @@ fn take_step(step: Step, contents: Str) {
 }
 
 fn files_in(folder: Path) -> State {
-  main_host().run_function(() => {
-    top = io.Folder.open_to_read(folder)
-    files = top.walk("", _ => true).filter(entry => entry.stat.kind == :file)
-    Map.of(files, file => (file.name, top.read_text(file.name)))
-  })
-}
-
-fn stamps_of(state: State) -> Map<Text, Stamp> {
-  main_host().run_function(() => {
-    top = io.Folder.open_to_read("inbox")
-    Map.of(state.keys(), path => {
-      (copy path, Stamp.of(file_details.metadata_in(top, path) else panic("it was listed")))
-    })
-  })
+  Map.of(tree(folder), ((name, contents)) => (name, copy (contents.utf8() else panic("it's text"))))
 }
 
 // Takes the steps, and returns the state of the inbox after each.
@@ -101,11 +87,11 @@ fn open_tender(watched: Steps, unwatched: Steps, is_stopped: Bool) -> (HostProce
   wait_until(-800ms)
   if is_stopped { process.signal(:kill) } else { miss_the_last_passes() }
   last_seen = files_in("inbox")
-  seen = stamps_of(last_seen)
+  seen = stamps_in("inbox")
   in_time += play(unwatched, "u", gap: 100ms)
   at_deadline = files_in("inbox")
-  left_alone = stamps_of(at_deadline).filter_map((path, stamp) => {
-    if seen.get(path) == stamp { copy path } else { none }
+  left_alone = stamps_in("inbox").filter_map(((path, stamp)) => {
+    if at_deadline.has(path) and seen.has((path, stamp)) { copy path } else { none }
   })
 
   (process, Truth { first, in_time, last_seen, at_deadline, left_alone })
@@ -137,8 +123,7 @@ fn check_outcome(truth: Truth, had_late_steps: Bool) {
       expect outcome(path) == ("timely", contents)
     } else if not had_late_steps {
       expect outcome(path) == ("unproven", truth.last_seen.get(path))
-      (bidder, below) = path.cut('/')
-      expect read_file("vault/sealed/{bidder}/set-aside/{below else ""}") == contents
+      expect set_aside(path) == contents
     }
 
     if truth.last_seen.get(path) == contents { expect outcome(path).1 == contents }
@@ -173,7 +158,7 @@ test "what's sealed agrees with what really happened" (
   late: Steps,
 ) with scenarios {
   set_time_limit(120s)
-  scenarios.run(main.main, autostart: false, () => {
+  with_tool(() => {
     (_, truth) = open_tender(watched, unwatched, is_stopped: true)
     wait_until(1ms)
     _ = play(late, "l")
@@ -207,7 +192,7 @@ test "that holds too if the program is running, and bidders act in the middle of
   operation: Operation,
 ) with scenarios {
   set_time_limit(120s)
-  scenarios.run(main.main, autostart: false, () => {
+  with_tool(() => {
     (process, truth) = open_tender(watched, unwatched, is_stopped: false)
     close_around(process, operation, () => { _ = play(late, "l") })
     check_outcome(truth, not late.is_empty())
@@ -220,7 +205,7 @@ test "and if the deadline is moved back to a time that has gone by, unless that'
   unwatched: Steps,
 ) with scenarios {
   set_time_limit(120s)
-  scenarios.run(main.main, autostart: false, () => {
+  with_tool(() => {
     for path in ["acme/a/x", "acme/b", "bolt/a"] { upload(path, "f{path.size}") }
     first = files_in("inbox")
     process = start_command("inbox vault --deadline {deadline + 1h}")

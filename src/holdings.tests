@@ -1,9 +1,6 @@
 import io
 import server/scenarios { main_host, start_command, wait }
-import ./main
-import ./tender { act, command, outcome, upload, wait_until }
-
-fn with_tool(scene: fn()) { scenarios.run(main.main, autostart: false, scene) }
+import ./tender { act, command, outcome, upload, wait_until, with_tool }
 
 const limited = "{command} --max-bid 10"
 

@@ -2,8 +2,7 @@
 // takes 2 ms to read each MiB.
 import io
 import server/scenarios { main_host, read_file_bytes, run_command, start_command, wait }
-import ./main
-import ./tender { act, close_around, command, outcome, upload, wait_until }
+import ./tender { act, close_around, command, outcome, upload, wait_until, with_tool }
 
 fn upload_large(mebibytes: Int) {
   upload("cork/large", "start")
@@ -16,7 +15,7 @@ fn upload_large(mebibytes: Int) {
 
 test "a rival's large file hides neither an upload nor a withdrawal" with scenarios {
   set_time_limit(120s)
-  scenarios.run(main.main, autostart: false, () => {
+  with_tool(() => {
     upload("bolt/price", "200")
     process = start_command(command)
     wait_until(-540ms)
@@ -43,7 +42,7 @@ type Meanwhile = nothing | rewritten | removed
 
 test "smaller files don't wait for a long copy, and it's finished all the same" with scenarios {
   set_time_limit(120s)
-  scenarios.run(main.main, autostart: false, () => {
+  with_tool(() => {
     wait_until(-5s)
     upload_large(100)
     process = start_command("{command} --interval 20ms")

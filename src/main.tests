@@ -6,9 +6,10 @@ import system { FileTime }
 import server/scenarios {
   main_host, power_loss, read_file, run_command, set_disk_fault, start_command,
 }
-import ./tender { act, command, deadline, outcome, sealed, upload, wait_until, watch_and_crash }
-
-fn with_tool(scene: fn()) { scenarios.run(main, autostart: false, scene) }
+import ./tender {
+  act, command, deadline, outcome, sealed, set_aside, upload, wait_until, watch_and_crash,
+  with_tool,
+}
 
 test "bids are sealed at the deadline, and a second run changes nothing" with scenarios {
   with_tool(() => {
@@ -71,7 +72,7 @@ test "late changes don't get in, however they're dressed up" with scenarios {
     expect outcome("acme/removed") == ("unproven", "early")
     expect outcome("acme/withdrawn") == ("late", none)
     expect outcome("acme/spare/old") == ("unproven", none)
-    expect read_file("vault/sealed/acme/set-aside/spare/old") == "early"
+    expect set_aside("acme/spare/old") == "early"
     expect outcome("bolt/annex/old") == ("timely", "early")
     expect outcome("bolt/spare/old") == ("unproven", "early")
   })
@@ -137,7 +138,7 @@ test "what came while the program was stopped is set aside" with scenarios {
     wait_until(1s)
     expect run_command(command).exit_code == 0
     expect outcome("acme/price") == ("unproven", "100")
-    expect read_file("vault/sealed/acme/set-aside/price") == "90"
+    expect set_aside("acme/price") == "90"
     expect_not_seen_finished("acme")
   })
 }
@@ -148,7 +149,7 @@ test "nothing is timely if the program is first started after the deadline" with
     wait_until(1h)
     expect run_command("inbox vault --deadline 2027-03-01T10:00:01Z").exit_code == 0
     expect outcome("acme/price") == ("unproven", none)
-    expect read_file("vault/sealed/acme/set-aside/price") == "100"
+    expect set_aside("acme/price") == "100"
     expect_not_seen_finished("acme")
   })
 }

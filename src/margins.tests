@@ -1,7 +1,6 @@
 // Bidders finish their uploads shortly before the deadline, on a simulated machine.
-import server/scenarios { main_host, read_file, set_disk_fault, start_command }
-import ./main
-import ./tender { act, command, outcome, upload, wait_until }
+import server/scenarios { main_host, set_disk_fault, start_command }
+import ./tender { act, command, outcome, set_aside, upload, wait_until, with_tool }
 
 // Writes a price for each bidder, and keeps the files open until `closed`.
 fn upload_slowly(bidders: [Text], written: Duration, closed: Duration) {
@@ -20,7 +19,7 @@ fn upload_slowly(bidders: [Text], written: Duration, closed: Duration) {
 }
 
 test "an upload that's open during a pass is timely if it's closed 0.8 s early" with scenarios {
-  scenarios.run(main.main, autostart: false, () => {
+  with_tool(() => {
     upload("bolt/price", "200")
     process = start_command(command)
     upload_slowly(["acme"], -1200ms, -800ms)
@@ -49,7 +48,7 @@ test "a file that's closed half a second early is timely, and a later one is at 
   open_for: Milliseconds,
 ) with scenarios {
   set_time_limit(120s)
-  scenarios.run(main.main, autostart: false, () => {
+  with_tool(() => {
     if trouble == :no_watch { main_host().edit_disk(disk => disk.max_watches = 0) }
     upload("bolt/price", "200")
     wait_until(-8s)
@@ -69,7 +68,7 @@ test "a file that's closed half a second early is timely, and a later one is at 
       expect outcome("acme/price") == ("timely", "100")
     } else {
       expect outcome("acme/price") == ("unproven", none)
-      expect read_file("vault/sealed/acme/set-aside/price") == "100"
+      expect set_aside("acme/price") == "100"
     }
   })
 }

@@ -5,10 +5,9 @@ import time
 import server/scenarios {
   CommandResult, main_host, power_loss, read_file, run_command, start_command, wait,
 }
-import ./main
-import ./tender { act, command, deadline, outcome, tree, upload, wait_until, watch_and_crash }
-
-fn with_tool(scene: fn()) { scenarios.run(main.main, autostart: false, scene) }
+import ./tender {
+  act, command, deadline, outcome, tree, upload, wait_until, watch_and_crash, with_tool,
+}
 
 // These take offsets from the first deadline.
 fn closing_at(offset: Duration) -> Text { "inbox vault --deadline {deadline + offset}" }

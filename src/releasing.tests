@@ -4,10 +4,7 @@ import sim
 import server/scenarios {
   CommandResult, main_host, power_loss, read_file, run_command, start_command, write_file,
 }
-import ./main
-import ./tender { command, remove_inbox, ruling, seal_after_an_outage, tree, upload }
-
-fn with_tool(scene: fn()) { scenarios.run(main.main, autostart: false, scene) }
+import ./tender { command, remove_inbox, ruling, seal_after_an_outage, tree, upload, with_tool }
 
 fn rule_on_the_outage() {
   seal_after_an_outage()

@@ -3,10 +3,7 @@ import file_details
 import io
 import sim
 import server/scenarios { main_host, read_file, run_command, start_command, wait }
-import ./main
-import ./tender { command, deadline, outcome, ruling, stamps_in, upload, wait_until }
-
-fn with_tool(scene: fn()) { scenarios.run(main.main, autostart: false, scene) }
+import ./tender { command, deadline, outcome, ruling, stamps_in, upload, wait_until, with_tool }
 
 fn expect_released(vault: Str, price: Str) {
   expect run_command("release {vault} {vault}.out").exit_code == 0

@@ -4,14 +4,11 @@ import server/scenarios { main_host, read_file, read_file_bytes, run_command, st
 import ./copying
 import ./inbox
 import ./ledger { Ledger }
-import ./main
 import ./receipts
 import ./sealing
-import ./tender { command, deadline, stamps_in, upload }
+import ./tender { command, deadline, stamps_in, upload, with_tool }
 import ./vault
 import ./warnings { Warnings }
-
-fn with_tool(scene: fn()) { scenarios.run(main.main, autostart: false, scene) }
 
 const totals = """
   "acme": 1 timely, 0 late, 0 unproven, 0 withdrawn

@@ -4,10 +4,9 @@ import server/scenarios {
   CommandResult, check_all_or_nothing, check_concurrent, main_host, read_file_bytes, run_command,
   start_command,
 }
-import ./main
-import ./tender { command, remove_inbox, ruling, seal_after_an_outage, tree, upload, wait_until }
-
-fn with_tool(scene: fn()) { scenarios.run(main.main, autostart: false, scene) }
+import ./tender {
+  command, remove_inbox, ruling, seal_after_an_outage, tree, upload, wait_until, with_tool,
+}
 
 fn refusal(message: Str) -> CommandResult {
   CommandResult { exit_code: 1, stderr: "bidfreeze: {message}\n" }

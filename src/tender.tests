@@ -4,11 +4,14 @@ import file_details
 import io
 import sim
 import server/scenarios { HostProcess, main_host, read_file, run_command, start_command }
+import ./main
 import ./stamps { Stamp }
 
 // A simulated run starts at nine o'clock.
 pub const deadline = Moment.from_seconds(1_803_891_630)
 pub const command = "inbox vault --deadline 2027-03-01T09:00:30Z"
+
+pub fn with_tool(scene: fn()) { scenarios.run(main.main, autostart: false, scene) }
 
 // Waits until this long after the deadline.
 pub fn wait_until(offset: Duration) { _ = clock.sleep_until(deadline + offset) }
@@ -63,9 +66,12 @@ pub fn close_around(process: HostProcess, operation: Int, late_steps: concurrent
   expect exit_code == 0 and acted is not none
 }
 
-pub fn sealed(path: Str) -> Text? {
+pub fn sealed(path: Str) -> Text? { read_sealed("bid", path) }
+pub fn set_aside(path: Str) -> Text? { read_sealed("set-aside", path) }
+
+fn read_sealed(section: Str, path: Str) -> Text? {
   (bidder, some(below)) = path.cut('/') else panic("the path is in a bid")
-  read_file("vault/sealed/{bidder}/bid/{below}")
+  read_file("vault/sealed/{bidder}/{section}/{below}")
 }
 
 // Returns how the receipt marks a file, and what the sealed bid has there.

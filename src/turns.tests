@@ -4,11 +4,8 @@ import file_details
 import io
 import system { FileTime }
 import server/scenarios { run_command, start_command, wait }
-import ./main
 import ./stamps { Stamp }
-import ./tender { act, command, deadline, outcome, upload, wait_until }
-
-fn with_tool(scene: fn()) { scenarios.run(main.main, autostart: false, scene) }
+import ./tender { act, command, deadline, outcome, upload, wait_until, with_tool }
 
 const rival_files = 400
 

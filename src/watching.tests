@@ -2,10 +2,10 @@
 import file_details
 import system { FileTime }
 import server/scenarios { HostProcess, start_command, wait }
-import ./main
 import ./passes
 import ./tender {
-  act, close_around, command, deadline, miss_the_last_passes, outcome, upload, wait_until,
+  act, close_around, command, deadline, miss_the_last_passes, outcome, set_aside, upload,
+  wait_until, with_tool,
 }
 
 const twins: List<Text> = ["acme", "bolt"]
@@ -62,7 +62,7 @@ type Operation = Int where 1 <= it <= last_operation
 
 test "a rewrite during the closing pass costs the first bidder what it costs the last"
     with scenarios {
-  scenarios.run(main.main, autostart: false, () => {
+  with_tool(() => {
     operation = each(1..=last_operation)
     close_around(open_tender(), operation, () => play([:write(:b)], "l"))
     expect outcome("acme/b") == outcome("bolt/b")
@@ -74,7 +74,7 @@ test "a rewrite during the closing pass costs the first bidder what it costs the
 
 test "a late change to a folder only casts doubt on its files if the one above changed too"
     with scenarios {
-  scenarios.run(main.main, autostart: false, () => {
+  with_tool(() => {
     did_both_change = each(false, true)
     close_around(open_tender(), each(1..=20), () => {
       play([:backdate(:a)], "l")
@@ -89,7 +89,7 @@ test "a late change to a folder only casts doubt on its files if the one above c
 
 test "late removals from a folder and the one above cast the same doubt for everyone"
     with scenarios {
-  scenarios.run(main.main, autostart: false, () => {
+  with_tool(() => {
     close_around(open_tender(), each(1..=20), () => play([:remove(:a_y), :remove(:b)], "l"))
     for bidder in twins { expect outcome("{bidder}/a/x") == ("unproven", "ok") }
   })
@@ -99,7 +99,7 @@ test "late removals from a folder and the one above cast the same doubt for ever
 // closes the file after the deadline, and its stamp is from before.
 test "a write that ends during the closing pass is unproven, for the first bidder and the last"
     with scenarios {
-  scenarios.run(main.main, autostart: false, () => {
+  with_tool(() => {
     process = open_tender()
     wait_until(-200ms)
     miss_the_last_passes()
@@ -110,14 +110,14 @@ test "a write that ends during the closing pass is unproven, for the first bidde
 
     for bidder in twins {
       expect outcome("{bidder}/b") == ("unproven", "ok")
-      expect scenarios.read_file("vault/sealed/{bidder}/set-aside/b") == "u0"
+      expect set_aside("{bidder}/b") == "u0"
     }
   })
 }
 
 // Touching the folder has the second look replace all that the closing pass saw there.
 test "a writer can't slip away between the closing pass and the second look" with scenarios {
-  scenarios.run(main.main, autostart: false, () => {
+  with_tool(() => {
     process = open_tender()
     wait_until(-20ms)
     play([:backdate(:a)], "u")
@@ -137,7 +137,7 @@ test "bidders who act alike during the close fare alike" (
   operation: Operation,
 ) with scenarios {
   set_time_limit(120s)
-  scenarios.run(main.main, autostart: false, () => {
+  with_tool(() => {
     process = open_tender()
     wait(2s)
     play(watched, "w")
@@ -154,7 +154,7 @@ test "bidders who act alike during the close fare alike" (
 type Mishap = nothing | stopped | suspended | no_watches | hard_link
 
 test "a file is timely just if it was seen finished, whatever befalls the watch" with scenarios {
-  scenarios.run(main.main, autostart: false, () => {
+  with_tool(() => {
     mishap = each(Mishap.all)
     was_seen = each(false, true)
     if mishap == :no_watches {
@@ -190,7 +190,7 @@ test "a file is timely just if it was seen finished, whatever befalls the watch"
 }
 
 test "without a watch, the bids are still sealed, with a warning" with scenarios {
-  scenarios.run(main.main, autostart: false, () => {
+  with_tool(() => {
     scenarios.main_host().edit_disk(disk => disk.max_watches = each(0, 2))
     process = open_tender()
     expect process.wait_for_exit(1m) == 0
