@@ -4,10 +4,10 @@ import io
 import sim
 import system { FileTime }
 import server/scenarios {
-  main_host, power_loss, read_file, run_command, set_disk_fault, start_command,
+  main_host, power_loss, read_file, run_command, set_disk_fault, start_command, write_file,
 }
 import ./tender {
-  act, command, deadline, outcome, sealed, set_aside, upload, wait_until, watch_and_crash,
+  act, command, deadline, outcome, sealed, set_aside, tree, upload, wait_until, watch_and_crash,
   with_tool,
 }
 
@@ -103,6 +103,41 @@ test "a withdrawal that no pass saw is proved by its folder's change time" with 
   })
 }
 
+// A folder that's shut by its mode can still be looked up, and one that's denied can't.
+fn set_acmes_access(is_allowed: Bool, is_by_mode: Bool) {
+  if is_by_mode {
+    act(_ => file_details.chmod("inbox/acme", if is_allowed { 0o700 } else { 0o000 }))
+  } else {
+    main_host().edit_disk(disk => disk.denied = if is_allowed { [] } else { ["inbox/acme"] })
+  }
+}
+
+test "a file that was seen finished isn't withdrawn by a pass that can't list its folder"
+    with scenarios {
+  with_tool(() => {
+    upload("acme/price", "100")
+    main_host().edit_disk(disk => disk.free_bytes = 1 << 20)  // So that it gets no copy yet.
+    process = start_command(command)
+    wait_until(-200ms)
+    is_by_mode = each(true, false)
+    set_acmes_access(false, is_by_mode)
+    wait_until(-30ms)
+    expect process.stderr().contains("\"inbox/acme\": access is denied")
+    expect tree("vault/copies").is_empty()
+
+    is_listed_at_close = each(true, false)
+    main_host().edit_disk(disk => disk.free_bytes = 1 << 30)
+    if is_listed_at_close { set_acmes_access(true, is_by_mode) }
+    expect process.wait_for_exit(1m) == 0
+    if is_listed_at_close {
+      expect outcome("acme/price") == ("timely", "100")
+    } else {
+      expect outcome("acme/price") == ("unproven", none)
+      expect run_command("doubts vault").stdout.contains(`"acme" "price" unreadable has:neither`)
+    }
+  })
+}
+
 test "where Linux won't report writers, only what was copied in time is timely" with scenarios {
   with_tool(() => {
     upload("acme/price", "100")
@@ -184,6 +219,49 @@ test "mistakes are refused" with scenarios {
     missing = run_command(command)
     expect (missing.exit_code, missing.stderr)
       == (1, "bidfreeze: \"inbox\": no such file or folder\n")
+  })
+}
+
+test "a tender that closed long ago is sealed and released, with mistakes on the way"
+    with scenarios {
+  with_tool(() => {
+    upload("acme/price.txt", "100\n")
+    upload("Zinc/price.txt", "95\n")
+    upload("Zinc/forms/bond.txt", "signed\n")
+    upload("the \"best\" firm/price.txt", "90\n")
+    upload("loose.txt", "Nobody's.\n")
+    write_file("other/acme/price.txt", "1\n")
+    long_ago = "--deadline 2020-01-01T13:00:00+01:00"
+    closed = run_command("inbox vault {long_ago}")
+    expect closed.exit_code == 0 and closed.stderr.contains("loose.txt")
+    expect closed.stdout == """
+      "Zinc": 0 timely, 2 late, 0 unproven, 0 withdrawn
+      "acme": 0 timely, 1 late, 0 unproven, 0 withdrawn
+      "the \\x22best\\x22 firm": 0 timely, 1 late, 0 unproven, 0 withdrawn
+      Sealed 3 bids as of 2020-01-01T12:00:00.000Z.
+
+      """
+
+    for (line, exit_code, word) in [
+      ("other vault {long_ago}", 1, "another"),
+      ("inbox inbox/vault {long_ago}", 1, "inside"),
+      ("inbox other {long_ago}", 1, "empty"),
+      ("rule vault late --take none --by Clerk --why 'It was late.'", 2, "WHICH"),
+      ("release vault", 2, "OUT"),
+    ] {
+      run = run_command(line)
+      expect (run.exit_code, run.stdout) == (exit_code, "") and run.stderr.contains(word)
+    }
+
+    released = run_command("release vault panel/round1/out")
+    expect released.exit_code == 0
+    expect released.stdout == """
+      "Zinc": 0 timely, 0 by ruling
+      "acme": 0 timely, 0 by ruling
+      "the \\x22best\\x22 firm": 0 timely, 0 by ruling
+      Released 3 bids.
+
+      """
   })
 }
 
