@@ -1,14 +1,14 @@
 #!/usr/bin/env python3
 # A rival's file of 9 GB is being copied at the close. This needs that much free disk, so the gate
 # leaves it out. Run it in an empty folder, with the built program's path in PROGRAM.
-import os, subprocess, sys, time
+import os, sys, time
 
 sys.path.insert(0, os.path.join(os.path.dirname(os.path.abspath(__file__)), "../test"))
-from tenders import freeze, outcome, read, wait_until, write
+from tenders import cleanup, freeze, outcome, read, wait_until, write
 
 SIZE = 9_000_000_000
 
-try:
+with cleanup():
     write("inbox/bolt/price", b"200")
     write("inbox/cork/large", b"")
     os.truncate("inbox/cork/large", SIZE)
@@ -32,5 +32,3 @@ try:
     assert outcome("vault", "bolt", "price") == ("withdrawn", None)
     assert b'\ntimely "large"\n' in read("vault/sealed/cork/receipt.txt")
     assert os.path.getsize("vault/sealed/cork/bid/large") == SIZE
-finally:
-    subprocess.run(["chmod", "-R", "u+rwx", "."], check=True)

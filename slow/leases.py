@@ -1,10 +1,10 @@
 #!/usr/bin/env python3
 # Bidders hold write leases at the close. This takes over a minute, so the gate leaves it out. Run
 # it in an empty folder, with the built program's path in PROGRAM.
-import concurrent.futures, contextlib, fcntl, os, signal, subprocess, sys, time
+import concurrent.futures, contextlib, fcntl, os, signal, sys, time
 
 sys.path.insert(0, os.path.join(os.path.dirname(os.path.abspath(__file__)), "../test"))
-from tenders import freeze, outcome, read, wait_until, write
+from tenders import cleanup, freeze, outcome, read, wait_until, write
 
 
 def lease(path):
@@ -52,10 +52,8 @@ def tender(home, renewed_count, hung_count):
         assert read(f"{vault}/sealed/bolt/set-aside/{number}") == b"100"
 
 
-try:
+with cleanup():
     signal.signal(signal.SIGIO, signal.SIG_IGN)
     counts = [(renewed, hung) for renewed in [0, 1, 3, 50] for hung in [0, 1, 50]]
     with concurrent.futures.ThreadPoolExecutor(len(counts)) as pool:
         list(pool.map(lambda pair: tender("renewed{}-hung{}".format(*pair), *pair), counts))
-finally:
-    subprocess.run(["chmod", "-R", "u+rwx", "."], check=True)

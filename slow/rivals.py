@@ -1,10 +1,10 @@
 #!/usr/bin/env python3
 # A rival keeps changing its files for minutes. This needs 10 GB of free disk, and the gate leaves it
 # out. Run it in an empty folder, with the built program's path in PROGRAM.
-import os, subprocess, sys, time
+import os, sys, time
 
 sys.path.insert(0, os.path.join(os.path.dirname(os.path.abspath(__file__)), "../test"))
-from tenders import fill_chain, freeze, outcome, read, run, tree, wait_until, write
+from tenders import cleanup, fill_chain, freeze, outcome, read, run, tree, wait_until, write
 
 
 def a_rival_keeps_touching_its_files():
@@ -50,8 +50,6 @@ def a_rival_keeps_renaming_a_folder():
     assert run("release", "vault2", "out").returncode == 0
 
 
-try:
+with cleanup():
     a_rival_keeps_touching_its_files()
     a_rival_keeps_renaming_a_folder()
-finally:
-    subprocess.run(["chmod", "-R", "u+rwx", "."], check=True)

@@ -2,7 +2,7 @@
 # Has bidders act in the middle of the closing pass, on a real kernel. The program is suspended
 # meanwhile, so the outcome doesn't depend on who's quicker.
 import concurrent.futures, glob, mmap, os, signal, subprocess, tempfile, time
-from tenders import Mistimed, freeze, outcome, read, stage, wait_until, write
+from tenders import cleanup, Mistimed, freeze, outcome, read, stage, wait_until, write
 
 
 def add_slow_bidder(inbox):
@@ -211,7 +211,7 @@ def a_restless_folder_holds_up_nobody_else(home):
     assert outcome(vault, "steady", "price") == ("timely", b"100")
 
 
-try:
+with cleanup():
     stage(a_late_change_costs_everyone_the_same)
     stage(a_writer_is_caught_though_it_has_gone_by_its_turn)
     stage(a_writer_that_was_found_is_not_forgotten)
@@ -219,5 +219,3 @@ try:
     stage(one_long_write_spans_the_deadline)
     stage(a_flood_of_changes_spoils_only_the_watch)
     stage(a_restless_folder_holds_up_nobody_else)
-finally:
-    subprocess.run(["chmod", "-R", "u+rwx", "."], check=True)

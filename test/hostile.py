@@ -1,7 +1,7 @@
 #!/usr/bin/env python3
 # Tries the tricks that only a real kernel can show, on the built program, $PROGRAM.
-import fcntl, mmap, os, signal, subprocess, time
-from tenders import freeze, outcome, read, tree, wait_until, write
+import fcntl, mmap, os, signal, time
+from tenders import cleanup, fill_chain, freeze, outcome, read, tree, wait_until, write
 
 
 def tricks_after_the_deadline():
@@ -119,13 +119,9 @@ def copied_files_that_grow_dont_fill_the_vault():
 
 
 def endless_nesting_spoils_only_itself():
+    fill_chain("deep/acme", ["d"] * 2200, 0)
     write("deep/acme/price", b"100")
     write("deep/bolt/price", b"200")
-    folder = os.open("deep/acme", os.O_RDONLY)
-    for _ in range(2200):
-        os.mkdir("d", dir_fd=folder)
-        folder, above = os.open("d", os.O_RDONLY, dir_fd=folder), folder
-        os.close(above)
     for depth in [100, 900]:
         write("deep/acme/" + "d/" * depth + "price", b"101")
     time.sleep(0.2)
@@ -136,12 +132,10 @@ def endless_nesting_spoils_only_itself():
     assert outcome("vault3", "bolt", "price") == ("timely", b"200")
 
 
-try:
+with cleanup("deep", "vault3"):
     tricks_after_the_deadline()
     writers_race_the_deadline()
     a_lease_holds_up_nobody_else()
     a_vast_file_spoils_only_itself()
     copied_files_that_grow_dont_fill_the_vault()
     endless_nesting_spoils_only_itself()
-finally:
-    subprocess.run("chmod -R u+rwx . && rm -rf deep vault3", shell=True, check=True)

@@ -1,7 +1,7 @@
 #!/usr/bin/env python3
 # Bidders close their files at the margins that README.md promises, while a rival makes trouble.
 import contextlib, itertools, multiprocessing, os, subprocess, time
-from tenders import Mistimed, freeze, outcome, read, stage, wait_until, write
+from tenders import cleanup, Mistimed, freeze, outcome, read, stage, wait_until, write
 
 
 def fill(inbox, bidders, files):
@@ -111,9 +111,7 @@ def a_hundred_thousand_files(home):
     assert sum(len(pair) > 1 for pair in marks) <= 1, marks
 
 
-try:
+with cleanup():
     stage(a_thousand_files)
     stage(a_rival_too_large_to_look_through)
     stage(a_hundred_thousand_files)
-finally:
-    subprocess.run(["chmod", "-R", "u+rwx", "."], check=True)

@@ -2,7 +2,7 @@
 # Moves the deadline, with the built program and a running clock.
 import datetime, os, re, subprocess, time
 from concurrent.futures import ThreadPoolExecutor
-from tenders import Mistimed, freeze, outcome, read, run, stage, tree, wait_until, write
+from tenders import cleanup, Mistimed, freeze, outcome, read, run, stage, tree, wait_until, write
 
 
 def utc(seconds):
@@ -164,8 +164,6 @@ def long_past(home):
 
 
 scenes = [extended_at_once, extended_afterwards, brought_forward, moved_twice, in_use, long_past]
-try:
+with cleanup():
     with ThreadPoolExecutor(len(scenes)) as pool:
         list(pool.map(stage, scenes))
-finally:
-    subprocess.run(["chmod", "-R", "u+rwx", "."], check=True)

@@ -1,7 +1,7 @@
 #!/usr/bin/env python3
 # One bidder's deep folders mustn't hold up everybody's seal, or the release.
-import os, subprocess, time
-from tenders import fill_chain, freeze, outcome, read, run, write
+import os, time
+from tenders import cleanup, fill_chain, freeze, outcome, read, run, write
 
 
 def seal_and_release(home):
@@ -38,9 +38,7 @@ def many_chains_with_a_file_at_every_level():
     assert b"\nFiles: 1000 timely, 0 late, 10 unproven," in seal_and_release("chains")
 
 
-try:
+with cleanup("chain*"):
     for depth in [2040, 101, 100]:
         one_chain(depth)
     many_chains_with_a_file_at_every_level()
-finally:
-    subprocess.run("chmod -R u+rwx . && rm -rf chain*", shell=True, check=True)

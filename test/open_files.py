@@ -1,8 +1,8 @@
 #!/usr/bin/env python3
 # A pass keeps a folder open for each level, so `ulimit -n` bounds how deep it can see. Whatever it
 # did see has to be sealed under that same limit, or one bidder's nesting would block every bid.
-import os, resource, subprocess, time
-from tenders import freeze, outcome, write
+import os, resource, time
+from tenders import cleanup, freeze, outcome, write
 
 
 def nest(top, depth):
@@ -24,7 +24,7 @@ def check(vault, process):
     assert outcome(vault, "bolt", "price") == ("timely", b"200"), vault
 
 
-try:
+with cleanup("inbox*", "vault*"):
     write("inbox/bolt/price", b"200")
     nest("inbox/acme", 1100)
     time.sleep(0.2)
@@ -47,5 +47,3 @@ try:
         time.sleep(0.01)
     nest("vault0/sealing/acme/bid", 69)
     check("vault0", process)
-finally:
-    subprocess.run("chmod -R u+rwx . && rm -rf inbox* vault*", shell=True, check=True)

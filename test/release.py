@@ -1,7 +1,7 @@
 #!/usr/bin/env python3
 # Rules on sealed vaults and releases them, with the built program and the real sha256sum.
 import os, resource, shutil, subprocess, time
-from tenders import freeze, read, run, tree, wait_until, write
+from tenders import cleanup, freeze, read, run, tree, wait_until, write
 
 
 def ruling(vault, which, choice):
@@ -128,9 +128,7 @@ def twenty_at_once_and_then_kills():
     assert not os.path.exists(".partial-tree-of-out3")
 
 
-try:
+with cleanup("odd", "vault2", "out2"):
     after_an_outage()
     odd_names()
     twenty_at_once_and_then_kills()
-finally:
-    subprocess.run("chmod -R u+rwx . && rm -rf odd vault2 out2", shell=True, check=True)

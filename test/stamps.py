@@ -2,7 +2,7 @@
 # Every verdict rests on change times. So where the program accepts an inbox, a file whose bytes are
 # changed after the deadline mustn't come out as timely.
 import mmap, os, subprocess, tempfile, time
-from tenders import freeze, outcome, write
+from tenders import cleanup, freeze, outcome, write
 
 
 def overwrite(file):
@@ -74,7 +74,7 @@ def try_changes(inbox, vault):
     return True
 
 
-try:
+with cleanup():
     assert try_changes("inbox", "vault")
 
     # The usual places for temporary files are often on other kinds of file system.
@@ -82,5 +82,3 @@ try:
         if os.access(place, os.W_OK):
             with tempfile.TemporaryDirectory(dir=place) as inbox:
                 try_changes(inbox, f"vault{number}")
-finally:
-    subprocess.run(["chmod", "-R", "u+rwx", "."], check=True)

@@ -1,5 +1,5 @@
 # Helpers for the scripts that run the built program, $PROGRAM.
-import datetime, hashlib, os, re, subprocess, time
+import contextlib, datetime, hashlib, os, re, subprocess, time
 
 
 class Mistimed(Exception):
@@ -13,6 +13,16 @@ def stage(scene):
         except Mistimed as reason:
             print(f"{scene.__name__}: {reason}")
     raise AssertionError(f"{scene.__name__} couldn't be staged")
+
+
+@contextlib.contextmanager
+def cleanup(*deep_trees):
+    """Leaves the working folder fit to be removed, by making the sealed trees writable. It removes
+    those that match `deep_trees`, which are shell patterns, since not every tool can go that deep."""
+    try:
+        yield
+    finally:
+        subprocess.run(f"chmod -R u+rwx . && rm -rf {' '.join(deep_trees)}", shell=True, check=True)
 
 
 def write(path, contents):

@@ -91,6 +91,7 @@ try:
     its_own_files()
     a_read_only_draft_is_cleared_away()
 finally:
+    # `cleanup` won't do here, since the chmod that it starts has no power over other people's files.
     for folder, names, _ in os.walk("."):
         for name in names:
             os.chmod(f"{folder}/{name}", 0o700)

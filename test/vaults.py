@@ -1,7 +1,7 @@
 #!/usr/bin/env python3
 # Puts a new vault in the place of one that's in use, on a real kernel and under the real limits.
 import concurrent.futures, hashlib, os, shutil, subprocess, time
-from tenders import freeze, outcome, read, run, write
+from tenders import cleanup, freeze, outcome, read, run, write
 
 
 def stamps(top):
@@ -51,8 +51,6 @@ def replace(how):
     check_released(vault)
 
 
-try:
+with cleanup():
     with concurrent.futures.ThreadPoolExecutor() as pool:
         list(pool.map(replace, ["renamed", "removed", "relinked"]))
-finally:
-    subprocess.run(["chmod", "-R", "u+rwx", "."], check=True)
