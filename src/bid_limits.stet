@@ -1,5 +1,6 @@
 // The limit on a bid's size, which keeps one bidder from filling the vault. It goes by the files'
 // lengths, since a sparse file is copied in full.
+import ./subpaths
 
 pub type MaxBid = Int where it >= 1, "has to be a whole number from 1 up"
 
@@ -9,7 +10,7 @@ pub data FileSize { path: Text, size: Length }
 // Returns the paths of the files that take their own bidder's total above the limit.
 pub fn over_limit(files: [FileSize], max_bid: MaxBid) -> Set<Text> {
   var over = Set<Text>()
-  for _, bid in files.group_by(file => copy file.path.cut('/').0) {
+  for _, bid in files.group_by(file => copy subpaths.bidder_of(file.path)) {
     for file in excess(bid, max_bid) { over.add(file.path) }
   }
 

@@ -2,13 +2,13 @@
 // it makes folders, or opens a path that's too long for one system call, and each step is checked
 // from the top. That takes minutes for a few thousand files, so these take long strides.
 import io
-import ./passes
+import ./subpaths
 
 const stride_bytes = 4000
 
 pub fn open(top: io.Folder, path: Str) -> io.Folder {
   if path.size <= stride_bytes { return top.subfolder(path) }
-  first = passes.parent(path.first_bytes(stride_bytes))
+  first = subpaths.parent(path.first_bytes(stride_bytes))
   open(top.subfolder(first), path[first.size + 1..])
 }
 

@@ -2,7 +2,7 @@
 import bytes { Bytes }
 import cli
 import ./receipts { Line, Receipt }
-import ./verdicts { Reason, StoredCopy, Verdict }
+import ./verdicts { Reason, Verdict }
 
 // Which version of an unproven file counts.
 pub table Choice | word: Str {

@@ -11,6 +11,7 @@ import ./rechecks { Changes, Recheck }
 import ./stamps { Stamp }
 import ./verdicts { Activity, Sighting }
 import ./warnings { Warnings }
+import ./subpaths
 
 // Linux's own limit on a path.
 pub const max_path_bytes = 4095
@@ -106,7 +107,7 @@ pub fn recheck(inbox: io.Folder, changes: Changes, edit warnings: Warnings) -> R
 
 fn Scope.has(self, folder: Str, name: Str) -> Bool {
   :affected(changes, folders_above) = self else return true
-  path = join(folder, name)
+  path = subpaths.join(folder, name)
   folders_above.has(path) or changes.affect(path)
 }
 
@@ -172,7 +173,7 @@ fn Walk.visit(
 
   for (name, metadata) in listing {
     check_time(@give_up_at)
-    below = join(path, name)
+    below = subpaths.join(path, name)
     stamp = Stamp.of(metadata)
     below_since = passes.in_place_since(since, Stamp.of(own), stamp)
     if metadata.device != own.device {
@@ -183,7 +184,7 @@ fn Walk.visit(
       subfolder = Subfolder { path: below, listed: metadata, since: below_since }
       if is_too_deep(below) {
         warnings.give(
-          "{receipts.quote(passes.bidder_of(below))} has folders that are too deep to read"
+          "{receipts.quote(subpaths.bidder_of(below))} has folders that are too deep to read"
         )
         @entries[below] = :folder(below_since, none)
       } else if @is_provisional() {
@@ -215,7 +216,7 @@ fn Walk.list(
     if not @scope.has(path, name) { continue }
     metadata = try_twice(() => look_up(folder, path, name)) catch e {
       warnings.give("{e}")
-      @entries[join(path, name)] = :unknown
+      @entries[subpaths.join(path, name)] = :unknown
       continue
     }
 
@@ -285,7 +286,7 @@ fn has_writer(folder: io.Folder, name: Str) -> Bool? {
 }
 
 fn look_up(folder: io.Folder, path: Str, name: Str) -> Metadata? {
-  if system.raw_name_bytes(join(path, name)).size > max_path_bytes {
+  if system.raw_name_bytes(subpaths.join(path, name)).size > max_path_bytes {
     fail folder.error(name, :invalid)
   }
 
@@ -305,8 +306,4 @@ fn open_same(folder: io.Folder, name: Str, listed: Metadata) -> io.Folder {
 // A hard link to another user's file could put a rival's bid, or a secret, in this bidder's tree.
 fn is_own_file(file: Metadata, folder: Metadata) -> Bool {
   file.kind == :file and (file.links <= 1 or file.user == folder.user)
-}
-
-fn join(folder: Str, name: Str) -> Text {
-  if folder.is_empty() { name } else { "{folder}/{name}" }
 }

@@ -1,5 +1,6 @@
 import system { FakeDisk }
 import tasks
+import ./subpaths
 
 with Fs, Disk, FileInfo, FileControl = FakeDisk.new()
 
@@ -9,7 +10,7 @@ fn pause() { _ = tasks.sleep(5s) }
 fn fill(paths: [Str]) -> Moment {
   top = io.Folder.open_or_create("inbox")
   for path in paths {
-    top.make_folders(passes.parent(path))
+    top.make_folders(subpaths.parent(path))
     top.save(path, "text")
   }
 

@@ -5,6 +5,7 @@ import ./passes { Pass }
 import ./rechecks { Recheck }
 import ./stamps { Stamp }
 import ./verdicts { Activity, Finding, History, StoredCopy, Verdict }
+import ./subpaths
 
 // The most withdrawn names that are kept for one bidder. All of the ledger is saved at the close.
 pub const max_withdrawn = 10_000
@@ -146,7 +147,7 @@ pub fn Ledger.add_pass(edit self, take pass: Pass) {
   // known to be finished stays so, since no write could have left its stamp as it was.
   claim if not @is_closed() and (old pass).ended < @deadline {
     every path, entry in (old pass).entries {
-      if entry is :file(sighting, _) and passes.is_in_a_bid(path) {
+      if entry is :file(sighting, _) and subpaths.is_in_a_bid(path) {
         if (old self).history(path).is_known_finished(sighting.stamp) {
           @history(path) == (old self).history(path)
         } else {
@@ -158,7 +159,7 @@ pub fn Ledger.add_pass(edit self, take pass: Pass) {
 
   // The harm: a name is dropped, and its bidder isn't told.
   claim every path, _ in old @histories {
-    @histories.has(path) or @abridged.has(passes.bidder_of(path))
+    @histories.has(path) or @abridged.has(subpaths.bidder_of(path))
   }
 
   claim every bidder in old @abridged { @abridged.has(bidder) }
@@ -183,7 +184,7 @@ pub fn Ledger.add_pass(edit self, take pass: Pass) {
 // A pass that finds nothing new leaves the ledger as it was, so that it needn't be saved again.
 fn Ledger.add_provisional(edit self, pass: Pass) {
   for path, entry in pass.entries {
-    if entry is :file(sighting, _) and passes.is_in_a_bid(path) {
+    if entry is :file(sighting, _) and subpaths.is_in_a_bid(path) {
       history = @history(path)
       seen = History.seen(sighting, history.earlier_copy())
       if not history.is_known_finished(sighting.stamp) and seen != history {
@@ -209,7 +210,7 @@ fn Ledger.drop_excess_withdrawn(edit self, now: Moment) {
     @histories.get(path) == history
       or (history == :withdrawn
         and not @histories.has(path)
-        and @abridged.has(passes.bidder_of(path))
+        and @abridged.has(subpaths.bidder_of(path))
         and @has_noted_since(now))
   }
 
@@ -218,8 +219,8 @@ fn Ledger.drop_excess_withdrawn(edit self, now: Moment) {
 
   excess = @excess_withdrawn()
   if excess.is_empty() { return }
-  for path in excess { @abridged.add(passes.bidder_of(path)) }
-  prove every path in excess { @abridged.has(passes.bidder_of(path)) }
+  for path in excess { @abridged.add(subpaths.bidder_of(path)) }
+  prove every path in excess { @abridged.has(subpaths.bidder_of(path)) }
   @histories.retain((path, _) => not excess.has(path))
   @last_noted = later_of(@last_noted, now)
 }
@@ -231,7 +232,7 @@ fn Ledger.excess_withdrawn(self) -> Set<Text> {
   var counts = Map<Text, Int>(), excess = Set<Text>()
   for path, history in reverse @histories {
     if history != :withdrawn { continue }
-    edit count = counts.get_or_insert(passes.bidder_of(path), 0)
+    edit count = counts.get_or_insert(subpaths.bidder_of(path), 0)
     count += 1
     if count > max_withdrawn { excess.add(path) }
   }
@@ -322,7 +323,7 @@ fn Ledger.uncopied(self) -> List<Wanted> {
 
   // After it, so is every version that only needs a copy to be timely, or wasn't seen finished.
   claim every path: Text {
-    if passes.is_in_a_bid(path)
+    if subpaths.is_in_a_bid(path)
         and @verdict(path, false) is some(verdict)
         and (verdict.reason == :not_copied
           or (verdict.reason == :not_finished and verdict.set_aside is none)) {
@@ -344,7 +345,7 @@ fn Ledger.wanted_early(self) -> List<Wanted> {
 fn Ledger.wanted_at_close(self) -> List<Wanted> {
   claim every version in result { version.stamp.changed < @deadline }
   claim every path: Text {
-    if passes.is_in_a_bid(path)
+    if subpaths.is_in_a_bid(path)
         and @closing_stamp(path) is some(stamp)
         and stamp.changed < @deadline
         and @history(path).copy_of(stamp) is none
@@ -426,7 +427,7 @@ pub fn Ledger.copy_numbers(self) -> Set<Int> {
 pub fn Ledger.paths(self) -> List<Text> {
   claim every path, _ in @histories { result.has(path) }
   claim every path: Text {
-    if passes.is_in_a_bid(path) and @finding(path) is some(:file(_, _) | :special(_)) {
+    if subpaths.is_in_a_bid(path) and @finding(path) is some(:file(_, _) | :special(_)) {
       result.has(path)
     }
   }

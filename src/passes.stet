@@ -3,6 +3,7 @@
 import bytes { Bytes }
 import ./stamps { Stamp }
 import ./verdicts { Finding, Sighting }
+import ./subpaths { is_in_a_bid }
 
 // Each `since` is a time from which the path is known to have led to this entry.
 pub type Entry =
@@ -83,9 +84,9 @@ spec fn rules_out(entry: Entry, is_at_path: Bool, time: Moment) -> Bool {
 
 // Returns the path itself if it has an entry, and otherwise the nearest one above it that has.
 pub fn Pass.nearest(self, path: Str) -> Str? {
-  claim if result is some(holder) { @entries.has(holder) and is_within(path, holder) }
+  claim if result is some(holder) { @entries.has(holder) and subpaths.is_within(path, holder) }
   claim every other: Text {
-    if @entries.has(other) and is_within(path, other) {
+    if @entries.has(other) and subpaths.is_within(path, other) {
       result is some(holder) and holder.size >= other.size
     }
   }
@@ -93,19 +94,14 @@ pub fn Pass.nearest(self, path: Str) -> Str? {
   var above = path
   while not @entries.has(above) {
     invariant every other: Text {
-      if @entries.has(other) and is_within(path, other) { above.size >= other.size }
+      if @entries.has(other) and subpaths.is_within(path, other) { above.size >= other.size }
     }
 
     if above.is_empty() { return none }
-    above = parent(above)
+    above = subpaths.parent(above)
   }
 
   above
-}
-
-// Whether `path` is `top`, or is below it.
-pub spec fn is_within(path: [u8], top: [u8]) -> Bool {
-  path.starts_with(top) and (top.size == 0 or top.size == path.size or path[top.size] == '/')
 }
 
 // Each folder directly in the inbox is a bidder's, and so may be what couldn't be examined there.
@@ -137,14 +133,3 @@ pub fn Pass.reportable_paths(self) -> List<Text> {
     :file(_, _) | :special(_) | :unknown => if is_in_a_bid(path) { copy path } else { none }
   })
 }
-
-pub fn is_in_a_bid(path: Str) -> Bool { path.has('/') }
-
-pub fn bidder_of(path: Str) -> Str { path.cut('/').0 }
-
-pub fn parent(path: Str) -> Str {
-  (before, after) = path.cut_last('/')
-  if after is none { "" } else { before }
-}
-
-pub fn name_of(path: Str) -> Str { path.cut_last('/').1 else path }

@@ -4,6 +4,7 @@
 import bytes { Bytes }
 import ./passes { Pass }
 import ./verdicts { Finding, Sighting }
+import ./subpaths
 
 // What the kernel reported from just before the deadline until the end of the closing pass.
 pub data Changes {
@@ -20,17 +21,17 @@ pub Recheck is Bytes
 
 // Whether the path, or a folder above it, was touched.
 pub fn Changes.affect(self, path: Str) -> Bool {
-  claim result == any top in @touched { not top.is_empty() and passes.is_within(path, top) }
+  claim result == any top in @touched { not top.is_empty() and subpaths.is_within(path, top) }
 
   var above = path
   while not above.is_empty() {
-    invariant passes.is_within(path, above)
+    invariant subpaths.is_within(path, above)
     invariant every top in @touched {
-      if passes.is_within(path, top) { top.size <= above.size }
+      if subpaths.is_within(path, top) { top.size <= above.size }
     }
 
     if @touched.has(above) { return true }
-    above = passes.parent(above)
+    above = subpaths.parent(above)
   }
 
   false
@@ -40,8 +41,8 @@ pub fn Changes.affect(self, path: Str) -> Bool {
 pub fn Changes.folders_above(self) -> Set<Text> {
   var folders = Set<Text>()
   for path in @touched {
-    var above = passes.parent(path)
-    while folders.add(above) { above = passes.parent(above) }
+    var above = subpaths.parent(path)
+    while folders.add(above) { above = subpaths.parent(above) }
   }
 
   folders
@@ -114,7 +115,7 @@ fn Recheck.find_by_stamps(self, first: Pass, path: Str) -> Finding {
 // Returns the paths that a bidder should hear about. One may be there twice.
 pub fn Recheck.reportable_paths(self, first: Pass) -> List<Text> {
   claim every path: Text {
-    if passes.is_in_a_bid(path) and @find(first, path) is :file(_, _) | :special(_) {
+    if subpaths.is_in_a_bid(path) and @find(first, path) is :file(_, _) | :special(_) {
       result.has(path)
     }
   }

@@ -6,11 +6,11 @@ import sha256
 import system { Setting }
 import ./deep_folders
 import ./doubts
-import ./passes
 import ./receipts { Receipt }
 import ./rulings { Released }
 import ./sealed_vaults { SealedVault }
 import ./whole_folders
+import ./subpaths
 
 pub data Summary { bidder: Text, timely: Size, by_ruling: Size }
 
@@ -73,8 +73,8 @@ fn add_bid(
   var sums = List<u8>()
   for file in files {
     path = "bid/{file.path}"
-    folder = deep_folders.open_or_make(home, passes.parent(path))
-    target = folder.create_new(passes.name_of(path), none, mode: 0o400)
+    folder = deep_folders.open_or_make(home, subpaths.parent(path))
+    target = folder.create_new(subpaths.name_of(path), none, mode: 0o400)
     sealed.copy_out(receipt.bidder, file, target)
     target.close()
     sums.extend(checksum_line(file.stored.sha256, path))

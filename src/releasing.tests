@@ -5,6 +5,7 @@ import server/scenarios {
   CommandResult, main_host, power_loss, read_file, run_command, start_command, write_file,
 }
 import ./tender { command, remove_inbox, ruling, seal_after_an_outage, tree, upload, with_tool }
+import ./subpaths
 
 fn rule_on_the_outage() {
   seal_after_an_outage()
@@ -135,7 +136,7 @@ test "a receipt or a file that's amiss is named, until it's put back" with scena
     damage = each(Damage.all)
     main_host().run_function(() => {
       top = io.Folder.open_to_edit(".")
-      file_details.set_metadata(top, passes.parent(path), mode: 0o700)
+      file_details.set_metadata(top, subpaths.parent(path), mode: 0o700)
       top.rename(path, "spare")
       match damage {
         :changed => top.save(path, "?{intact[1..]}")

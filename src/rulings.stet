@@ -2,9 +2,9 @@
 import bytes { Bytes }
 import system
 import ./doubts { Choice, Doubt, Place }
-import ./passes
 import ./receipts { Receipt }
 import ./verdicts { Reason, StoredCopy, Verdict }
+import ./subpaths
 
 // What one command decided, for one file or for several.
 pub data Ruling { places: List<Place>, choice: Choice, time: Moment, by: Text, why: Text }
@@ -154,7 +154,7 @@ spec fn is_asked_for(made: [Ruling], which: Which, choice: Choice, doubt: Doubt)
 spec fn has_clash(files: [Released]) -> Bool {
   any file in files {
     any other in files {
-      other.path != file.path and passes.is_within(other.path, file.path)
+      other.path != file.path and subpaths.is_within(other.path, file.path)
     }
   }
 }
@@ -184,26 +184,26 @@ fn find_clash(files: [Released]) -> Text? {
 
   var folders = Set<Text>()
   for at, file in files {
-    invariant every folder in folders { folders.has(passes.parent(folder)) }
+    invariant every folder in folders { folders.has(subpaths.parent(folder)) }
 
-    var above = passes.parent(file.path)
+    var above = subpaths.parent(file.path)
     while not folders.has(above) {
       invariant every folder in folders {
-        folders.has(passes.parent(folder)) or passes.parent(folder) == above
+        folders.has(subpaths.parent(folder)) or subpaths.parent(folder) == above
       }
 
       invariant every done in files[..at + 1] {
-        folders.has(passes.parent(done.path)) or passes.parent(done.path) == above
+        folders.has(subpaths.parent(done.path)) or subpaths.parent(done.path) == above
       }
 
       folders.add(above)
-      above = passes.parent(above)
+      above = subpaths.parent(above)
     }
   }
 
   prove every file in files {
     every other in files {
-      if other.path != file.path and passes.is_within(other.path, file.path) {
+      if other.path != file.path and subpaths.is_within(other.path, file.path) {
         folders.has(file.path)
       }
     }
@@ -215,12 +215,12 @@ fn find_clash(files: [Released]) -> Text? {
 }
 
 proof fn has_all_above(folders: Set<Text>, path: Str, top: Str) {
-  require every folder in folders { folders.has(passes.parent(folder)) }
-  require folders.has(passes.parent(path))
-  claim if path != top and passes.is_within(path, top) { folders.has(top) }
+  require every folder in folders { folders.has(subpaths.parent(folder)) }
+  require folders.has(subpaths.parent(path))
+  claim if path != top and subpaths.is_within(path, top) { folders.has(top) }
   decreases path.size
 
-  if not path.is_empty() { has_all_above(folders, passes.parent(path), top) }
+  if not path.is_empty() { has_all_above(folders, subpaths.parent(path), top) }
 }
 
 // Returns one bidder's timely files, and the versions that are ruled in.

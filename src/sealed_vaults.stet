@@ -8,11 +8,11 @@ import sha256 { Sha256 }
 import system
 import ./deep_folders
 import ./doubts { Choice, Doubt }
-import ./passes
 import ./receipts { Receipt }
 import ./rulings { Docket, Released, Ruling, Which }
 import ./sealing
 import ./vault
+import ./subpaths
 
 // The rulings are kept apart from the ledger, which never changes once the bids are sealed.
 const record_name = "rulings"
@@ -98,7 +98,7 @@ pub fn SealedVault.copy_out(self, bidder: Str, file: Released, target: io.File) 
 }
 
 fn SealedVault.open_sealed(self, path: Str, size: Int) -> io.File {
-  file = deep_folders.open(@folder, passes.parent(path)).open(passes.name_of(path)) catch e {
+  file = deep_folders.open(@folder, subpaths.parent(path)).open(subpaths.name_of(path)) catch e {
     fail trouble(
       path,
       if e.reason == :missing { "is missing" } else { "can't be read: {e.reason}" },

@@ -1,5 +1,4 @@
 // These tests run the `rule` command on a simulated machine.
-import tasks
 import server/scenarios {
   CommandResult, check_all_or_nothing, check_concurrent, main_host, read_file_bytes, run_command,
   start_command,

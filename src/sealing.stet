@@ -6,10 +6,10 @@ import io
 import system
 import unix { FileControl }
 import ./deep_folders
-import ./passes
 import ./receipts { Receipt }
 import ./vault
 import ./verdicts { StoredCopy }
+import ./subpaths
 
 pub const sealed_name = "sealed"
 const draft_name = "sealing"
@@ -100,8 +100,8 @@ fn link(top: io.Folder, stored: StoredCopy, path: Str) {
     )
   }
 
-  folder = deep_folders.open_or_make(top, passes.parent(path))
-  name = passes.name_of(path)
+  folder = deep_folders.open_or_make(top, subpaths.parent(path))
+  name = subpaths.name_of(path)
   top.with_parent(vault.copy_path(stored.number), (copies, number) => {
     linked = FileControl.link_in(copies.handle, number, folder.handle, system.raw_name_bytes(name))
     if linked is :failed(reason) { fail folder.error(name, reason) }

@@ -13,10 +13,10 @@ import unix { FileControl }
 import ./bid_limits { MaxBid }
 import ./holdings { Holdings }
 import ./ledger { Ledger, Move, Wanted }
-import ./passes
 import ./sealing
 import ./stamps { Stamp }
 import ./verdicts { StoredCopy }
+import ./subpaths
 
 const ledger_name = "ledger"
 const copies_name = "copies"
@@ -153,7 +153,7 @@ fn Vault.prepare(edit self, max_bid: MaxBid) {
   @folder.make_folders(copies_name, mode: 0o700)
   if @stored_numbers().max() is some(last) { @next_number = last + 1 }
   for (path, stored) in @ledger.earlier_copies() {
-    @held.add(stored.number, passes.bidder_of(path), stored.stamp.size)
+    @held.add(stored.number, subpaths.bidder_of(path), stored.stamp.size)
   }
 }
 
@@ -241,7 +241,7 @@ pub fn Vault.has_begun(self, wanted: Wanted) -> Bool {
 pub fn Vault.has_room(self, wanted: Wanted) -> Bool {
   if @ledger.is_closed() or @has_begun(wanted) { return true }
   max_bid = @ledger.max_bid else panic("an open vault has a limit")
-  @held.has_room(passes.bidder_of(wanted.path), wanted.stamp.size, max_bid)
+  @held.has_room(subpaths.bidder_of(wanted.path), wanted.stamp.size, max_bid)
 }
 
 // Creates the file for a new copy, which is read-only from the start.
@@ -249,7 +249,7 @@ pub fn Vault.create_copy(edit self, wanted: Wanted) -> Draft {
   number = @next_number
   @next_number += 1
   file = @folder.create_new(copy_path(number), none, mode: 0o400)
-  @held.add(number, passes.bidder_of(wanted.path), wanted.stamp.size)
+  @held.add(number, subpaths.bidder_of(wanted.path), wanted.stamp.size)
   Draft { number, stamp: wanted.stamp, file }
 }
 

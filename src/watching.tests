@@ -2,11 +2,11 @@
 import file_details
 import system { FileTime }
 import server/scenarios { HostProcess, start_command, wait }
-import ./passes
 import ./tender {
   act, close_around, command, deadline, miss_the_last_passes, outcome, set_aside, upload,
   wait_until, with_tool,
 }
+import ./subpaths
 
 const twins: List<Text> = ["acme", "bolt"]
 
@@ -31,7 +31,7 @@ fn play(steps: [Step], label: Str) {
         home = top.subfolder(bidder)
         match step {
           :write(spot) => {
-            top.make_folders(passes.parent("{bidder}/{spot.path}"), durable: false)
+            top.make_folders(subpaths.parent("{bidder}/{spot.path}"), durable: false)
             file = home.open_to_write(spot.path, durable: false)
             file.write_at(0, "{label}{index}")
             file.close()
