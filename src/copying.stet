@@ -4,7 +4,7 @@ import file_details
 import io
 import tasks
 import ./inbox
-import ./ledger { Wanted }
+import ./ledger { Version }
 import ./stamps { Stamp }
 import ./vault { Draft, Vault }
 import ./verdicts { StoredCopy }
@@ -32,34 +32,37 @@ pub fn SourceFailed.is_lease(self) -> Bool { @cause.reason == :busy }
 // bidder has no room for the copy, it does nothing, and the version is still wanted.
 pub fn copy_version(
   edit store: Vault,
-  top: io.Folder,
-  wanted: Wanted,
+  inbox_folder: io.Folder,
+  version: Version,
   give_up_at: Moment?,
   lease_wait: Duration,
   should_pause: fn() -> Bool,
 ) {
   claim before Vault.add_copy(_, _, _) { write_copy returned true }
-  claim before Vault.create_copy(_, version) { Vault.has_room(_, version) returned true }
+  claim before Vault.create_copy(_, created) { Vault.has_room(_, created) returned true }
 
-  if not store.has_room(wanted) { return }
-  source = open_version(top, wanted, lease_wait) catch cause { fail SourceFailed { cause } }
-  begun = store.take_draft(wanted)
+  if not store.has_room(version) { return }
+  source = open_version(inbox_folder, version, lease_wait) catch cause {
+    fail SourceFailed { cause }
+  }
+
+  begun = store.take_draft(version)
   if Disk.free_space(store.folder.handle) is :ok(free)
-      and free - reserved_bytes < wanted.stamp.size - (begun?.copied else 0) {
+      and free - reserved_bytes < version.stamp.size - (begun?.copied else 0) {
     fail store.folder.error("", :full)
   }
 
-  var draft = begun else store.create_copy(wanted)
+  var draft = begun else store.create_copy(version)
   number = draft.number
   {
     if not write_copy(source, edit draft, give_up_at, should_pause) {
-      store.drafts[wanted.path] = draft
+      store.drafts[version.path] = draft
       return
     }
 
     sha256 = codec.hex(draft.hash.digest())
     (take draft.file).close()
-    store.add_copy(wanted.path, StoredCopy { number, stamp: wanted.stamp, sha256 })
+    store.add_copy(version.path, StoredCopy { number, stamp: version.stamp, sha256 })
   } catch e {
     // The next save removes what's left when time is up, since that can take a while.
     if e is not inbox.OutOfTime(_) { store.remove_copy(number) }
@@ -67,10 +70,10 @@ pub fn copy_version(
   }
 }
 
-fn open_version(top: io.Folder, wanted: Wanted, lease_wait: Duration) -> io.File {
-  source = tasks.limit_waits(lease_wait, () => top.open(wanted.path))
-  check_unchanged(source, wanted.stamp)
-  if file_details.metadata_of(source).device != file_details.metadata_of(top).device {
+fn open_version(inbox_folder: io.Folder, version: Version, lease_wait: Duration) -> io.File {
+  source = tasks.limit_waits(lease_wait, () => inbox_folder.open(version.path))
+  check_unchanged(source, version.stamp)
+  if file_details.metadata_of(source).device != file_details.metadata_of(inbox_folder).device {
     fail source.error(:changed)
   }
 

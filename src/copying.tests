@@ -6,35 +6,36 @@ with Fs, Disk, FileInfo, FileControl = FakeDisk.new()
 
 // Returns a vault that wants a copy of acme/bid, and the inbox.
 fn ready(contents: [u8]) -> (Vault, io.Folder) {
-  top = io.Folder.open_or_create("inbox")
-  top.make_folders("acme")
-  top.save("acme/bid", contents)
+  inbox_folder = io.Folder.open_or_create("inbox")
+  inbox_folder.make_folders("acme")
+  inbox_folder.save("acme/bid", contents)
   _ = tasks.sleep(5s)
-  var store = vault.open("vault", "inbox", top, Clock.now() + 1h, 1 << 30), notices = Warnings.new()
-  store.ledger.add_pass(inbox.make_pass(top, none, edit notices, (_, _) => none))
-  (store, top)
+  var store = vault.open("vault", "inbox", inbox_folder, Clock.now() + 1h, 1 << 30)
+  var notices = Warnings.new()
+  store.ledger.add_pass(inbox.make_pass(inbox_folder, none, edit notices, (_, _) => none))
+  (store, inbox_folder)
 }
 
-fn copy_next(edit store: Vault, top: io.Folder, give_up_at: Moment? = none) {
-  [wanted] = store.ledger.wanted() else panic("one file is wanted")
-  copy_version(edit store, top, wanted, give_up_at, 0s, () => false)
+fn copy_next(edit store: Vault, inbox_folder: io.Folder, give_up_at: Moment? = none) {
+  [version] = store.ledger.wanted() else panic("one file is wanted")
+  copy_version(edit store, inbox_folder, version, give_up_at, 0s, () => false)
 }
 
 test "a copy has the file's bytes" {
   contents = List.filled_by(each(0, 3, chunk_bytes + 1), at => u8(at % 251))
-  var (store, top) = ready(contents)
-  copy_next(edit store, top)
+  var (store, inbox_folder) = ready(contents)
+  copy_next(edit store, inbox_folder)
   expect io.read("vault/copies/0") == contents
   expect store.ledger.wanted().is_empty()
 }
 
 test "a copy that pauses after each chunk carries on, and survives the saves in between" {
   contents = List.filled_by(3 * chunk_bytes + each(0, 1), at => u8(at % 251))
-  var (store, top) = ready(contents)
+  var (store, inbox_folder) = ready(contents)
   var turns = 0
-  while store.ledger.wanted() is [wanted] {
+  while store.ledger.wanted() is [version] {
     store.save()
-    copy_version(edit store, top, wanted, none, 0s, () => true)
+    copy_version(edit store, inbox_folder, version, none, 0s, () => true)
     turns += 1
   }
 
@@ -44,31 +45,33 @@ test "a copy that pauses after each chunk carries on, and survives the saves in 
 }
 
 test "a file that's rewritten and backdated isn't taken for the version that was seen" {
-  var (store, top) = ready("100")
+  var (store, inbox_folder) = ready("100")
   seen = file_details.metadata("inbox/acme/bid", false) else panic("it's there")
-  source = top.open("acme/bid")
+  source = inbox_folder.open("acme/bid")
   io.open_to_write("inbox/acme/bid").write_at(0, "099")
   file_details.set_times("inbox/acme/bid", seen.modified, seen.accessed)
-  expect copy_next(edit store, top) fails SourceFailed { cause: io.Error { reason: :changed, .. } }
+  expect copy_next(edit store, inbox_folder) fails SourceFailed {
+    cause: io.Error { reason: :changed, .. },
+  }
 
   // The same holds if it was already open.
-  var draft = store.create_copy(Wanted { path: "acme/bid", stamp: Stamp.of(seen) })
+  var draft = store.create_copy(Version { path: "acme/bid", stamp: Stamp.of(seen) })
   expect write_copy(source, edit draft, none, () => false) fails SourceFailed { .. }
   expect store.ledger.copy_numbers().is_empty()
 }
 
 test "a copy isn't begun if it would fill the disk, or finished once time is up" {
-  var (store, top) = ready("100")
-  expect copy_next(edit store, top, Clock.now()) fails inbox.OutOfTime {}
+  var (store, inbox_folder) = ready("100")
+  expect copy_next(edit store, inbox_folder, Clock.now()) fails inbox.OutOfTime {}
   Fs.free_bytes = reserved_bytes + 2
-  expect copy_next(edit store, top) fails io.Error { reason: :full, .. }
+  expect copy_next(edit store, inbox_folder) fails io.Error { reason: :full, .. }
   expect store.ledger.copy_numbers().is_empty()
 }
 
 // Where Linux won't report writers, that's all that keeps late bytes out of a provisional copy.
 test "a copy is only kept if its last read ended in time" {
-  var (store, top) = ready("100")
+  var (store, inbox_folder) = ready("100")
   give_up_at = Clock.now() + 500us * each(0..20)
-  copy_next(edit store, top, give_up_at) catch inbox.OutOfTime(_) {}
+  copy_next(edit store, inbox_folder, give_up_at) catch inbox.OutOfTime(_) {}
   expect store.ledger.copy_numbers().is_empty() == (Clock.now() >= give_up_at)
 }

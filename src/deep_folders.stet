@@ -6,19 +6,19 @@ import ./subpaths
 
 const stride_bytes = 4000
 
-pub fn open(top: io.Folder, path: Str) -> io.Folder {
-  if path.size <= stride_bytes { return top.subfolder(path) }
+pub fn open(folder: io.Folder, path: Str) -> io.Folder {
+  if path.size <= stride_bytes { return folder.subfolder(path) }
   first = subpaths.parent(path.first_bytes(stride_bytes))
-  open(top.subfolder(first), path[first.size + 1..])
+  open(folder.subfolder(first), path[first.size + 1..])
 }
 
 // Opens a folder, after making it and those above it if they're missing. They aren't synced. The
 // first on the path has to be there.
-pub fn open_or_make(top: io.Folder, path: Str) -> io.Folder {
-  open(top, path) catch e {
+pub fn open_or_make(folder: io.Folder, path: Str) -> io.Folder {
+  open(folder, path) catch e {
     (above, some(name)) = path.cut_last('/') else fail e
     if e.reason != :missing { fail e }
-    holder = open_or_make(top, above)
+    holder = open_or_make(folder, above)
     holder.make_folders(name, durable: false)
     holder.subfolder(name)
   }

@@ -6,8 +6,8 @@ import io
 import unix { FileInfo }
 import ./warnings { Warnings }
 
-pub fn check(top: io.Folder, edit notices: Warnings) {
-  kind = kind_of(top)
+pub fn check(inbox_folder: io.Folder, edit notices: Warnings) {
+  kind = kind_of(inbox_folder)
     else return notices.give("can't tell whether the inbox's file system keeps honest change times")
 
   if kind is not "ext2" | "ext3" | "ext4" | "xfs" | "btrfs" | "f2fs" | "zfs" | "overlay" {
@@ -16,11 +16,11 @@ pub fn check(top: io.Folder, edit notices: Warnings) {
 }
 
 // Returns none before Linux 5.8, or without /proc.
-fn kind_of(top: io.Folder) -> Text? {
-  mount = match FileInfo.id_of(top.handle) {
+fn kind_of(inbox_folder: io.Folder) -> Text? {
+  mount = match FileInfo.id_of(inbox_folder.handle) {
     :ok(identity) => identity.mount
     :unsupported => return none
-    :failed(reason) => fail top.error("", reason)
+    :failed(reason) => fail inbox_folder.error("", reason)
   }
 
   mounts = io.read("/proc/self/mountinfo") catch io.Error { reason: :missing, .. } { return none }

@@ -10,7 +10,7 @@ import ./bid_limits { MaxBid }
 import ./copying { SourceFailed }
 import ./file_systems
 import ./inbox { OutOfTime }
-import ./ledger { Wanted }
+import ./ledger { Version }
 import ./lookout { Duty, Reports, Thread, Tray }
 import ./passes { Pass }
 import ./receipts
@@ -23,7 +23,12 @@ import ./watching { InboxWatch }
 // A provisional copy pauses this often, to see whose turn it is.
 const longest_turn = 20ms
 
-type Run { top: read io.Folder, store: Vault, notices: Warnings, turns: Turns = Turns.new() }
+type Run {
+  inbox_folder: read io.Folder,
+  store: Vault,
+  notices: Warnings,
+  turns: Turns = Turns.new(),
+}
 
 pub data Summary { bidder: Text, totals: Text }
 
@@ -37,18 +42,18 @@ pub fn freeze(
   interval: Duration,
   max_bid: MaxBid,
 ) -> List<Summary> {
-  top = io.Folder.open_to_read(inbox_path)
+  inbox_folder = io.Folder.open_to_read(inbox_path)
   with Thread = cores.Crew<Duty>.new(1), Reports = Tray.new() {
     cores.with_threads(
       Thread,
-      () => close_and_seal(top, inbox_path, vault_path, deadline, was, interval, max_bid),
-      duty => lookout.make_passes(top, duty),
+      () => close_and_seal(inbox_folder, inbox_path, vault_path, deadline, was, interval, max_bid),
+      duty => lookout.make_passes(inbox_folder, duty),
     )
   }
 }
 
 fn close_and_seal(
-  top: io.Folder,
+  inbox_folder: io.Folder,
   inbox_path: Path,
   vault_path: Path,
   deadline: Moment,
@@ -61,11 +66,11 @@ fn close_and_seal(
   claim never uses files except [files.read, vault.open, io.Folder.sync, Run.finish]
 
   var notices = Warnings.new()
-  file_systems.check(top, edit notices)
-  store = vault.open(vault_path, inbox_path, top, deadline, max_bid, was)
+  file_systems.check(inbox_folder, edit notices)
+  store = vault.open(vault_path, inbox_path, inbox_folder, deadline, max_bid, was)
   if sealing.is_sealed(store.folder) { return summaries_as_sealed(store) }
 
-  var run = Run { top, store, notices }
+  var run = Run { inbox_folder, store, notices }
   run.finish(inbox_path, interval)
 }
 
@@ -141,7 +146,7 @@ fn Run.watch_until_closed(edit self, inbox_path: Path, interval: Duration) {
 fn Run.is_replaced(edit self, inbox_path: Path) -> Bool {
   {
     file_details.metadata(inbox_path, true) is some(found)
-      and not found.is_same_file(file_details.metadata_of(@top))
+      and not found.is_same_file(file_details.metadata_of(@inbox_folder))
   } catch e {
     @notices.give("{e}")
     false
@@ -150,7 +155,7 @@ fn Run.is_replaced(edit self, inbox_path: Path) -> Bool {
 
 fn Run.look_again(edit self, edit watch: InboxWatch) {
   changes = watch.changes(edit @notices)
-  var recheck = inbox.recheck(@top, changes, edit @notices)
+  var recheck = inbox.recheck(@inbox_folder, changes, edit @notices)
 
   // A writer that was at work during the close may have gone before the second look came to it.
   for path in watch.changes(edit @notices).written {
@@ -165,7 +170,7 @@ fn Run.look_again(edit self, edit watch: InboxWatch) {
 }
 
 fn Run.make_closing_pass(edit self) {
-  pass = inbox.make_pass(@top, none, edit @notices, (path, stamp) => {
+  pass = inbox.make_pass(@inbox_folder, none, edit @notices, (path, stamp) => {
     @store.ledger.known_activity(path, stamp)
   })
 
@@ -217,21 +222,21 @@ fn Run.provisional_round(edit self, last_call: Moment) {
 // Returns true if the copy has paused, and false if it's made or can't be for now.
 fn Run.copy_early(
   edit self,
-  wanted: Wanted,
+  version: Version,
   last_call: Moment,
   should_pause: fn() -> Bool,
 ) -> Bool {
-  copying.copy_version(edit @store, @top, wanted, last_call, 0s, should_pause) catch e {
+  copying.copy_version(edit @store, @inbox_folder, version, last_call, 0s, should_pause) catch e {
     match e {
       OutOfTime(_) => fail OutOfTime {}
       SourceFailed(failure) => @warn_unless_changed(failure)
-      io.Error(cause) => @warn_not_copied(wanted.path, cause)
+      io.Error(cause) => @warn_not_copied(version.path, cause)
     }
 
     return false
   }
 
-  @store.has_begun(wanted)
+  @store.has_begun(version)
 }
 
 // A new report may bring smaller files, or a withdrawal, so even a copy that's under way gives way.
@@ -276,17 +281,24 @@ fn Run.copy_the_rest(edit self) {
 // Returns how many files are worth another try. A leased one is, unless it has been waited for.
 fn Run.copy_wanted(edit self, leases_until: Moment?) -> Int {
   var left = 0
-  for wanted in @store.ledger.wanted() {
+  for version in @store.ledger.wanted() {
     lease_wait = if leases_until is some(until) { max(until - Clock.now(), 0s) } else { 0s }
-    copying.copy_version(edit @store, @top, wanted, none, lease_wait, () => false) catch e {
+    copying.copy_version(
+      edit @store,
+      @inbox_folder,
+      version,
+      none,
+      lease_wait,
+      () => false,
+    ) catch e {
       match e {
         OutOfTime(_) => panic("closing copies have no time limit")
         SourceFailed(failure) if failure.is_final() => @warn_unless_changed(failure)
         SourceFailed(failure) if failure.is_lease() and leases_until is not none => {
-          @notices.give("{receipts.quote(wanted.path)} is still under a lease, and isn't copied")
+          @notices.give("{receipts.quote(version.path)} is still under a lease, and isn't copied")
         }
         SourceFailed(SourceFailed { cause }) | io.Error(cause) => {
-          @warn_not_copied(wanted.path, cause)
+          @warn_not_copied(version.path, cause)
           left += 1
         }
       }

@@ -43,8 +43,8 @@ pub Move is Bytes
 // after.
 pub type Refusal = closed | other_deadline | noted_since(Moment)
 
-// A version at a path, which may need a copy.
-pub data Wanted { path: Text, stamp: Stamp }
+// One version of the file at a path.
+pub data Version { path: Text, stamp: Stamp }
 
 pub fn Ledger.new(deadline: Moment) -> Ledger { Ledger { deadline } }
 
@@ -282,22 +282,22 @@ pub fn Ledger.over_limit(self) -> Set<Text> {
   bid_limits.over_limit(files, max_bid)
 }
 
-fn Ledger.latest_versions(self) -> List<Wanted> {
+fn Ledger.latest_versions(self) -> List<Version> {
   if @is_closed() {
-    return @paths().filter_map(path => Wanted { path, stamp: try @closing_stamp(path) })
+    return @paths().filter_map(path => Version { path, stamp: try @closing_stamp(path) })
   }
 
   @histories.filter_map((path, history) => {
-    if history is :seen(sighting, _) { Wanted { path, stamp: sighting.stamp } } else { none }
+    if history is :seen(sighting, _) { Version { path, stamp: sighting.stamp } } else { none }
   })
 }
 
 // Returns the versions to copy next. The smallest come first, whoever they belong to, so neither a
 // bidder's name nor a rival's huge file decides who gets copied in time.
-pub fn Ledger.wanted(self) -> List<Wanted> {
+pub fn Ledger.wanted(self) -> List<Version> {
   claim every version in result { version.stamp.changed < @deadline }
   claim every i in 1..result.size { result[i - 1].stamp.size <= result[i].stamp.size }
-  claim every version: Wanted {
+  claim every version: Version {
     result.has(version) == (@uncopied().has(version) and not @over_limit().has(version.path))
   }
 
@@ -306,7 +306,7 @@ pub fn Ledger.wanted(self) -> List<Wanted> {
   versions.sorted_by(version => (version.stamp.size, version.stamp.changed, version.stamp.inode))
 }
 
-fn Ledger.uncopied(self) -> List<Wanted> {
+fn Ledger.uncopied(self) -> List<Version> {
   claim every version in result { version.stamp.changed < @deadline }
 
   // Until the close, every finished version that has no copy is here.
@@ -316,7 +316,7 @@ fn Ledger.uncopied(self) -> List<Wanted> {
           and sighting.activity is :at_rest | :unchecked
           and sighting.stamp.changed < @deadline
           and stored?.stamp != sighting.stamp {
-        result.has(Wanted { path, stamp: sighting.stamp })
+        result.has(Version { path, stamp: sighting.stamp })
       }
     }
   }
@@ -327,14 +327,14 @@ fn Ledger.uncopied(self) -> List<Wanted> {
         and @verdict(path, false) is some(verdict)
         and (verdict.reason == :not_copied
           or (verdict.reason == :not_finished and verdict.set_aside is none)) {
-      @closing_stamp(path) is some(stamp) and result.has(Wanted { path, stamp })
+      @closing_stamp(path) is some(stamp) and result.has(Version { path, stamp })
     }
   }
 
   if @is_closed() { @wanted_at_close() } else { @wanted_early() }
 }
 
-fn Ledger.wanted_early(self) -> List<Wanted> {
+fn Ledger.wanted_early(self) -> List<Version> {
   @histories.filter_map((path, history) => {
     :seen(sighting, _) = history else return none
     if sighting.activity is :being_written | :just_changed { return none }
@@ -342,7 +342,7 @@ fn Ledger.wanted_early(self) -> List<Wanted> {
   })
 }
 
-fn Ledger.wanted_at_close(self) -> List<Wanted> {
+fn Ledger.wanted_at_close(self) -> List<Version> {
   claim every version in result { version.stamp.changed < @deadline }
   claim every path: Text {
     if subpaths.is_in_a_bid(path)
@@ -350,7 +350,7 @@ fn Ledger.wanted_at_close(self) -> List<Wanted> {
         and stamp.changed < @deadline
         and @history(path).copy_of(stamp) is none
         and @closing_copies.get(path)?.stamp != stamp {
-      result.has(Wanted { path, stamp })
+      result.has(Version { path, stamp })
     }
   }
 
@@ -360,9 +360,9 @@ fn Ledger.wanted_at_close(self) -> List<Wanted> {
   })
 }
 
-fn Ledger.want(self, path: Str, stamp: Stamp) -> Wanted? {
+fn Ledger.want(self, path: Str, stamp: Stamp) -> Version? {
   if stamp.changed >= @deadline or @history(path).copy_of(stamp) is not none { return none }
-  Wanted { path, stamp }
+  Version { path, stamp }
 }
 
 // Records a copy of a version that `wanted` returned since the last pass.

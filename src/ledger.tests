@@ -39,7 +39,7 @@ test "finished files are wanted, smallest first, and only once" {
     ("bolt/small", file(version(2))),
     ("loose", file(version(1))),
   ]))
-  expect ledger.wanted().map(wanted => wanted.path) == ["bolt/small", "acme/large"]
+  expect ledger.wanted().map(version => version.path) == ["bolt/small", "acme/large"]
 }
 
 test "a finished version stays so, though it's opened again without being changed" {
@@ -74,7 +74,7 @@ test "the earlier copy stands until the one that was there at the deadline is ma
     ("acme/bid", file(revised)),
     ("acme/late", file(version(1, noon))),
   ]))
-  expect ledger.wanted() == [Wanted { path: "acme/bid", stamp: revised }]
+  expect ledger.wanted() == [Version { path: "acme/bid", stamp: revised }]
   expect ledger.verdict("acme/bid", false)
     is some(Verdict { reason: :not_copied, sealed: some(_), .. })
 
@@ -114,7 +114,7 @@ test "what changed during the closing pass is judged by the second look" {
 
   expect ledger.bidders == Set<Text>.of(["acme", "bolt"])
   expect ledger.paths() == ["acme/bid", "acme/kept", "bolt/bid"]
-  expect ledger.wanted().map(wanted => wanted.path) == ["acme/kept"]
+  expect ledger.wanted().map(version => version.path) == ["acme/kept"]
   expect ledger.verdict("acme/bid", false)
     is some(Verdict { reason: :changed_late, sealed: some(_), .. })
   expect ledger.verdict("bolt/bid", false) == Verdict { reason: :arrived_late }

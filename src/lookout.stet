@@ -64,7 +64,7 @@ pub fn wait_until_done() {
 pub fn last_call(deadline: Moment) -> Moment { deadline - stamps.clock_lag }
 
 // This is the thread's work. It ends at the last call, or when the run has failed.
-pub fn make_passes(top: io.Folder, duty: Duty) {
+pub fn make_passes(inbox_folder: io.Folder, duty: Duty) {
   var finished = Map<Text, Stamp>()
   while Clock.now() < last_call(duty.deadline) {
     now = Clock.now()
@@ -73,7 +73,7 @@ pub fn make_passes(top: io.Folder, duty: Duty) {
 
     // Until the close is near, reports aren't left to pile up.
     if is_closing or Reports.is_empty() {
-      Reports.put(look(top, give_up_at, edit finished) catch OutOfTime(_) { continue })
+      Reports.put(look(inbox_folder, give_up_at, edit finished) catch OutOfTime(_) { continue })
     }
 
     interval = if is_closing { min(duty.interval, closing_interval) } else { duty.interval }
@@ -101,9 +101,9 @@ fn next_break(deadline: Moment, now: Moment) -> Moment {
 }
 
 // `finished` has the versions that were seen at rest, which needn't be checked for writers again.
-fn look(top: io.Folder, give_up_at: Moment, edit finished: Map<Text, Stamp>) -> Report {
+fn look(inbox_folder: io.Folder, give_up_at: Moment, edit finished: Map<Text, Stamp>) -> Report {
   var notices = Warnings.held_back()
-  pass = inbox.make_pass(top, give_up_at, edit notices, (path, stamp) => {
+  pass = inbox.make_pass(inbox_folder, give_up_at, edit notices, (path, stamp) => {
     if finished.get(path) == stamp { :at_rest } else { none }
   }) catch io.Error(e) {
     notices.give("{e}")

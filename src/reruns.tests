@@ -20,14 +20,15 @@ const totals = """
 fn seal_with_no_limit() {
   wait(2s)
   main_host().run_function(() => {
-    top = io.Folder.open_to_read("inbox")
-    var store = vault.open("vault", "inbox", top, deadline, 1), notices = Warnings.held_back()
+    inbox_folder = io.Folder.open_to_read("inbox")
+    var store = vault.open("vault", "inbox", inbox_folder, deadline, 1)
+    var notices = Warnings.held_back()
     store.ledger = Ledger.new(deadline)
-    store.ledger.add_pass(inbox.make_pass(top, none, edit notices, (_, _) => none))
+    store.ledger.add_pass(inbox.make_pass(inbox_folder, none, edit notices, (_, _) => none))
     tender.wait_until(1s)
-    store.ledger.add_pass(inbox.make_pass(top, none, edit notices, (_, _) => none))
-    for wanted in store.ledger.wanted() {
-      copying.copy_version(edit store, top, wanted, none, 0s, () => false)
+    store.ledger.add_pass(inbox.make_pass(inbox_folder, none, edit notices, (_, _) => none))
+    for version in store.ledger.wanted() {
+      copying.copy_version(edit store, inbox_folder, version, none, 0s, () => false)
     }
 
     store.sync_copies()

@@ -7,18 +7,18 @@ import ./verdicts { Verdict }
 
 with Fs, Disk, FileInfo, FileControl = FakeDisk.new()
 
-fn store(top: io.Folder, number: Size, contents: Str) -> StoredCopy {
-  top.make_folders("copies")
-  top.save(vault.copy_path(number), contents, mode: 0o400)
+fn store(vault_folder: io.Folder, number: Size, contents: Str) -> StoredCopy {
+  vault_folder.make_folders("copies")
+  vault_folder.save(vault.copy_path(number), contents, mode: 0o400)
   stamp = Stamp { inode: 1, size: 1, changed: Moment.epoch() }
   StoredCopy { number, stamp, sha256: codec.hex(sha256.sha256(contents)) }
 }
 
-fn sample(top: io.Folder) -> List<Receipt> {
+fn sample(vault_folder: io.Folder) -> List<Receipt> {
   doubtful = Verdict {
     reason: :too_close,
-    sealed: store(top, 0, "old"),
-    set_aside: store(top, 1, "new"),
+    sealed: store(vault_folder, 0, "old"),
+    set_aside: store(vault_folder, 1, "new"),
   }
 
   lines: List<Line> = [
@@ -31,23 +31,24 @@ fn sample(top: io.Folder) -> List<Receipt> {
   ]
 }
 
-fn modes(top: io.Folder) -> List<Text> {
-  top.walk("sealed", _ => true).map(entry => {
-    metadata = file_details.metadata_in(top, "sealed/{entry.name}") else panic("it was listed")
+fn modes(vault_folder: io.Folder) -> List<Text> {
+  vault_folder.walk("sealed", _ => true).map(entry => {
+    metadata =
+      file_details.metadata_in(vault_folder, "sealed/{entry.name}") else panic("it was listed")
     "{metadata.mode.to_radix(8, 3)} {entry.name}"
   })
 }
 
 test "each bidder gets a read-only tree, even after a failed attempt" {
-  top = io.Folder.open_or_create("vault")
-  all = sample(top)
+  vault_folder = io.Folder.open_or_create("vault")
+  all = sample(vault_folder)
   Fs.failing_changes = [each(0..40)]
-  seal(top, all) catch _ {}
+  seal(vault_folder, all) catch _ {}
   Fs.failing_changes = []
-  seal(top, all)
+  seal(vault_folder, all)
 
-  expect top.list_names() == ["copies", "sealed"]
-  expect modes(top) == [
+  expect vault_folder.list_names() == ["copies", "sealed"]
+  expect modes(vault_folder) == [
     "500 acme",
     "500 acme/bid",
     "500 acme/bid/plans",
@@ -60,14 +61,14 @@ test "each bidder gets a read-only tree, even after a failed attempt" {
     "500 bolt/bid",
     "400 bolt/receipt.txt",
   ]
-  expect top.read_text("sealed/acme/bid/plans/a") == "old"
-  expect top.read_text("sealed/acme/set-aside/plans/a") == "new"
-  expect top.read_text("sealed/acme/receipt.txt") == all[0].text()
+  expect vault_folder.read_text("sealed/acme/bid/plans/a") == "old"
+  expect vault_folder.read_text("sealed/acme/set-aside/plans/a") == "new"
+  expect vault_folder.read_text("sealed/acme/receipt.txt") == all[0].text()
 }
 
 test "sealed bids are never rebuilt" {
-  top = io.Folder.open_or_create("vault")
-  seal(top, sample(top))
-  seal(top, [])
-  expect top.list_names("sealed") == ["acme", "bolt"]
+  vault_folder = io.Folder.open_or_create("vault")
+  seal(vault_folder, sample(vault_folder))
+  seal(vault_folder, [])
+  expect vault_folder.list_names("sealed") == ["acme", "bolt"]
 }

@@ -1,18 +1,18 @@
 // Whose turn it is for a provisional copy. Half of the time goes to the smallest version, so that a
 // rival's huge file can't hold up mine. The other half goes to the one that has waited longest, so
 // that its endless small ones can't either. Neither looks at a name.
-import ./ledger { Wanted }
+import ./ledger { Version }
 
 pub type Lane = smallest | oldest
 
 // `is_contested` is whether the other lane is waiting to copy something else.
-pub data Turn { version: Wanted, lane: Lane, is_contested: Bool }
+pub data Turn { version: Version, lane: Lane, is_contested: Bool }
 
 // Both lists have the next version last, and may still have some that are no longer `waiting`.
 pub type Turns {
-  waiting: Set<Wanted> = Set(),
-  by_size: List<Wanted> = [],
-  by_age: List<Wanted> = [],
+  waiting: Set<Version> = Set(),
+  by_size: List<Version> = [],
+  by_age: List<Version> = [],
   owed: Duration = 0s,  // How much less time the oldest have had than the smallest.
 }
   claim every version in @waiting { @by_size.has(version) and @by_age.has(version) }
@@ -21,8 +21,8 @@ pub fn Turns.new() -> Turns { Turns {} }
 
 // `wanted` is all that needs a copy now, smallest first. A version's age is counted from here, and
 // not from its stamp, since a folder that's renamed brings old stamps to new paths.
-pub fn Turns.update(edit self, take wanted: List<Wanted>) {
-  claim every version: Wanted { @waiting.has(version) == (old wanted).has(version) }
+pub fn Turns.update(edit self, take wanted: List<Version>) {
+  claim every version: Version { @waiting.has(version) == (old wanted).has(version) }
 
   // Those that were already waiting keep their order.
   claim @by_age.ends_with(
@@ -60,7 +60,7 @@ pub fn Turns.next(edit self) -> Turn? {
   }
 }
 
-fn first_waiting(edit line: List<Wanted>, waiting: Set<Wanted>) -> Wanted? {
+fn first_waiting(edit line: List<Version>, waiting: Set<Version>) -> Version? {
   claim every version in waiting { line.has(version) == (old line).has(version) }
   claim result == line.last() and if result is some(first) { waiting.has(first) }
 

@@ -82,11 +82,11 @@ type Cost = Int where 1 <= it <= 100
 type Costs = List<Cost> where it.size <= 6
 
 // One that's `stuck` fails each time, after all its work.
-data Job { version: Wanted, left: Int, is_stuck: Bool }
+data Job { version: Version, left: Int, is_stuck: Bool }
 
 fn job(inode: Int, size: Int, is_stuck: Bool = false) -> Job {
   stamp = Stamp { inode, size, changed: Moment.from_ms(-inode) }
-  Job { version: Wanted { path: "{inode}", stamp }, left: size, is_stuck }
+  Job { version: Version { path: "{inode}", stamp }, left: size, is_stuck }
 }
 
 test "a version waits at most twice as long as it and those before it take" (

@@ -12,7 +12,7 @@ import sha256 { Sha256 }
 import unix { FileControl }
 import ./bid_limits { MaxBid }
 import ./holdings { Holdings }
-import ./ledger { Ledger, Move, Wanted }
+import ./ledger { Ledger, Move, Version }
 import ./sealing
 import ./stamps { Stamp }
 import ./verdicts { StoredCopy }
@@ -45,16 +45,16 @@ pub fn checked_body(contents: [u8]) -> [u8]? {
 }
 
 // Like `io.save_private`, in an open folder. A file that was put back may have another mode.
-pub fn save_private(top: io.Folder, name: Str, contents: [u8]) {
+pub fn save_private(folder: io.Folder, name: Str, contents: [u8]) {
   claim never uses files except [files.read, file_details.set_metadata, io.Folder.save]
   claim before io.Folder.save(_, target, _, _, _) { target == name }
   claim if succeeds { io.Folder.save returned _ }
 
-  if file_details.metadata_in(top, name) is some(found) and found.mode != 0o600 {
-    file_details.set_metadata(top, name, mode: 0o600)
+  if file_details.metadata_in(folder, name) is some(found) and found.mode != 0o600 {
+    file_details.set_metadata(folder, name, mode: 0o600)
   }
 
-  top.save(name, contents, mode: 0o600)
+  folder.save(name, contents, mode: 0o600)
 }
 
 // A copy that has been begun. `hash` is of the `copied` bytes that `file` has so far.
@@ -202,9 +202,10 @@ fn load(folder: io.Folder, inbox: InboxId, deadline: Moment) -> Ledger {
   saved.ledger
 }
 
-// Reads a ledger for whatever inbox, deadline and limit it has. `top` is the vault's folder.
-pub fn read_ledger(top: io.Folder) -> Ledger {
-  saved = decode(top.read(ledger_name)) else fail error.other("the vault's ledger is damaged")
+// Reads a ledger for whatever inbox, deadline and limit it has.
+pub fn read_ledger(vault_folder: io.Folder) -> Ledger {
+  saved =
+    decode(vault_folder.read(ledger_name)) else fail error.other("the vault's ledger is damaged")
   saved.ledger
 }
 
@@ -223,34 +224,34 @@ pub fn Vault.check_none_lost(self) {
   }
 }
 
-// Whether a copy still has the bytes that it was made with. `top` is the vault's folder.
-pub fn is_intact(top: io.Folder, stored: StoredCopy) -> Bool {
+// Whether a copy still has the bytes that it was made with.
+pub fn is_intact(vault_folder: io.Folder, stored: StoredCopy) -> Bool {
   var hash = Sha256.new()
-  top.open(copy_path(stored.number)).read_with(chunk => hash.add(chunk))
+  vault_folder.open(copy_path(stored.number)).read_with(chunk => hash.add(chunk))
   codec.hex(hash.digest()) == stored.sha256
 }
 
 // Returns where a copy is, below the vault.
 pub fn copy_path(number: Size) -> Text { "{copies_name}/{number}" }
 
-pub fn Vault.has_begun(self, wanted: Wanted) -> Bool {
-  @drafts.get(wanted.path)?.stamp == wanted.stamp
+pub fn Vault.has_begun(self, version: Version) -> Bool {
+  @drafts.get(version.path)?.stamp == version.stamp
 }
 
 // Whether this version may be copied now. One that has been begun already has its room.
-pub fn Vault.has_room(self, wanted: Wanted) -> Bool {
-  if @ledger.is_closed() or @has_begun(wanted) { return true }
+pub fn Vault.has_room(self, version: Version) -> Bool {
+  if @ledger.is_closed() or @has_begun(version) { return true }
   max_bid = @ledger.max_bid else panic("an open vault has a limit")
-  @held.has_room(subpaths.bidder_of(wanted.path), wanted.stamp.size, max_bid)
+  @held.has_room(subpaths.bidder_of(version.path), version.stamp.size, max_bid)
 }
 
 // Creates the file for a new copy, which is read-only from the start.
-pub fn Vault.create_copy(edit self, wanted: Wanted) -> Draft {
+pub fn Vault.create_copy(edit self, version: Version) -> Draft {
   number = @next_number
   @next_number += 1
   file = @folder.create_new(copy_path(number), none, mode: 0o400)
-  @held.add(number, subpaths.bidder_of(wanted.path), wanted.stamp.size)
-  Draft { number, stamp: wanted.stamp, file }
+  @held.add(number, subpaths.bidder_of(version.path), version.stamp.size)
+  Draft { number, stamp: version.stamp, file }
 }
 
 pub fn Vault.remove_copy(edit self, number: Size) {
@@ -259,9 +260,9 @@ pub fn Vault.remove_copy(edit self, number: Size) {
 }
 
 // Returns the draft of this version, if there is one.
-pub fn Vault.take_draft(edit self, wanted: Wanted) -> Draft? {
-  draft = try @drafts.swap_remove(wanted.path)
-  if draft.stamp == wanted.stamp { draft } else { none }
+pub fn Vault.take_draft(edit self, version: Version) -> Draft? {
+  draft = try @drafts.swap_remove(version.path)
+  if draft.stamp == version.stamp { draft } else { none }
 }
 
 pub fn Vault.add_copy(edit self, path: Str, stored: StoredCopy) {
@@ -288,13 +289,13 @@ pub fn Vault.sync_copies(edit self) {
 
 // Returns false if the system can't, or is already at it. `Folder.sync_all` would do this too, but
 // takes four times as long over many copies.
-fn sync_file_system(top: io.Folder) -> Bool {
-  match FileControl.sync_filesystem(top.handle) {
+fn sync_file_system(vault_folder: io.Folder) -> Bool {
+  match FileControl.sync_filesystem(vault_folder.handle) {
     :done => true
     :failed(:invalid | :busy) => false
-    :failed(reason) => fail top.error(copies_name, reason)
-    :timed_out | :canceled => fail top.error(copies_name, :canceled)
-    :malformed => fail top.error(copies_name, :other)
+    :failed(reason) => fail vault_folder.error(copies_name, reason)
+    :timed_out | :canceled => fail vault_folder.error(copies_name, :canceled)
+    :malformed => fail vault_folder.error(copies_name, :other)
   }
 }
 
@@ -316,7 +317,7 @@ pub fn Vault.save(edit self, give_up_at: Moment? = none) {
 
   if not @drafts.is_empty() {
     wanted = @ledger.wanted()
-    @drafts.retain((path, draft) => wanted.has(Wanted { path, stamp: draft.stamp }))
+    @drafts.retain((path, draft) => wanted.has(Version { path, stamp: draft.stamp }))
   }
 
   var needed = @ledger.copy_numbers()

@@ -34,7 +34,7 @@ fn see(edit vault: Vault, has_bid: Bool) {
 
 fn store_bid(edit vault: Vault) {
   see(edit vault, true)
-  draft = vault.create_copy(Wanted { path: "acme/bid", stamp })
+  draft = vault.create_copy(Version { path: "acme/bid", stamp })
   draft.file.add("99")
   vault.add_copy("acme/bid", StoredCopy { number: draft.number, stamp, sha256: "" })
   vault.sync_copies()
@@ -44,7 +44,7 @@ fn store_bid(edit vault: Vault) {
 test "a saved copy survives a power cut, and one that wasn't saved is cleared away" {
   var first = open_at("vault")
   store_bid(edit first)
-  _ = first.create_copy(Wanted { path: "acme/bid", stamp })
+  _ = first.create_copy(Version { path: "acme/bid", stamp })
   _ = take first
   Disk.restart(each(0..10))
 
@@ -139,7 +139,7 @@ test "copies survive a power cut, whether they're synced singly or all at once" 
   var vault = open_at("vault")
   see(edit vault, true)
   for _ in 0..max_synced_singly + each(0, 1) {
-    draft = vault.create_copy(Wanted { path: "acme/bid", stamp })
+    draft = vault.create_copy(Version { path: "acme/bid", stamp })
     draft.file.add("99")
     vault.add_copy("acme/bid", StoredCopy { number: draft.number, stamp, sha256: "" })
   }
