@@ -10,6 +10,7 @@ import ./bid_limits { MaxBid }
 import ./copying { SourceFailed }
 import ./file_systems
 import ./inbox { OutOfTime }
+import ./layout
 import ./ledger { Version }
 import ./lookout { Duty, Reports, Thread, Tray }
 import ./passes { Pass }
@@ -62,13 +63,13 @@ fn close_and_seal(
   max_bid: MaxBid,
 ) -> List<Summary> {
   // The harm: running the close again changes a vault that's sealed.
-  claim before Run.finish(_, _, _) { last sealing.is_sealed returned false }
+  claim before Run.finish(_, _, _) { last layout.is_sealed returned false }
   claim never uses files except [files.read, vault.open, io.Folder.sync, Run.finish]
 
   var notices = Warnings.new()
   file_systems.check(inbox_folder, edit notices)
   store = vault.open(vault_path, inbox_path, inbox_folder, deadline, max_bid, was)
-  if sealing.is_sealed(store.folder) { return summaries_as_sealed(store) }
+  if layout.is_sealed(store.folder) { return summaries_as_sealed(store) }
 
   var run = Run { inbox_folder, store, notices }
   run.finish(inbox_path, interval)

@@ -8,14 +8,11 @@ import sha256 { Sha256 }
 import system
 import ./deep_folders
 import ./doubts { Choice, Doubt }
+import ./layout { Tree }
 import ./receipts { Receipt }
 import ./rulings { Docket, Released, Ruling, Which }
-import ./sealing
 import ./vault
 import ./subpaths
-
-// The rulings are kept apart from the ledger, which never changes once the bids are sealed.
-const record_name = "rulings"
 
 // The SHA-256 of all the receipts keeps another tender's record from passing for this one's.
 data Record { receipts_sha256: Text, rulings: List<Ruling> }
@@ -33,7 +30,7 @@ pub fn open(take folder: io.Folder) -> SealedVault {
   claim never uses files except [files.read]
 
   // The ledger is read second, since it's final by the time that the bids are sealed.
-  if not sealing.is_sealed(folder) { fail error.other("the vault isn't sealed") }
+  if not layout.is_sealed(folder) { fail error.other("the vault isn't sealed") }
   evidence = vault.read_ledger(folder)
   if not evidence.is_closed() { fail error.other("the vault isn't sealed") }
 
@@ -44,7 +41,7 @@ pub fn open(take folder: io.Folder) -> SealedVault {
 }
 
 pub fn SealedVault.read_docket(self) -> Docket {
-  contents = @folder.read(record_name) catch io.Error { reason: :missing, .. } {
+  contents = @folder.read(layout.rulings_name) catch io.Error { reason: :missing, .. } {
     return Docket.new()
   }
 
@@ -68,17 +65,17 @@ pub fn SealedVault.rule(self, which: Which, choice: Choice, by: Str, why: Str) -
   claim if succeeds { vault.save_private returned _ }
 
   // The lock on the vault itself is the close's.
-  _lock = @folder.subfolder(sealing.sealed_name).lock()
+  _lock = @folder.subfolder(layout.sealed_name).lock()
   var docket = @read_docket()
   covered = docket.rule(@receipts, which, choice, Clock.now(), by, why)
   record = Record { receipts_sha256: @receipts_sha256, rulings: docket.rulings }
-  vault.save_private(@folder, record_name, vault.with_checksum(bytes.encode(record)))
+  vault.save_private(@folder, layout.rulings_name, vault.with_checksum(bytes.encode(record)))
   covered
 }
 
 pub fn SealedVault.check_receipts(self) {
   for receipt in @receipts {
-    path = sealing.sealed_path(receipt.bidder, "receipt.txt")
+    path = Tree.sealed(receipt.bidder).receipt()
     text = receipt.text()
     if @open_sealed(path, text.size).read_all() != text.bytes { fail altered(path) }
   }
@@ -86,8 +83,8 @@ pub fn SealedVault.check_receipts(self) {
 
 // Fails unless what's added to `target` is the version on the receipt.
 pub fn SealedVault.copy_out(self, bidder: Str, file: Released, target: io.File) {
-  part = if file.source == :set_aside { "set-aside" } else { "bid" }
-  path = sealing.sealed_path(bidder, "{part}/{file.path}")
+  tree = Tree.sealed(bidder)
+  path = if file.source == :set_aside { tree.set_aside(file.path) } else { tree.in_bid(file.path) }
   var hash = Sha256.new()
   @open_sealed(path, file.stored.stamp.size).read_with(chunk => {
     hash.add(chunk)

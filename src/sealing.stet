@@ -6,18 +6,11 @@ import io
 import system
 import unix { FileControl }
 import ./deep_folders
+import ./layout { Tree }
 import ./receipts { Receipt }
 import ./vault
 import ./verdicts { StoredCopy }
 import ./subpaths
-
-pub const sealed_name = "sealed"
-const draft_name = "sealing"
-
-pub fn is_sealed(vault_folder: io.Folder) -> Bool { vault_folder.exists(sealed_name) }
-
-// Returns where something in a bidder's sealed tree is, below the vault.
-pub fn sealed_path(bidder: Str, below: Str) -> Text { "{sealed_name}/{bidder}/{below}" }
 
 // Bids that are already sealed are left as they are.
 pub fn seal(vault_folder: io.Folder, all: [Receipt]) {
@@ -26,23 +19,23 @@ pub fn seal(vault_folder: io.Folder, all: [Receipt]) {
     every receipt in all { add_bid(_, receipt) returned _ }
   }
 
-  if is_sealed(vault_folder) { return }
-  if vault_folder.exists(draft_name) {
+  if layout.is_sealed(vault_folder) { return }
+  if vault_folder.exists(layout.sealing_name) {
     set_folder_modes(vault_folder, 0o700)
-    vault_folder.remove_tree(draft_name)
+    vault_folder.remove_tree(layout.sealing_name)
   }
 
-  vault_folder.make_folders(draft_name, mode: 0o700, durable: false)
+  vault_folder.make_folders(layout.sealing_name, mode: 0o700, durable: false)
   for receipt in all { add_bid(vault_folder, receipt) }
   set_folder_modes(vault_folder, 0o500)
-  vault_folder.sync_tree(draft_name)
-  vault_folder.rename_new(draft_name, sealed_name)
+  vault_folder.sync_tree(layout.sealing_name)
+  vault_folder.rename_new(layout.sealing_name, layout.sealed_name)
 }
 
 // Returns the totals on a receipt that an earlier run sealed, which may have gone by older rules.
 // Returns none if the agency has since handed it out.
 pub fn totals_as_sealed(vault_folder: io.Folder, bidder: Str) -> Text? {
-  text = vault_folder.read_text(sealed_path(bidder, "receipt.txt")) catch io.Error {
+  text = vault_folder.read_text(Tree.sealed(bidder).receipt()) catch io.Error {
     reason: :missing | :denied,
     ..,
   } {
@@ -78,16 +71,16 @@ fn add_bid(vault_folder: io.Folder, receipt: Receipt) {
     }
   }
 
-  home = "{draft_name}/{receipt.bidder}"
-  vault_folder.make_folders("{home}/bid", durable: false)
+  tree = Tree.being_built(receipt.bidder)
+  vault_folder.make_folders(tree.bid(), durable: false)
   for line in receipt.lines {
-    if line.verdict.sealed is some(stored) { link(vault_folder, stored, "{home}/bid/{line.path}") }
+    if line.verdict.sealed is some(stored) { link(vault_folder, stored, tree.in_bid(line.path)) }
     if line.verdict.set_aside is some(stored) {
-      link(vault_folder, stored, "{home}/set-aside/{line.path}")
+      link(vault_folder, stored, tree.set_aside(line.path))
     }
   }
 
-  file = vault_folder.create_new("{home}/receipt.txt", none, mode: 0o400)
+  file = vault_folder.create_new(tree.receipt(), none, mode: 0o400)
   file.add(receipt.text())
   file.close()
 }
@@ -104,7 +97,7 @@ fn link(vault_folder: io.Folder, stored: StoredCopy, path: Str) {
 
   folder = deep_folders.open_or_make(vault_folder, subpaths.parent(path))
   name = subpaths.name_of(path)
-  vault_folder.with_parent(vault.copy_path(stored.number), (copies, number) => {
+  vault_folder.with_parent(layout.copy_path(stored.number), (copies, number) => {
     linked = FileControl.link_in(copies.handle, number, folder.handle, system.raw_name_bytes(name))
     if linked is :failed(reason) { fail folder.error(name, reason) }
   })
@@ -115,7 +108,7 @@ fn link(vault_folder: io.Folder, stored: StoredCopy, path: Str) {
 fn set_folder_modes(vault_folder: io.Folder, mode: Int) {
   require 0 <= mode <= 0o777
 
-  var folders: List<Text> = [draft_name]
+  var folders: List<Text> = [layout.sealing_name]
   while folders.pop() is some(path) {
     file_details.set_metadata(vault_folder, path, mode: mode)
     for entry in vault_folder.list(path) {

@@ -9,7 +9,7 @@ with Fs, Disk, FileInfo, FileControl = FakeDisk.new()
 
 fn store(vault_folder: io.Folder, number: Size, contents: Str) -> StoredCopy {
   vault_folder.make_folders("copies")
-  vault_folder.save(vault.copy_path(number), contents, mode: 0o400)
+  vault_folder.save(layout.copy_path(number), contents, mode: 0o400)
   stamp = Stamp { inode: 1, size: 1, changed: Moment.epoch() }
   StoredCopy { number, stamp, sha256: codec.hex(sha256.sha256(contents)) }
 }

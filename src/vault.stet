@@ -12,14 +12,12 @@ import sha256 { Sha256 }
 import unix { FileControl }
 import ./bid_limits { MaxBid }
 import ./holdings { Holdings }
+import ./layout
 import ./ledger { Ledger, Move, Version }
-import ./sealing
 import ./stamps { Stamp }
 import ./verdicts { StoredCopy }
 import ./subpaths
 
-const ledger_name = "ledger"
-const copies_name = "copies"
 const checksum_bytes = 32
 
 // For more copies than this, it's quicker to sync the whole file system.
@@ -98,7 +96,7 @@ pub fn open(
   claim if was is none { Ledger.move_deadline never called }
 
   // The harm: a sealed vault's ledger changes, and no longer gives its receipts.
-  claim before Vault.prepare(_, _) { last sealing.is_sealed returned false }
+  claim before Vault.prepare(_, _) { last layout.is_sealed returned false }
   claim never uses files except [
     files.read,
     io.make_private_folders,
@@ -111,7 +109,7 @@ pub fn open(
     fail error.other("the inbox and the vault can't be inside one another")
   }
 
-  if was is not none and not io.exists("{path}/{ledger_name}") {
+  if was is not none and not io.exists("{path}/{layout.ledger_name}") {
     fail error.other("the vault is new, so it has no deadline to move")
   }
 
@@ -137,7 +135,7 @@ pub fn open(
     fail error.other("the vault is for another limit, --max-bid {own}")
   }
 
-  if not sealing.is_sealed(vault.folder) { vault.prepare(max_bid) }
+  if not layout.is_sealed(vault.folder) { vault.prepare(max_bid) }
   vault
 }
 
@@ -150,7 +148,7 @@ fn Vault.prepare(edit self, max_bid: MaxBid) {
 
   // Even an old ledger is saved again, since the run that wrote it may not have lived to sync it.
   @save()
-  @folder.make_folders(copies_name, mode: 0o700)
+  @folder.make_folders(layout.copies_name, mode: 0o700)
   if @stored_numbers().max() is some(last) { @next_number = last + 1 }
   for (path, stored) in @ledger.earlier_copies() {
     @held.add(stored.number, subpaths.bidder_of(path), stored.stamp.size)
@@ -162,12 +160,12 @@ fn Vault.move_deadline(edit self, from: Moment, to: Moment) {
   claim never uses files except [files.read]
 
   own = @ledger.deadline
-  if sealing.is_sealed(@folder) {
+  if layout.is_sealed(@folder) {
     fail error.other("the vault is sealed, so its deadline stays at {own}")
   }
 
   now = Clock.now()
-  last_saved = Stamp.of(file_details.metadata_of(@folder.open(ledger_name))).settled()
+  last_saved = Stamp.of(file_details.metadata_of(@folder.open(layout.ledger_name))).settled()
   @ledger.move_deadline(Move { from, to, made: now }, min(last_saved, now)) catch refusal {
     fail match refusal {
       :closed => error.other("the vault has saved its closing pass, so its deadline stays at {own}")
@@ -186,7 +184,7 @@ fn another_deadline(own: Moment) -> error.Error {
 }
 
 fn load(folder: io.Folder, inbox: InboxId, deadline: Moment) -> Ledger {
-  contents = folder.read(ledger_name) catch io.Error { reason: :missing, .. } {
+  contents = folder.read(layout.ledger_name) catch io.Error { reason: :missing, .. } {
     if not folder.list_names().all(name => file_trees.is_unfinished(name)) {
       fail error.other("the vault has to be a new or empty folder")
     }
@@ -204,13 +202,13 @@ fn load(folder: io.Folder, inbox: InboxId, deadline: Moment) -> Ledger {
 
 // Reads a ledger for whatever inbox, deadline and limit it has.
 pub fn read_ledger(vault_folder: io.Folder) -> Ledger {
-  saved =
-    decode(vault_folder.read(ledger_name)) else fail error.other("the vault's ledger is damaged")
+  saved = decode(vault_folder.read(layout.ledger_name))
+    else fail error.other("the vault's ledger is damaged")
   saved.ledger
 }
 
 fn Vault.stored_numbers(self) -> List<Size> {
-  names = @folder.list_names(copies_name) catch io.Error { reason: :missing, .. } { [] }
+  names = @folder.list_names(layout.copies_name) catch io.Error { reason: :missing, .. } { [] }
   names.filter_map(name => Size.of(try name.parse_digits(10)))
 }
 
@@ -227,12 +225,9 @@ pub fn Vault.check_none_lost(self) {
 // Whether a copy still has the bytes that it was made with.
 pub fn is_intact(vault_folder: io.Folder, stored: StoredCopy) -> Bool {
   var hash = Sha256.new()
-  vault_folder.open(copy_path(stored.number)).read_with(chunk => hash.add(chunk))
+  vault_folder.open(layout.copy_path(stored.number)).read_with(chunk => hash.add(chunk))
   codec.hex(hash.digest()) == stored.sha256
 }
-
-// Returns where a copy is, below the vault.
-pub fn copy_path(number: Size) -> Text { "{copies_name}/{number}" }
 
 pub fn Vault.has_begun(self, version: Version) -> Bool {
   @drafts.get(version.path)?.stamp == version.stamp
@@ -249,13 +244,13 @@ pub fn Vault.has_room(self, version: Version) -> Bool {
 pub fn Vault.create_copy(edit self, version: Version) -> Draft {
   number = @next_number
   @next_number += 1
-  file = @folder.create_new(copy_path(number), none, mode: 0o400)
+  file = @folder.create_new(layout.copy_path(number), none, mode: 0o400)
   @held.add(number, subpaths.bidder_of(version.path), version.stamp.size)
   Draft { number, stamp: version.stamp, file }
 }
 
 pub fn Vault.remove_copy(edit self, number: Size) {
-  @folder.remove(copy_path(number), durable: false)
+  @folder.remove(layout.copy_path(number), durable: false)
   @held.remove(number)
 }
 
@@ -275,12 +270,12 @@ pub fn Vault.add_copy(edit self, path: Str, stored: StoredCopy) {
 pub fn Vault.sync_copies(edit self) {
   if @unsynced.is_empty() { return }
   if @unsynced.size <= max_synced_singly or not sync_file_system(@folder) {
-    var paths: List<Text> = [copies_name]
-    for number in @unsynced { paths.push(copy_path(number)) }
+    var paths: List<Text> = [layout.copies_name]
+    for number in @unsynced { paths.push(layout.copy_path(number)) }
 
     // By itself, this sync would carry on past the caller's time limit.
     cores.without_blocking(() => @folder.sync_all(paths)) catch cores.Interrupted(_) {
-      fail @folder.error(copies_name, :canceled)
+      fail @folder.error(layout.copies_name, :canceled)
     }
   }
 
@@ -293,9 +288,9 @@ fn sync_file_system(vault_folder: io.Folder) -> Bool {
   match FileControl.sync_filesystem(vault_folder.handle) {
     :done => true
     :failed(:invalid | :busy) => false
-    :failed(reason) => fail vault_folder.error(copies_name, reason)
-    :timed_out | :canceled => fail vault_folder.error(copies_name, :canceled)
-    :malformed => fail vault_folder.error(copies_name, :other)
+    :failed(reason) => fail vault_folder.error(layout.copies_name, reason)
+    :timed_out | :canceled => fail vault_folder.error(layout.copies_name, :canceled)
+    :malformed => fail vault_folder.error(layout.copies_name, :other)
   }
 }
 
@@ -312,7 +307,7 @@ pub fn Vault.save(edit self, give_up_at: Moment? = none) {
   checksum = copy contents[..checksum_bytes]
   if @checksums == [checksum] { return }
   @checksums.push_unique(checksum)
-  save_private(@folder, ledger_name, contents)
+  save_private(@folder, layout.ledger_name, contents)
   @checksums = [checksum]
 
   if not @drafts.is_empty() {
@@ -332,8 +327,8 @@ pub fn Vault.save(edit self, give_up_at: Moment? = none) {
 // run didn't write. A ledger that's only missing or damaged is put right by the next save.
 fn Vault.is_lost(self) -> Bool {
   if @checksums.is_empty() { return false }
-  file = @folder.open(ledger_name) catch io.Error { reason: :missing, .. } {
-    return not @folder.exists(copies_name)
+  file = @folder.open(layout.ledger_name) catch io.Error { reason: :missing, .. } {
+    return not @folder.exists(layout.copies_name)
   }
 
   checksum = file.read_exact(0, checksum_bytes) else return false
@@ -341,4 +336,4 @@ fn Vault.is_lost(self) -> Bool {
 }
 
 // For when the sealed bids have links to all the copies that matter.
-pub fn Vault.remove_copies(self) { @folder.remove_tree(copies_name) }
+pub fn Vault.remove_copies(self) { @folder.remove_tree(layout.copies_name) }
