@@ -9,9 +9,10 @@ import system
 import ./deep_folders
 import ./doubts { Choice, Doubt }
 import ./layout { Tree }
+import ./ledger_file
 import ./receipts { Receipt }
 import ./rulings { Docket, Released, Ruling, Which }
-import ./vault
+import ./saved_files
 import ./subpaths
 
 // The SHA-256 of all the receipts keeps another tender's record from passing for this one's.
@@ -31,7 +32,7 @@ pub fn open(take folder: io.Folder) -> SealedVault {
 
   // The ledger is read second, since it's final by the time that the bids are sealed.
   if not layout.is_sealed(folder) { fail error.other("the vault isn't sealed") }
-  evidence = vault.read_ledger(folder)
+  evidence = ledger_file.read(folder)
   if not evidence.is_closed() { fail error.other("the vault isn't sealed") }
 
   all = receipts.write_up(evidence)
@@ -46,7 +47,7 @@ pub fn SealedVault.read_docket(self) -> Docket {
   }
 
   var docket = Docket.new()
-  if vault.checked_body(contents) is some(body)
+  if saved_files.checked_body(contents) is some(body)
       and bytes.try_decode<Record>(body) is some(record)
       and record.receipts_sha256 == @receipts_sha256 {
     for ruling in record.rulings { docket.add(ruling) }
@@ -60,16 +61,20 @@ pub fn SealedVault.read_docket(self) -> Docket {
 // is judged with all those before it.
 pub fn SealedVault.rule(self, which: Which, choice: Choice, by: Str, why: Str) -> List<Doubt> {
   // It writes the record, and nothing else.
-  claim never uses files except [files.read, io.Folder.lock, vault.save_private]
-  claim before vault.save_private(_, name, _) { name == "rulings" }
-  claim if succeeds { vault.save_private returned _ }
+  claim never uses files except [files.read, io.Folder.lock, saved_files.save_private]
+  claim before saved_files.save_private(_, name, _) { name == "rulings" }
+  claim if succeeds { saved_files.save_private returned _ }
 
   // The lock on the vault itself is the close's.
   _lock = @folder.subfolder(layout.sealed_name).lock()
   var docket = @read_docket()
   covered = docket.rule(@receipts, which, choice, Clock.now(), by, why)
   record = Record { receipts_sha256: @receipts_sha256, rulings: docket.rulings }
-  vault.save_private(@folder, layout.rulings_name, vault.with_checksum(bytes.encode(record)))
+  saved_files.save_private(
+    @folder,
+    layout.rulings_name,
+    saved_files.with_checksum(bytes.encode(record)),
+  )
   covered
 }
 

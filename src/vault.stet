@@ -1,7 +1,6 @@
 // The agency's private folder, which holds the ledger and the copies until they're sealed. The
 // saved ledger only names copies that are safely on the disk, so a run can stop at any point and
 // the next one carries on.
-import bytes { Bytes }
 import codec
 import cores
 import error
@@ -14,46 +13,13 @@ import ./bid_limits { MaxBid }
 import ./holdings { Holdings }
 import ./layout
 import ./ledger { Ledger, Move, Version }
+import ./ledger_file { LedgerFile }
 import ./stamps { Stamp }
-import ./verdicts { StoredCopy }
 import ./subpaths
-
-const checksum_bytes = 32
+import ./verdicts { StoredCopy }
 
 // For more copies than this, it's quicker to sync the whole file system.
 const max_synced_singly = 32
-
-// The inode tells the real inbox from, say, its empty mount point, where every file would seem to
-// have been withdrawn.
-data InboxId { path: Text, inode: Int }
-data Saved { inbox: InboxId, ledger: Ledger }
-
-Saved is Bytes { is_saved = true }
-
-fn encode(saved: Saved) -> List<u8> { with_checksum(bytes.encode(saved)) }
-fn decode(contents: [u8]) -> Saved? { bytes.try_decode<Saved>(try checked_body(contents)) }
-
-// A saved file starts with a checksum, since a flipped bit in a time or a name would still decode.
-pub fn with_checksum(body: [u8]) -> List<u8> { concat([sha256.sha256(body), body]) }
-
-pub fn checked_body(contents: [u8]) -> [u8]? {
-  checksum = try contents.slice(0, checksum_bytes)
-  body = contents[checksum_bytes..]
-  if checksum == sha256.sha256(body)[..] { body } else { none }
-}
-
-// Like `io.save_private`, in an open folder. A file that was put back may have another mode.
-pub fn save_private(folder: io.Folder, name: Str, contents: [u8]) {
-  claim never uses files except [files.read, file_details.set_metadata, io.Folder.save]
-  claim before io.Folder.save(_, target, _, _, _) { target == name }
-  claim if succeeds { io.Folder.save returned _ }
-
-  if file_details.metadata_in(folder, name) is some(found) and found.mode != 0o600 {
-    file_details.set_metadata(folder, name, mode: 0o600)
-  }
-
-  folder.save(name, contents, mode: 0o600)
-}
 
 // A copy that has been begun. `hash` is of the `copied` bytes that `file` has so far.
 pub data Draft {
@@ -69,14 +35,12 @@ pub type Vault {
   pub ledger: Ledger,
   pub drafts: Map<Text, Draft> = Map(),  // The copies that have given way to other work, by path.
   pub readonly folder: io.Folder,
-  inbox: InboxId,
+  file: LedgerFile,
   lock: io.Lock,
   next_number: Size = 0,
   // Every copy on the disk, even a draft or one that was replaced.
   held: Holdings = Holdings.new(),
   unsynced: List<Size> = [],
-  // The saved ledger has one of these. A save that failed may still have replaced the file.
-  checksums: List<List<u8>> = [],
 }
 
 // Opens the vault, or starts one in a missing or empty folder. With `was`, its deadline is moved
@@ -119,12 +83,9 @@ pub fn open(
     fail error.other("another run is using the vault")
   }
 
-  inbox = InboxId {
-    path: io.real_path(inbox_path),
-    inode: file_details.metadata_of(inbox_folder).inode,
-  }
-
-  var vault = Vault { ledger: load(folder, inbox, deadline), folder, inbox, lock }
+  file = LedgerFile.new(inbox_path, inbox_folder)
+  evidence = file.load(folder) else first_ledger(folder, deadline)
+  var vault = Vault { ledger: evidence, folder, file, lock }
   if was is some(from) and not vault.ledger.was_last_moved(from, deadline) {
     vault.move_deadline(from, deadline)
   } else if vault.ledger.deadline != deadline {
@@ -137,6 +98,14 @@ pub fn open(
 
   if not layout.is_sealed(vault.folder) { vault.prepare(max_bid) }
   vault
+}
+
+fn first_ledger(folder: io.Folder, deadline: Moment) -> Ledger {
+  if not folder.list_names().all(name => file_trees.is_unfinished(name)) {
+    fail error.other("the vault has to be a new or empty folder")
+  }
+
+  Ledger.new(deadline)
 }
 
 // Gets a vault that isn't sealed ready for more copies.
@@ -181,30 +150,6 @@ fn Vault.move_deadline(edit self, from: Moment, to: Moment) {
 
 fn another_deadline(own: Moment) -> error.Error {
   error.other("the vault is for another deadline, {own}")
-}
-
-fn load(folder: io.Folder, inbox: InboxId, deadline: Moment) -> Ledger {
-  contents = folder.read(layout.ledger_name) catch io.Error { reason: :missing, .. } {
-    if not folder.list_names().all(name => file_trees.is_unfinished(name)) {
-      fail error.other("the vault has to be a new or empty folder")
-    }
-
-    return Ledger.new(deadline)
-  }
-
-  saved = decode(contents) else fail error.other("the vault's ledger is damaged")
-  if saved.inbox != inbox {
-    fail error.other("the vault is for another inbox, which was at {saved.inbox.path}")
-  }
-
-  saved.ledger
-}
-
-// Reads a ledger for whatever inbox, deadline and limit it has.
-pub fn read_ledger(vault_folder: io.Folder) -> Ledger {
-  saved = decode(vault_folder.read(layout.ledger_name))
-    else fail error.other("the vault's ledger is damaged")
-  saved.ledger
 }
 
 fn Vault.stored_numbers(self) -> List<Size> {
@@ -299,17 +244,11 @@ fn sync_file_system(vault_folder: io.Folder) -> Bool {
 pub fn Vault.save(edit self, give_up_at: Moment? = none) {
   require @unsynced.is_empty()
 
-  if @is_lost() {
+  if @file.has_lost_vault(@folder) {
     fail error.other("this run has lost its vault, which has been removed or overwritten")
   }
 
-  contents = encode(Saved { inbox: @inbox, ledger: @ledger })
-  checksum = copy contents[..checksum_bytes]
-  if @checksums == [checksum] { return }
-  @checksums.push_unique(checksum)
-  save_private(@folder, layout.ledger_name, contents)
-  @checksums = [checksum]
-
+  if not @file.save(@folder, @ledger) { return }
   if not @drafts.is_empty() {
     wanted = @ledger.wanted()
     @drafts.retain((path, draft) => wanted.has(Version { path, stamp: draft.stamp }))
@@ -321,18 +260,6 @@ pub fn Vault.save(edit self, give_up_at: Moment? = none) {
     if give_up_at is some(limit) and Clock.now() >= limit { return }
     if not needed.has(number) { @remove_copy(number) }
   }
-}
-
-// Whether the folder has been removed or emptied since the first save, or has a ledger that this
-// run didn't write. A ledger that's only missing or damaged is put right by the next save.
-fn Vault.is_lost(self) -> Bool {
-  if @checksums.is_empty() { return false }
-  file = @folder.open(layout.ledger_name) catch io.Error { reason: :missing, .. } {
-    return not @folder.exists(layout.copies_name)
-  }
-
-  checksum = file.read_exact(0, checksum_bytes) else return false
-  not @checksums.has(checksum) and checked_body(file.read_all()) is not none
 }
 
 // For when the sealed bids have links to all the copies that matter.

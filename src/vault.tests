@@ -161,6 +161,6 @@ test "a ledger that's missing, damaged or read-only is put right by the next sav
   }
 
   store_bid(edit vault)
-  expect read_ledger(vault.folder).copy_numbers() == Set<Int>.of([0])
+  expect ledger_file.read(vault.folder).copy_numbers() == Set<Int>.of([0])
   expect file_details.metadata("vault/ledger", false)?.mode == 0o600
 }
