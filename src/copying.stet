@@ -6,7 +6,8 @@ import tasks
 import ./inbox
 import ./ledger { Version }
 import ./stamps { Stamp }
-import ./vault { Draft, Vault }
+import ./vault { Vault }
+import ./vault_copies { Copies, Draft }
 import ./verdicts { StoredCopy }
 
 const chunk_bytes = 1 << 20
@@ -39,24 +40,24 @@ pub fn copy_version(
   should_pause: fn() -> Bool,
 ) {
   claim before Vault.add_copy(_, _, _) { write_copy returned true }
-  claim before Vault.create_copy(_, created) { Vault.has_room(_, created) returned true }
+  claim before Copies.create(_, _, created) { Vault.has_room(_, created) returned true }
 
   if not store.has_room(version) { return }
   source = open_version(inbox_folder, version, lease_wait) catch cause {
     fail SourceFailed { cause }
   }
 
-  begun = store.take_draft(version)
+  begun = store.copies.take_draft(version)
   if Disk.free_space(store.folder.handle) is :ok(free)
       and free - reserved_bytes < version.stamp.size - (begun?.copied else 0) {
     fail store.folder.error("", :full)
   }
 
-  var draft = begun else store.create_copy(version)
+  var draft = begun else store.copies.create(store.folder, version)
   number = draft.number
   {
     if not write_copy(source, edit draft, give_up_at, should_pause) {
-      store.drafts[version.path] = draft
+      store.copies.keep_draft(version.path, draft)
       return
     }
 
@@ -65,7 +66,7 @@ pub fn copy_version(
     store.add_copy(version.path, StoredCopy { number, stamp: version.stamp, sha256 })
   } catch e {
     // The next save removes what's left when time is up, since that can take a while.
-    if e is not inbox.OutOfTime(_) { store.remove_copy(number) }
+    if e is not inbox.OutOfTime(_) { store.copies.remove(store.folder, number) }
     fail e
   }
 }

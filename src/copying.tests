@@ -34,7 +34,7 @@ test "a copy that pauses after each chunk carries on, and survives the saves in 
   var (store, inbox_folder) = ready(contents)
   var turns = 0
   while store.ledger.wanted() is [version] {
-    store.save()
+    store.commit()
     copy_version(edit store, inbox_folder, version, none, 0s, () => true)
     turns += 1
   }
@@ -55,7 +55,7 @@ test "a file that's rewritten and backdated isn't taken for the version that was
   }
 
   // The same holds if it was already open.
-  var draft = store.create_copy(Version { path: "acme/bid", stamp: Stamp.of(seen) })
+  var draft = store.copies.create(store.folder, Version { path: "acme/bid", stamp: Stamp.of(seen) })
   expect write_copy(source, edit draft, none, () => false) fails SourceFailed { .. }
   expect store.ledger.copy_numbers().is_empty()
 }

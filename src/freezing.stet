@@ -18,6 +18,7 @@ import ./receipts
 import ./sealing
 import ./turns { Turns }
 import ./vault { Vault }
+import ./vault_copies
 import ./warnings { Warnings }
 import ./watching { InboxWatch }
 
@@ -91,13 +92,13 @@ fn summaries_as_sealed(store: Vault) -> List<Summary> {
 }
 
 fn Run.finish(edit self, inbox_path: Path, interval: Duration) -> List<Summary> {
-  @store.check_none_lost()
+  vault_copies.check_none_lost(@store.folder, @store.ledger)
   if not @store.ledger.is_closed() { @watch_until_closed(inbox_path, interval) }
   @copy_the_rest()
 
   all = receipts.write_up(@store.ledger)
   sealing.seal(@store.folder, all)
-  @store.remove_copies()
+  vault_copies.remove_all(@store.folder)
   all.map(receipt => Summary { bidder: receipt.bidder, totals: receipt.totals() })
 }
 
@@ -135,7 +136,7 @@ fn Run.watch_until_closed(edit self, inbox_path: Path, interval: Duration) {
 
   @look_again(edit watch)
   @store.sync_copies()
-  @store.save()
+  @store.commit()
 
   // By now, that may be how the agency closes the bidding.
   if @is_replaced(inbox_path) {
@@ -237,7 +238,7 @@ fn Run.copy_early(
     return false
   }
 
-  @store.has_begun(version)
+  @store.copies.has_begun(version)
 }
 
 // A new report may bring smaller files, or a withdrawal, so even a copy that's under way gives way.
@@ -254,7 +255,7 @@ fn Run.checkpoint(edit self, last_call: Moment) {
       fail error.other("the copies may not have reached the disk: {e}")
     }
 
-    @store.save(last_call) catch io.Error(e) {
+    @store.commit(last_call) catch io.Error(e) {
       if tasks.is_canceled() { fail OutOfTime {} }
       @notices.give("the ledger wasn't saved: {e}")
     }
@@ -271,7 +272,7 @@ fn Run.copy_the_rest(edit self) {
   if left > 0 { left = @copy_wanted(leases_until: Clock.now() + 1m) }
 
   @store.sync_copies()
-  @store.save()
+  @store.commit()
   if left > 0 {
     fail error.other(
       "nothing is sealed yet, with {left} left to copy: mend that, and run this again"

@@ -63,9 +63,15 @@ pub fn LedgerFile.save(edit self, vault_folder: io.Folder, evidence: Ledger) -> 
   true
 }
 
+pub fn LedgerFile.check_vault_not_lost(self, vault_folder: io.Folder) {
+  if @has_lost_vault(vault_folder) {
+    fail error.other("this run has lost its vault, which has been removed or overwritten")
+  }
+}
+
 // Whether the folder has been removed or emptied since the first save, or has a ledger that this
 // run didn't write. A ledger that's only missing or damaged is put right by the next save.
-pub fn LedgerFile.has_lost_vault(self, vault_folder: io.Folder) -> Bool {
+fn LedgerFile.has_lost_vault(self, vault_folder: io.Folder) -> Bool {
   if @checksums.is_empty() { return false }
   file = vault_folder.open(layout.ledger_name) catch io.Error { reason: :missing, .. } {
     return not vault_folder.exists(layout.copies_name)

@@ -8,6 +8,7 @@ import ./receipts
 import ./sealing
 import ./tender { command, deadline, stamps_in, upload, with_tool }
 import ./vault
+import ./vault_copies
 import ./warnings { Warnings }
 
 const totals = """
@@ -32,9 +33,9 @@ fn seal_with_no_limit() {
     }
 
     store.sync_copies()
-    store.save()
+    store.commit()
     sealing.seal(store.folder, receipts.write_up(store.ledger))
-    store.remove_copies()
+    vault_copies.remove_all(store.folder)
   })
 }
 

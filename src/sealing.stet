@@ -8,9 +8,9 @@ import unix { FileControl }
 import ./deep_folders
 import ./layout { Tree }
 import ./receipts { Receipt }
-import ./vault
-import ./verdicts { StoredCopy }
 import ./subpaths
+import ./vault_copies
+import ./verdicts { StoredCopy }
 
 // Bids that are already sealed are left as they are.
 pub fn seal(vault_folder: io.Folder, all: [Receipt]) {
@@ -87,9 +87,9 @@ fn add_bid(vault_folder: io.Folder, receipt: Receipt) {
 
 // The link is to the vault's own copy, never to the bidder's file.
 fn link(vault_folder: io.Folder, stored: StoredCopy, path: Str) {
-  claim before FileControl.link_in(_, _, _, _) { vault.is_intact(_, stored) returned true }
+  claim before FileControl.link_in(_, _, _, _) { vault_copies.is_intact(_, stored) returned true }
 
-  if not vault.is_intact(vault_folder, stored) {
+  if not vault_copies.is_intact(vault_folder, stored) {
     fail error.other(
       "the vault's copy number {stored.number} is damaged: put it back, or start a new vault"
     )

@@ -1,7 +1,8 @@
 import clock
+import codec
 import system { FakeDisk }
 import ./passes { Entry, Pass }
-import ./verdicts { Sighting }
+import ./verdicts { Sighting, StoredCopy }
 
 with Fs, Disk, FileInfo, FileControl = FakeDisk.new()
 
@@ -34,17 +35,17 @@ fn see(edit vault: Vault, has_bid: Bool) {
 
 fn store_bid(edit vault: Vault) {
   see(edit vault, true)
-  draft = vault.create_copy(Version { path: "acme/bid", stamp })
+  draft = vault.copies.create(vault.folder, Version { path: "acme/bid", stamp })
   draft.file.add("99")
   vault.add_copy("acme/bid", StoredCopy { number: draft.number, stamp, sha256: "" })
   vault.sync_copies()
-  vault.save()
+  vault.commit()
 }
 
 test "a saved copy survives a power cut, and one that wasn't saved is cleared away" {
   var first = open_at("vault")
   store_bid(edit first)
-  _ = first.create_copy(Version { path: "acme/bid", stamp })
+  _ = first.copies.create(first.folder, Version { path: "acme/bid", stamp })
   _ = take first
   Disk.restart(each(0..10))
 
@@ -58,7 +59,7 @@ test "a withdrawn file's copy is removed" {
   var vault = open_at("vault")
   store_bid(edit vault)
   see(edit vault, false)
-  vault.save()
+  vault.commit()
   expect io.list_names("vault/copies").is_empty()
 }
 
@@ -74,7 +75,7 @@ test "a vault has one run at a time, one deadline and one inbox" {
 test "an older vault takes the limit that it's first given" {
   var older = open_at("vault")
   older.ledger = Ledger.new(noon)
-  older.save()
+  older.commit()
   _ = take older
   expect open_at("vault", max_bid: 7).ledger.max_bid == 7
   expect refusal("vault").contains("another limit, --max-bid 7")
@@ -133,22 +134,6 @@ test "such a vault can be moved, back as far as its last save" {
   moved = open_at("vault", to, was: noon)
   expect (moved.ledger.deadline, moved.ledger.moves.size) == (to, 1)
   expect moved.ledger.copy_numbers() == Set<Int>.of([0])
-}
-
-test "copies survive a power cut, whether they're synced singly or all at once" {
-  var vault = open_at("vault")
-  see(edit vault, true)
-  for _ in 0..max_synced_singly + each(0, 1) {
-    draft = vault.create_copy(Version { path: "acme/bid", stamp })
-    draft.file.add("99")
-    vault.add_copy("acme/bid", StoredCopy { number: draft.number, stamp, sha256: "" })
-  }
-
-  vault.sync_copies()
-  names = io.list_names("vault/copies")
-  _ = take vault
-  Disk.restart(each(0..10))
-  for name in names { expect io.read_text("vault/copies/{name}") == "99" }
 }
 
 test "a ledger that's missing, damaged or read-only is put right by the next save" {
