@@ -28,21 +28,56 @@ pub fn SourceFailed.is_final(self) -> Bool {
 
 pub fn SourceFailed.is_lease(self) -> Bool { @cause.reason == :busy }
 
-// Nothing is added to the ledger if this fails. `lease_wait` is how long to wait for a process that
-// holds a lease on the file. If `should_pause` says so, it leaves a draft for the next call. If the
-// bidder has no room for the copy, it does nothing, and the version is still wanted.
-pub fn copy_version(
+// After the last two, the version is still wanted.
+pub type Outcome = finished | paused | no_room
+
+// If `should_pause` says so, this leaves a draft for the next call to carry on.
+pub fn make_provisional_copy(
   edit store: Vault,
   inbox_folder: io.Folder,
   version: Version,
-  give_up_at: Moment?,
-  lease_wait: Duration,
+  give_up_at: Moment,
   should_pause: fn() -> Bool,
+) -> Outcome {
+  copy_version(edit store, inbox_folder, version, :provisional(give_up_at), should_pause)
+}
+
+// This has no time limit, never pauses and always has room, so it finishes unless it fails.
+// `lease_wait` is how long to wait for a process that holds a lease on the file.
+pub fn make_closing_copy(
+  edit store: Vault,
+  inbox_folder: io.Folder,
+  version: Version,
+  lease_wait: Duration,
 ) {
+  require store.ledger.is_closed()
+
+  _ = copy_version(
+    edit store,
+    inbox_folder,
+    version,
+    :closing(lease_wait),
+    () => false,
+  ) catch inbox.OutOfTime(_) {
+    panic("closing copies have no time limit")
+  }
+}
+
+type Kind = provisional(give_up_at: Moment) | closing(lease_wait: Duration)
+
+// Nothing is added to the ledger unless the copy is finished.
+fn copy_version(
+  edit store: Vault,
+  inbox_folder: io.Folder,
+  version: Version,
+  kind: Kind,
+  should_pause: fn() -> Bool,
+) -> Outcome {
   claim before Vault.add_copy(_, _, _) { write_copy returned true }
   claim before Copies.create(_, _, created) { Vault.has_room(_, created) returned true }
 
-  if not store.has_room(version) { return }
+  if not store.has_room(version) { return :no_room }
+  lease_wait = if kind is :closing(wait) { wait } else { 0s }
   source = open_version(inbox_folder, version, lease_wait) catch cause {
     fail SourceFailed { cause }
   }
@@ -56,19 +91,21 @@ pub fn copy_version(
   var draft = begun else store.copies.create(store.folder, version)
   number = draft.number
   {
-    if not write_copy(source, edit draft, give_up_at, should_pause) {
+    if not write_copy(source, edit draft, kind, should_pause) {
       store.copies.keep_draft(version.path, draft)
-      return
+      return :paused
     }
 
     sha256 = codec.hex(draft.hash.digest())
     (take draft.file).close()
     store.add_copy(version.path, StoredCopy { number, stamp: version.stamp, sha256 })
   } catch e {
-    // The next save removes what's left when time is up, since that can take a while.
+    // A later commit removes what's left when time is up, since that can take a while.
     if e is not inbox.OutOfTime(_) { store.copies.remove(store.folder, number) }
     fail e
   }
+
+  :finished
 }
 
 fn open_version(inbox_folder: io.Folder, version: Version, lease_wait: Duration) -> io.File {
@@ -82,12 +119,7 @@ fn open_version(inbox_folder: io.Folder, version: Version, lease_wait: Duration)
 }
 
 // Returns false if it paused before the end. It always copies one chunk first.
-fn write_copy(
-  source: io.File,
-  edit draft: Draft,
-  give_up_at: Moment?,
-  should_pause: fn() -> Bool,
-) -> Bool {
+fn write_copy(source: io.File, edit draft: Draft, kind: Kind, should_pause: fn() -> Bool) -> Bool {
   size = draft.stamp.size
   var buffer = List.filled(min(size, chunk_bytes), u8(0))
   while draft.copied < size {
@@ -97,12 +129,12 @@ fn write_copy(
     }
 
     // This comes after the read, so that a provisional copy has no bytes from after the deadline.
-    inbox.check_time(give_up_at)
+    if kind is :provisional(give_up_at) { inbox.check_time(give_up_at) }
     draft.hash.add(chunk)
     draft.file.write_at(draft.copied, chunk)
     draft.copied += chunk.size
-    if give_up_at is some(limit) and draft.copied % sync_every_bytes == 0 {
-      sync_by(draft.file, limit)
+    if kind is :provisional(give_up_at) and draft.copied % sync_every_bytes == 0 {
+      sync_by(draft.file, give_up_at)
     }
 
     if draft.copied < size and should_pause() { return false }

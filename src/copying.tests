@@ -18,7 +18,9 @@ fn ready(contents: [u8]) -> (Vault, io.Folder) {
 
 fn copy_next(edit store: Vault, inbox_folder: io.Folder, give_up_at: Moment? = none) {
   [version] = store.ledger.wanted() else panic("one file is wanted")
-  copy_version(edit store, inbox_folder, version, give_up_at, 0s, () => false)
+  kind = if give_up_at is some(limit) { Kind.provisional(limit) } else { :closing(0s) }
+  outcome = copy_version(edit store, inbox_folder, version, kind, () => false)
+  expect outcome == :finished
 }
 
 test "a copy has the file's bytes" {
@@ -35,13 +37,26 @@ test "a copy that pauses after each chunk carries on, and survives the saves in 
   var turns = 0
   while store.ledger.wanted() is [version] {
     store.commit()
-    copy_version(edit store, inbox_folder, version, none, 0s, () => true)
+    outcome = make_provisional_copy(edit store, inbox_folder, version, Clock.now() + 1m, () => true)
+    expect outcome == if store.ledger.wanted().is_empty() { Outcome.finished } else { :paused }
     turns += 1
   }
 
   expect turns == contents.size.ceil_div(chunk_bytes)
   expect io.list_names("vault/copies") == ["0"]
   expect io.read("vault/copies/0") == contents
+}
+
+test "a provisional copy says so if its bidder has no room" {
+  var (store, inbox_folder) = ready("100")
+  [version] = store.ledger.wanted() else panic("one file is wanted")
+  _ = store.copies.create(store.folder, Version {
+    path: "acme/vast",
+    stamp: Stamp { ..version.stamp, size: 2 << 30 },
+  })
+
+  outcome = make_provisional_copy(edit store, inbox_folder, version, Clock.now() + 1m, () => false)
+  expect outcome == :no_room and store.ledger.wanted() == [version]
 }
 
 test "a file that's rewritten and backdated isn't taken for the version that was seen" {
@@ -56,7 +71,7 @@ test "a file that's rewritten and backdated isn't taken for the version that was
 
   // The same holds if it was already open.
   var draft = store.copies.create(store.folder, Version { path: "acme/bid", stamp: Stamp.of(seen) })
-  expect write_copy(source, edit draft, none, () => false) fails SourceFailed { .. }
+  expect write_copy(source, edit draft, :closing(0s), () => false) fails SourceFailed { .. }
   expect store.ledger.copy_numbers().is_empty()
 }
 

@@ -228,7 +228,13 @@ fn Run.copy_early(
   last_call: Moment,
   should_pause: fn() -> Bool,
 ) -> Bool {
-  copying.copy_version(edit @store, @inbox_folder, version, last_call, 0s, should_pause) catch e {
+  outcome = copying.make_provisional_copy(
+    edit @store,
+    @inbox_folder,
+    version,
+    last_call,
+    should_pause,
+  ) catch e {
     match e {
       OutOfTime(_) => fail OutOfTime {}
       SourceFailed(failure) => @warn_unless_changed(failure)
@@ -238,7 +244,7 @@ fn Run.copy_early(
     return false
   }
 
-  @store.copies.has_begun(version)
+  outcome == :paused
 }
 
 // A new report may bring smaller files, or a withdrawal, so even a copy that's under way gives way.
@@ -285,16 +291,8 @@ fn Run.copy_wanted(edit self, leases_until: Moment?) -> Int {
   var left = 0
   for version in @store.ledger.wanted() {
     lease_wait = if leases_until is some(until) { max(until - Clock.now(), 0s) } else { 0s }
-    copying.copy_version(
-      edit @store,
-      @inbox_folder,
-      version,
-      none,
-      lease_wait,
-      () => false,
-    ) catch e {
+    copying.make_closing_copy(edit @store, @inbox_folder, version, lease_wait) catch e {
       match e {
-        OutOfTime(_) => panic("closing copies have no time limit")
         SourceFailed(failure) if failure.is_final() => @warn_unless_changed(failure)
         SourceFailed(failure) if failure.is_lease() and leases_until is not none => {
           @notices.give("{receipts.quote(version.path)} is still under a lease, and isn't copied")

@@ -29,7 +29,7 @@ fn seal_with_no_limit() {
     tender.wait_until(1s)
     store.ledger.add_pass(inbox.make_pass(inbox_folder, none, edit notices, (_, _) => none))
     for version in store.ledger.wanted() {
-      copying.copy_version(edit store, inbox_folder, version, none, 0s, () => false)
+      copying.make_closing_copy(edit store, inbox_folder, version, lease_wait: 0s)
     }
 
     store.sync_copies()

@@ -44,13 +44,9 @@ pub fn Copies.prepare(edit self, vault_folder: io.Folder, evidence: Ledger) {
   }
 }
 
-pub fn Copies.has_begun(self, version: Version) -> Bool {
-  @drafts.get(version.path)?.stamp == version.stamp
-}
-
 // A version that has been begun already has its room.
 pub fn Copies.has_room(self, version: Version, max_bid: MaxBid) -> Bool {
-  @has_begun(version)
+  @drafts.get(version.path)?.stamp == version.stamp
     or @held.has_room(subpaths.bidder_of(version.path), version.stamp.size, max_bid)
 }
 
