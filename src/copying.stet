@@ -5,10 +5,12 @@ import io
 import tasks
 import ./inbox
 import ./ledger { Version }
+import ./receipts
 import ./stamps { Stamp }
 import ./vault { Vault }
 import ./vault_copies { Copies, Draft }
 import ./verdicts { StoredCopy }
+import ./warnings { Warnings }
 
 const chunk_bytes = 1 << 20
 
@@ -27,6 +29,15 @@ pub fn SourceFailed.is_final(self) -> Bool {
 }
 
 pub fn SourceFailed.is_lease(self) -> Bool { @cause.reason == :busy }
+
+// Files are expected to change, and the receipt says so where it matters.
+pub fn warn_unless_changed(edit notices: Warnings, failure: SourceFailed) {
+  if failure.cause.reason is not :changed | :missing { notices.give("{failure.cause}") }
+}
+
+pub fn warn_not_copied(edit notices: Warnings, path: Str, cause: io.Error) {
+  notices.give("{receipts.quote(path)} couldn't be copied yet: {cause.reason}")
+}
 
 // After the last two, the version is still wanted.
 pub type Outcome = finished | paused | no_room

@@ -1,6 +1,5 @@
 import system { FakeDisk }
 import tasks
-import ./warnings { Warnings }
 
 with Fs, Disk, FileInfo, FileControl = FakeDisk.new()
 

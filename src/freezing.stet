@@ -1,6 +1,8 @@
 // The timetable: provisional rounds until the deadline, then the closing pass, a second look at
 // what changed during it, the last copies and the seal. The closing pass only reads metadata, and
 // covers every bidder before anything more is copied, so that it's over moments after the deadline.
+part closing_copies, provisional_copies
+
 import cores
 import error
 import file_details
@@ -16,14 +18,12 @@ import ./lookout { Duty, Reports, Thread, Tray }
 import ./passes { Pass }
 import ./receipts
 import ./sealing
+import ./summaries { Summary }
 import ./turns { Turns }
 import ./vault { Vault }
 import ./vault_copies
 import ./warnings { Warnings }
 import ./watching { InboxWatch }
-
-// A provisional copy pauses this often, to see whose turn it is.
-const longest_turn = 20ms
 
 type Run {
   inbox_folder: read io.Folder,
@@ -31,8 +31,6 @@ type Run {
   notices: Warnings,
   turns: Turns = Turns.new(),
 }
-
-pub data Summary { bidder: Text, totals: Text }
 
 // Returns a summary of each receipt, once the bids are sealed. A run that was stopped is taken up
 // again. `was` is the deadline to move the vault from.
@@ -70,25 +68,10 @@ fn close_and_seal(
   var notices = Warnings.new()
   file_systems.check(inbox_folder, edit notices)
   store = vault.open(vault_path, inbox_path, inbox_folder, deadline, max_bid, was)
-  if layout.is_sealed(store.folder) { return summaries_as_sealed(store) }
+  if layout.is_sealed(store.folder) { return summaries.as_sealed(store) }
 
   var run = Run { inbox_folder, store, notices }
   run.finish(inbox_path, interval)
-}
-
-fn summaries_as_sealed(store: Vault) -> List<Summary> {
-  if not store.ledger.is_closed() {
-    fail error.other(
-      "the vault is sealed, but its ledger is from before the close: put the last one back"
-    )
-  }
-
-  // The run that sealed it may not have lived to sync the rename.
-  store.folder.sync()
-  receipts.write_up(store.ledger).map(receipt => {
-    totals = sealing.totals_as_sealed(store.folder, receipt.bidder) else receipt.totals()
-    Summary { bidder: receipt.bidder, totals }
-  })
 }
 
 fn Run.finish(edit self, inbox_path: Path, interval: Duration) -> List<Summary> {
@@ -99,7 +82,7 @@ fn Run.finish(edit self, inbox_path: Path, interval: Duration) -> List<Summary> 
   all = receipts.write_up(@store.ledger)
   sealing.seal(@store.folder, all)
   vault_copies.remove_all(@store.folder)
-  all.map(receipt => Summary { bidder: receipt.bidder, totals: receipt.totals() })
+  summaries.of(all)
 }
 
 fn Run.watch_until_closed(edit self, inbox_path: Path, interval: Duration) {
@@ -207,49 +190,8 @@ fn Run.provisional_round(edit self, last_call: Moment) {
   @turns.update(@store.ledger.wanted())
   ended = Clock.now()
   round_ends = ended + (ended - started)
-  while @turns.next() is some(turn) {
-    inbox.check_time(last_call)
-    if is_round_over(round_ends) { break }
-    began = Clock.monotonic()
-    has_paused = @copy_early(turn.version, last_call, () => {
-      is_round_over(round_ends) or Clock.monotonic() - began >= longest_turn
-    })
-
-    @turns.end(turn, Clock.monotonic() - began, has_paused)
-  }
-
+  @copy_in_turns(round_ends, last_call)
   @checkpoint(last_call)
-}
-
-// Returns true if the copy has paused, and false if it's made or can't be for now.
-fn Run.copy_early(
-  edit self,
-  version: Version,
-  last_call: Moment,
-  should_pause: fn() -> Bool,
-) -> Bool {
-  outcome = copying.make_provisional_copy(
-    edit @store,
-    @inbox_folder,
-    version,
-    last_call,
-    should_pause,
-  ) catch e {
-    match e {
-      OutOfTime(_) => fail OutOfTime {}
-      SourceFailed(failure) => @warn_unless_changed(failure)
-      io.Error(cause) => @warn_not_copied(version.path, cause)
-    }
-
-    return false
-  }
-
-  outcome == :paused
-}
-
-// A new report may bring smaller files, or a withdrawal, so even a copy that's under way gives way.
-fn is_round_over(round_ends: Moment) -> Bool {
-  Clock.now() >= round_ends and not Reports.is_empty()
 }
 
 // A slow disk mustn't delay the closing pass, so this stops waiting for it at `last_call`.
@@ -266,53 +208,4 @@ fn Run.checkpoint(edit self, last_call: Moment) {
       @notices.give("the ledger wasn't saved: {e}")
     }
   })
-}
-
-// Copies what the closing pass found and the provisional rounds hadn't copied. If the agency's own
-// machine is why a file can't be, this copies the others and then fails, so that no bid is sealed
-// short of a file that another try could save.
-fn Run.copy_the_rest(edit self) {
-  // A file that's under a lease goes to the back of the queue. The kernel breaks each one 45 s
-  // after that first try, so one minute does for them all. One that's been renewed isn't copied.
-  var left = @copy_wanted(leases_until: none)
-  if left > 0 { left = @copy_wanted(leases_until: Clock.now() + 1m) }
-
-  @store.sync_copies()
-  @store.commit()
-  if left > 0 {
-    fail error.other(
-      "nothing is sealed yet, with {left} left to copy: mend that, and run this again"
-    )
-  }
-}
-
-// Returns how many files are worth another try. A leased one is, unless it has been waited for.
-fn Run.copy_wanted(edit self, leases_until: Moment?) -> Int {
-  var left = 0
-  for version in @store.ledger.wanted() {
-    lease_wait = if leases_until is some(until) { max(until - Clock.now(), 0s) } else { 0s }
-    copying.make_closing_copy(edit @store, @inbox_folder, version, lease_wait) catch e {
-      match e {
-        SourceFailed(failure) if failure.is_final() => @warn_unless_changed(failure)
-        SourceFailed(failure) if failure.is_lease() and leases_until is not none => {
-          @notices.give("{receipts.quote(version.path)} is still under a lease, and isn't copied")
-        }
-        SourceFailed(SourceFailed { cause }) | io.Error(cause) => {
-          @warn_not_copied(version.path, cause)
-          left += 1
-        }
-      }
-    }
-  }
-
-  left
-}
-
-// Files are expected to change, and the receipt says so where it matters.
-fn Run.warn_unless_changed(edit self, failure: SourceFailed) {
-  if failure.cause.reason is not :changed | :missing { @notices.give("{failure.cause}") }
-}
-
-fn Run.warn_not_copied(edit self, path: Str, cause: io.Error) {
-  @notices.give("{receipts.quote(path)} couldn't be copied yet: {cause.reason}")
 }

@@ -32,19 +32,6 @@ pub fn seal(vault_folder: io.Folder, all: [Receipt]) {
   vault_folder.rename_new(layout.sealing_name, layout.sealed_name)
 }
 
-// Returns the totals on a receipt that an earlier run sealed, which may have gone by older rules.
-// Returns none if the agency has since handed it out.
-pub fn totals_as_sealed(vault_folder: io.Folder, bidder: Str) -> Text? {
-  text = vault_folder.read_text(Tree.sealed(bidder).receipt()) catch io.Error {
-    reason: :missing | :denied,
-    ..,
-  } {
-    return none
-  }
-
-  receipts.totals_in(text)
-}
-
 fn add_bid(vault_folder: io.Folder, receipt: Receipt) {
   // Each copy that the receipt names is put in its place in this bidder's tree, and no other is.
   claim before link(_, stored, place) {
