@@ -1,5 +1,6 @@
 import system { FakeDisk }
 import tasks
+import ./plans { Plan }
 
 with Fs, Disk, FileInfo, FileControl = FakeDisk.new()
 
@@ -9,7 +10,9 @@ fn ready(contents: [u8]) -> (Vault, io.Folder) {
   inbox_folder.make_folders("acme")
   inbox_folder.save("acme/bid", contents)
   _ = tasks.sleep(5s)
-  var store = vault.open("vault", "inbox", inbox_folder, Clock.now() + 1h, 1 << 30)
+  deadline = Clock.now() + 1h
+  plan = Plan { inbox_path: "inbox", vault_path: "vault", deadline, interval: 1s, max_bid: 1 << 30 }
+  var store = vault.open(plan, inbox_folder)
   var notices = Warnings.new()
   store.ledger.add_pass(inbox.make_pass(inbox_folder, none, edit notices, (_, _) => none))
   (store, inbox_folder)

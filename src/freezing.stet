@@ -8,7 +8,6 @@ import error
 import file_details
 import io
 import tasks
-import ./bid_limits { MaxBid }
 import ./copying { SourceFailed }
 import ./file_systems
 import ./inbox { OutOfTime }
@@ -16,6 +15,7 @@ import ./layout
 import ./ledger { Version }
 import ./lookout { Duty, Reports, Thread, Tray }
 import ./passes { Pass }
+import ./plans { Plan }
 import ./receipts
 import ./sealing
 import ./summaries { Summary }
@@ -26,6 +26,7 @@ import ./warnings { Warnings }
 import ./watching { InboxWatch }
 
 type Run {
+  plan: read Plan,
   inbox_folder: read io.Folder,
   store: Vault,
   notices: Warnings,
@@ -33,50 +34,35 @@ type Run {
 }
 
 // Returns a summary of each receipt, once the bids are sealed. A run that was stopped is taken up
-// again. `was` is the deadline to move the vault from.
-pub fn freeze(
-  inbox_path: Path,
-  vault_path: Path,
-  deadline: Moment,
-  was: Moment?,
-  interval: Duration,
-  max_bid: MaxBid,
-) -> List<Summary> {
-  inbox_folder = io.Folder.open_to_read(inbox_path)
+// again.
+pub fn freeze(plan: Plan) -> List<Summary> {
+  inbox_folder = io.Folder.open_to_read(plan.inbox_path)
   with Thread = cores.Crew<Duty>.new(1), Reports = Tray.new() {
     cores.with_threads(
       Thread,
-      () => close_and_seal(inbox_folder, inbox_path, vault_path, deadline, was, interval, max_bid),
+      () => close_and_seal(plan, inbox_folder),
       duty => lookout.make_passes(inbox_folder, duty),
     )
   }
 }
 
-fn close_and_seal(
-  inbox_folder: io.Folder,
-  inbox_path: Path,
-  vault_path: Path,
-  deadline: Moment,
-  was: Moment?,
-  interval: Duration,
-  max_bid: MaxBid,
-) -> List<Summary> {
+fn close_and_seal(plan: Plan, inbox_folder: io.Folder) -> List<Summary> {
   // The harm: running the close again changes a vault that's sealed.
-  claim before Run.finish(_, _, _) { last layout.is_sealed returned false }
+  claim before Run.finish(_) { last layout.is_sealed returned false }
   claim never uses files except [files.read, vault.open, io.Folder.sync, Run.finish]
 
   var notices = Warnings.new()
   file_systems.check(inbox_folder, edit notices)
-  store = vault.open(vault_path, inbox_path, inbox_folder, deadline, max_bid, was)
+  store = vault.open(plan, inbox_folder)
   if layout.is_sealed(store.folder) { return summaries.as_sealed(store) }
 
-  var run = Run { inbox_folder, store, notices }
-  run.finish(inbox_path, interval)
+  var run = Run { plan, inbox_folder, store, notices }
+  run.finish()
 }
 
-fn Run.finish(edit self, inbox_path: Path, interval: Duration) -> List<Summary> {
+fn Run.finish(edit self) -> List<Summary> {
   vault_copies.check_none_lost(@store.folder, @store.ledger)
-  if not @store.ledger.is_closed() { @watch_until_closed(inbox_path, interval) }
+  if not @store.ledger.is_closed() { @watch_until_closed() }
   @copy_the_rest()
 
   all = receipts.write_up(@store.ledger)
@@ -85,7 +71,7 @@ fn Run.finish(edit self, inbox_path: Path, interval: Duration) -> List<Summary> 
   summaries.of(all)
 }
 
-fn Run.watch_until_closed(edit self, inbox_path: Path, interval: Duration) {
+fn Run.watch_until_closed(edit self) {
   deadline = @store.ledger.deadline
   if Clock.now() < deadline {
     Log.line("bidfreeze: making provisional copies until {deadline}")
@@ -93,16 +79,16 @@ fn Run.watch_until_closed(edit self, inbox_path: Path, interval: Duration) {
     @notices.give("the deadline has passed, so only what an earlier run saw can be timely")
   }
 
-  lookout.start(deadline, interval)
+  lookout.start(deadline, @plan.interval)
 
   // The watch keeps all the changes from the last call on.
   last_call = lookout.last_call(deadline)
-  var watch = InboxWatch.new(inbox_path, deadline)
+  var watch = InboxWatch.new(@plan.inbox_path, deadline)
   watch.start(edit @notices)
   while not @store.ledger.is_closed() {
     now = Clock.now()
     watch.clear(edit @notices)
-    if Clock.now() < deadline and @is_replaced(inbox_path) {
+    if Clock.now() < deadline and @is_inbox_replaced() {
       fail error.other("the inbox has been replaced: put it back, or start a new vault")
     }
 
@@ -122,15 +108,15 @@ fn Run.watch_until_closed(edit self, inbox_path: Path, interval: Duration) {
   @store.commit()
 
   // By now, that may be how the agency closes the bidding.
-  if @is_replaced(inbox_path) {
+  if @is_inbox_replaced() {
     @notices.give("the inbox has been replaced, and the bids are sealed from the old one")
   }
 }
 
 // Whether the inbox's path now leads to another folder than the one that the passes read.
-fn Run.is_replaced(edit self, inbox_path: Path) -> Bool {
+fn Run.is_inbox_replaced(edit self) -> Bool {
   {
-    file_details.metadata(inbox_path, true) is some(found)
+    file_details.metadata(@plan.inbox_path, true) is some(found)
       and not found.is_same_file(file_details.metadata_of(@inbox_folder))
   } catch e {
     @notices.give("{e}")

@@ -8,6 +8,7 @@ import unicode
 import ./bid_limits { MaxBid }
 import ./doubts { Choice }
 import ./freezing
+import ./plans { Plan }
 import ./receipts
 import ./releasing
 import ./rulings
@@ -69,17 +70,7 @@ fn main() -> u8 {
       }
       else => {
         options.check_only(["--deadline", "--was", "--interval", "--max-bid"])
-        deadline = options.deadline else fail mistake("--deadline is needed")
-        was = options.was?.moment()
-        if was == deadline.moment() { fail mistake("--was is the same moment as --deadline") }
-        close(
-          options.first.path(),
-          options.vault.path(),
-          deadline.moment(),
-          was,
-          options.interval else 1s,
-          options.max_bid else 10_000_000_000,
-        )
+        close(options.plan())
       }
     }
   } catch e {
@@ -110,20 +101,27 @@ fn Options.check_only(self, allowed: [Str]) {
 
 fn mistake(message: LogLine) -> cli.Error { cli.invalid("bidfreeze", message) }
 
-fn close(
-  inbox_path: Path,
-  vault_path: Path,
-  deadline: Moment,
-  was: Moment?,
-  interval: Duration,
-  max_bid: MaxBid,
-) {
-  all = freezing.freeze(inbox_path, vault_path, deadline, was, interval, max_bid)
+fn Options.plan(self) -> Plan {
+  deadline = @deadline?.moment() else fail mistake("--deadline is needed")
+  was = @was?.moment()
+  if was == deadline { fail mistake("--was is the same moment as --deadline") }
+  Plan {
+    inbox_path: @first.path(),
+    vault_path: @vault.path(),
+    deadline,
+    was,
+    interval: @interval else 1s,
+    max_bid: @max_bid else 10_000_000_000,
+  }
+}
+
+fn close(plan: Plan) {
+  all = freezing.freeze(plan)
   for summary in all {
     Console.print("{receipts.quote(summary.bidder)}: {summary.totals}")
   }
 
-  Console.print("Sealed {all.size.with_noun("bid", "bids")} as of {deadline}.")
+  Console.print("Sealed {all.size.with_noun("bid", "bids")} as of {plan.deadline}.")
 }
 
 fn list_doubts(vault_path: Path) {

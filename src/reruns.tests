@@ -4,6 +4,7 @@ import server/scenarios { main_host, read_file, read_file_bytes, run_command, st
 import ./copying
 import ./inbox
 import ./ledger { Ledger }
+import ./plans { Plan }
 import ./receipts
 import ./sealing
 import ./tender { command, deadline, stamps_in, upload, with_tool }
@@ -22,7 +23,8 @@ fn seal_with_no_limit() {
   wait(2s)
   main_host().run_function(() => {
     inbox_folder = io.Folder.open_to_read("inbox")
-    var store = vault.open("vault", "inbox", inbox_folder, deadline, 1)
+    plan = Plan { inbox_path: "inbox", vault_path: "vault", deadline, interval: 1s, max_bid: 1 }
+    var store = vault.open(plan, inbox_folder)
     var notices = Warnings.held_back()
     store.ledger = Ledger.new(deadline)
     store.ledger.add_pass(inbox.make_pass(inbox_folder, none, edit notices, (_, _) => none))

@@ -9,6 +9,7 @@ import ./bid_limits { MaxBid }
 import ./layout
 import ./ledger { Ledger, Move, Version }
 import ./ledger_file { LedgerFile }
+import ./plans { Plan }
 import ./stamps { Stamp }
 import ./vault_copies { Copies }
 import ./verdicts { StoredCopy }
@@ -22,21 +23,14 @@ pub type Vault {
   lock: io.Lock,
 }
 
-// Opens the vault, or starts one in a missing or empty folder. With `was`, its deadline is moved
-// from that. The ledger has both the deadline and its moves, so one save makes the whole move.
-// A sealed vault is only read.
-pub fn open(
-  path: Path,
-  inbox_path: Path,
-  inbox_folder: io.Folder,
-  deadline: Moment,
-  max_bid: MaxBid,
-  was: Moment? = none,
-) -> Vault {
-  claim if succeeds { result.ledger.deadline == deadline }
-  claim if succeeds and was is some(from) { result.ledger.was_last_moved(from, deadline) }
-  claim if succeeds and result.ledger.max_bid is some(own) { own == max_bid }
-  claim if was is none { Ledger.move_deadline never called }
+// Opens the vault, or starts one in a missing or empty folder. With `plan.was`, its deadline is
+// moved from that. The ledger has both the deadline and its moves, so one save makes the whole
+// move. A sealed vault is only read.
+pub fn open(plan: Plan, inbox_folder: io.Folder) -> Vault {
+  claim if succeeds { result.ledger.deadline == plan.deadline }
+  claim if succeeds and plan.was is some(from) { result.ledger.was_last_moved(from, plan.deadline) }
+  claim if succeeds and result.ledger.max_bid is some(own) { own == plan.max_bid }
+  claim if plan.was is none { Ledger.move_deadline never called }
 
   // The harm: a sealed vault's ledger changes, and no longer gives its receipts.
   claim before Vault.prepare(_, _) { last layout.is_sealed returned false }
@@ -48,34 +42,35 @@ pub fn open(
     Vault.prepare,
   ]
 
-  if io.is_within(path, inbox_path) or io.is_within(inbox_path, path) {
+  if io.is_within(plan.vault_path, plan.inbox_path)
+      or io.is_within(plan.inbox_path, plan.vault_path) {
     fail error.other("the inbox and the vault can't be inside one another")
   }
 
-  if was is not none and not io.exists("{path}/{layout.ledger_name}") {
+  if plan.was is not none and not io.exists("{plan.vault_path}/{layout.ledger_name}") {
     fail error.other("the vault is new, so it has no deadline to move")
   }
 
-  io.make_private_folders(path)
-  folder = io.Folder.open_to_edit(path)
+  io.make_private_folders(plan.vault_path)
+  folder = io.Folder.open_to_edit(plan.vault_path)
   lock = folder.lock(0s) catch io.Error { reason: :busy, .. } {
     fail error.other("another run is using the vault")
   }
 
-  file = LedgerFile.new(inbox_path, inbox_folder)
-  evidence = file.load(folder) else first_ledger(folder, deadline)
+  file = LedgerFile.new(plan.inbox_path, inbox_folder)
+  evidence = file.load(folder) else first_ledger(folder, plan.deadline)
   var vault = Vault { ledger: evidence, folder, file, lock }
-  if was is some(from) and not vault.ledger.was_last_moved(from, deadline) {
-    vault.move_deadline(from, deadline)
-  } else if vault.ledger.deadline != deadline {
+  if plan.was is some(from) and not vault.ledger.was_last_moved(from, plan.deadline) {
+    vault.move_deadline(from, plan.deadline)
+  } else if vault.ledger.deadline != plan.deadline {
     fail another_deadline(vault.ledger.deadline)
   }
 
-  if vault.ledger.max_bid is some(own) and own != max_bid {
+  if vault.ledger.max_bid is some(own) and own != plan.max_bid {
     fail error.other("the vault is for another limit, --max-bid {own}")
   }
 
-  if not layout.is_sealed(vault.folder) { vault.prepare(max_bid) }
+  if not layout.is_sealed(vault.folder) { vault.prepare(plan.max_bid) }
   vault
 }
 

@@ -15,7 +15,8 @@ fn open_at(
   max_bid: MaxBid = 100,
   was: Moment? = none,
 ) -> Vault {
-  open(path, "inbox", io.Folder.open_or_create("inbox"), deadline, max_bid, was)
+  plan = Plan { inbox_path: "inbox", vault_path: path, deadline, was, interval: 1s, max_bid }
+  open(plan, io.Folder.open_or_create("inbox"))
 }
 
 fn refusal(path: Path, deadline: Moment = noon, was: Moment? = none) -> Text {
