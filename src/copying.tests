@@ -14,7 +14,9 @@ fn ready(contents: [u8]) -> (Vault, io.Folder) {
   plan = Plan { inbox_path: "inbox", vault_path: "vault", deadline, interval: 1s, max_bid: 1 << 30 }
   var store = vault.open(plan, inbox_folder)
   var notices = Warnings.new()
-  store.ledger.add_pass(inbox.make_pass(inbox_folder, none, edit notices, (_, _) => none))
+  store.ledger.add_pass(
+    inbox.make_provisional_pass(inbox_folder, deadline, edit notices, (_, _) => none)
+  )
   (store, inbox_folder)
 }
 

@@ -141,7 +141,7 @@ fn Run.look_again(edit self, edit watch: InboxWatch) {
 }
 
 fn Run.make_closing_pass(edit self) {
-  pass = inbox.make_pass(@inbox_folder, none, edit @notices, (path, stamp) => {
+  pass = inbox.make_closing_pass(@inbox_folder, edit @notices, (path, stamp) => {
     @store.ledger.known_activity(path, stamp)
   })
 

@@ -26,61 +26,85 @@ pub fn is_too_deep(folder: [u8]) -> Bool { folder.count(byte => byte == '/') > m
 // How many entries of each bidder's a provisional pass looks at in its first round.
 const first_share = 1000
 
+// About how much each entry adds to a folder's own size.
+const folder_bytes_per_entry = 32
+
+// An entry at a long path costs more, so it counts once more for each this many bytes of its
+// folder's.
+const path_bytes_per_extra_count = 256
+
 pub data OutOfTime {}
 
-pub fn check_time(give_up_at: Moment?) {
-  if give_up_at is some(limit) and Clock.now() >= limit { fail OutOfTime {} }
+pub fn check_time(give_up_at: Moment) {
+  if Clock.now() >= give_up_at { fail OutOfTime {} }
 }
 
-type Scope = everything | affected(Changes, folders_above: Set<Text>)
+type Kind =
+  | provisional(give_up_at: Moment)
+  | closing
+  | second_look(Changes, folders_above: Set<Text>)
 
 // A folder that has been found, and has yet to be entered.
 data Subfolder { path: Text, listed: Metadata, since: Moment }
+
+// Listing a folder can't be cut short, so a provisional pass goes by its size.
+fn Subfolder.guessed_entries(self) -> Int { @listed.size / folder_bytes_per_entry }
+
+fn Subfolder.cost_per_entry(self) -> Int { 1 + @path.size / path_bytes_per_extra_count }
 
 // How far a provisional pass has got with one bidder. `used` is of its share, and `entered` has
 // the change time of each folder so far, by inode.
 data Progress { to_do: List<Subfolder>, used: Int = 0, entered: Map<Int, Moment> = Map() }
 
+// A move stamps the folder, so it turns up again with another change time. The inode number alone
+// won't do, since a bind mount or an overlay can show one at two paths, and the second would then
+// be left out of every provisional pass.
+fn Progress.has_moved_since_entered(self, folder: Subfolder) -> Bool {
+  @entered.get(folder.listed.inode) is some(changed) and changed != folder.listed.changed.moment()
+}
+
+// A whole pass, or one round of a provisional one.
 type Walk {
+  kind: Kind,
   started: Moment,
-  give_up_at: Moment? = none,
-  scope: Scope = :everything,
   entries: Map<Text, Entry> = Map(),
   put_off: List<Subfolder> = [],
 }
 
-fn Walk.is_provisional(self) -> Bool { @give_up_at is not none }
+fn Walk.check_time(self) {
+  if @kind is :provisional(give_up_at) { check_time(give_up_at) }
+}
 
 fn Walk.finish(take self) -> Pass {
   ended = Clock.now()
-  if @give_up_at is some(limit) and ended >= limit { fail OutOfTime {} }
+  if @kind is :provisional(give_up_at) and ended >= give_up_at { fail OutOfTime {} }
   Pass { started: @started, ended, entries: take @entries }
 }
 
-// `known` returns the activity of a version that needn't be checked for writers again.
+// This goes in rounds, and each doubles the share of entries that every bidder may have had. If
+// time runs out, the last round counts for nobody, and what it would have found is hidden. So a
+// rival's size can't keep a smaller bid from being seen, and names play no part. It only fails with
+// OutOfTime if it couldn't list the bidders.
 //
-// A pass with a `give_up_at` is provisional. It goes in rounds, and each doubles the share of
-// entries that every bidder may have had. If time runs out, the last round counts for nobody, and
-// what it would have found is hidden. So a rival's size can't keep a smaller bid from being seen,
-// and names play no part. It only fails with OutOfTime if it couldn't list the bidders.
-pub fn make_pass(
-  inbox: io.Folder,
-  give_up_at: Moment?,
+// `known` returns the activity of a version that needn't be checked for writers again.
+pub fn make_provisional_pass(
+  inbox_folder: io.Folder,
+  give_up_at: Moment,
   edit warnings: Warnings,
   known: fn(Str, Stamp) -> Activity?,
 ) -> Pass {
-  var walk = Walk { started: Clock.now(), give_up_at }
-  walk.visit(inbox, "", Moment.epoch(), edit warnings, known)
+  var walk = Walk { kind: :provisional(give_up_at), started: Clock.now() }
+  walk.visit(inbox_folder, "", Moment.epoch(), edit warnings, known)
   var bids = walk.put_off.map(folder => Progress { to_do: [folder] })
   var pass = walk.finish(), share = first_share
   while not bids.is_empty() {
-    var round = Walk { started: pass.started, give_up_at }
+    var round = Walk { kind: :provisional(give_up_at), started: pass.started }
     found = {
       for edit bid in bids {
-        round.take_turn(inbox, edit bid, share, edit warnings, known)
+        round.take_turn(inbox_folder, edit bid, share, edit warnings, known)
       }
 
-      round.ask_again(inbox, edit warnings)
+      round.ask_again(inbox_folder, edit warnings)
       round.finish()
     } catch OutOfTime(_) {
       break
@@ -95,44 +119,53 @@ pub fn make_pass(
   pass
 }
 
-// Looks again at just what the changes affect.
-pub fn recheck(inbox: io.Folder, changes: Changes, edit warnings: Warnings) -> Recheck {
-  var walk = Walk { started: Clock.now(), scope: :affected(changes, changes.folders_above()) }
+// This goes through everything at once, however long that takes.
+pub fn make_closing_pass(
+  inbox_folder: io.Folder,
+  edit warnings: Warnings,
+  known: fn(Str, Stamp) -> Activity?,
+) -> Pass {
+  var walk = Walk { kind: :closing, started: Clock.now() }
+  walk.visit(inbox_folder, "", Moment.epoch(), edit warnings, known)
+  walk.finish()
+}
+
+// The second look is at just what the changes affect.
+pub fn recheck(inbox_folder: io.Folder, changes: Changes, edit warnings: Warnings) -> Recheck {
+  var walk = Walk { started: Clock.now(), kind: :second_look(changes, changes.folders_above()) }
   if not changes.touched.is_empty() {
-    walk.visit(inbox, "", Moment.epoch(), edit warnings, (_, _) => none)
+    walk.visit(inbox_folder, "", Moment.epoch(), edit warnings, (_, _) => none)
   }
 
   Recheck { changes, pass: walk.finish() }
 }
 
-fn Scope.has(self, folder: Str, name: Str) -> Bool {
-  :affected(changes, folders_above) = self else return true
+fn Walk.covers(self, folder: Str, name: Str) -> Bool {
+  :second_look(changes, folders_above) = @kind else return true
   path = subpaths.join(folder, name)
   folders_above.has(path) or changes.affect(path)
 }
 
-// Enters a bidder's folders until the next would take it past its share. Listing one can't be cut
-// short, so its entries are guessed from its size. Those at a long path cost more, and count as
-// more.
+// Enters a bidder's folders until the next would take it past its share.
 fn Walk.take_turn(
   edit self,
-  inbox: io.Folder,
+  inbox_folder: io.Folder,
   edit bid: Progress,
   share: Int,
   edit warnings: Warnings,
   known: fn(Str, Stamp) -> Activity?,
 ) {
-  while bid.to_do.last() is some(last) and last.listed.size / 32 <= share - bid.used {
-    check_time(@give_up_at)
+  while bid.to_do.last() is some(last) and last.guessed_entries() <= share - bid.used {
+    @check_time()
     next = bid.to_do.remove(bid.to_do.size - 1)
 
-    // One that turns up again has been moved, and is left for the next pass. Or its bidder could
-    // lead this one on and on, while nobody's files were copied.
-    changed = next.listed.changed.moment()
-    if bid.entered.get_or_insert(next.listed.inode, changed) != changed { continue }
+    // One that has been moved is left for the next pass. Or its bidder could lead this one on and
+    // on, while nobody's files were copied.
+    if bid.has_moved_since_entered(next) { continue }
+    bid.entered[next.listed.inode] = next.listed.changed.moment()
     before = @entries.size
-    @enter(inbox, next.path, next, edit warnings, known)
-    bid.used += (@entries.size - before + 1) * (1 + next.path.size / 256)
+    @enter(inbox_folder, next.path, next, edit warnings, known)
+    bid.used += (@entries.size - before + 1) * next.cost_per_entry()
     bid.to_do.append(replace(edit @put_off, []))
   }
 }
@@ -172,7 +205,7 @@ fn Walk.visit(
   @entries[path] = :folder(since, Stamp.of(own).settled())
 
   for (name, metadata) in listing {
-    check_time(@give_up_at)
+    @check_time()
     below = subpaths.join(path, name)
     stamp = Stamp.of(metadata)
     below_since = passes.in_place_since(since, Stamp.of(own), stamp)
@@ -187,7 +220,8 @@ fn Walk.visit(
           "{receipts.quote(subpaths.bidder_of(below))} has folders that are too deep to read"
         )
         @entries[below] = :folder(below_since, none)
-      } else if @is_provisional() {
+      } else if @kind is :provisional(_) {
+        // It waits for its bidder's turn, and stays unlisted if time runs out first.
         @entries[below] = :folder(below_since, none)
         @put_off.push(subfolder)
       } else {
@@ -212,8 +246,8 @@ fn Walk.list(
 ) -> List<(Text, Metadata)> {
   var listing = List<(Text, Metadata)>()
   for name in folder.list_names() {
-    check_time(@give_up_at)
-    if not @scope.has(path, name) { continue }
+    @check_time()
+    if not @covers(path, name) { continue }
     metadata = try_twice(() => look_up(folder, path, name)) catch e {
       warnings.give("{e}")
       @entries[subpaths.join(path, name)] = :unknown
@@ -228,19 +262,19 @@ fn Walk.list(
 
 // Checks once more for the writers that a round found. So everybody has until its end to close a
 // file, and not just those whom it came to last.
-fn Walk.ask_again(edit self, inbox: io.Folder, edit warnings: Warnings) {
+fn Walk.ask_again(edit self, inbox_folder: io.Folder, edit warnings: Warnings) {
   open = @entries.filter_map((path, entry) => {
     :file(Sighting { stamp, activity: :being_written }, since) = entry else return none
     (copy path, stamp, since)
   })
 
   for (path, stamp, since) in open.sorted_by(((_, stamp, _)) => (stamp.changed, stamp.inode)) {
-    check_time(@give_up_at)
+    @check_time()
     (above, some(name)) = path.cut_last('/') else panic("a round only enters bidders' folders")
 
     // Both calls go through one open folder, so moving it can't put another file in this one's
     // place.
-    folder = inbox.subfolder(above) catch _ { continue }
+    folder = inbox_folder.subfolder(above) catch _ { continue }
     found = file_details.metadata_in(folder, name) catch _ { continue }
     if found is some(metadata) and Stamp.of(metadata) == stamp {
       activity = @activity(folder, name, stamp, edit warnings)
@@ -267,7 +301,7 @@ fn Walk.activity(
   warnings.give("can't tell which files are still being written: run as root, or as their owner")
 
   // A provisional copy that's made in the middle of one long write would be part old and part new.
-  if @is_provisional() and stamp.finished() > @started { :just_changed } else { :unchecked }
+  if @kind is :provisional(_) and stamp.finished() > @started { :just_changed } else { :unchecked }
 }
 
 // There's only one closing pass, so a passing fault of the disk's mustn't spoil it for a bidder.

@@ -20,9 +20,14 @@ fn fill(paths: [Str]) -> Moment {
   filled
 }
 
-fn look(give_up_at: Moment? = none) -> Pass {
+fn look() -> Pass {
   var warnings = Warnings.new()
-  make_pass(io.Folder.open_to_read("inbox"), give_up_at, edit warnings, (_, _) => none)
+  make_closing_pass(io.Folder.open_to_read("inbox"), edit warnings, (_, _) => none)
+}
+
+fn look_until(give_up_at: Moment) -> Pass {
+  var warnings = Warnings.new()
+  make_provisional_pass(io.Folder.open_to_read("inbox"), give_up_at, edit warnings, (_, _) => none)
 }
 
 test "a change beside a file, or above it, casts no doubt on its path" {
@@ -54,13 +59,18 @@ test "a file is at rest once it's closed and its stamp has settled" {
 // Makes a provisional pass, and calls `act` as it comes to zinc/price.
 fn look_while<E>(act: fn() fails E) -> Pass {
   var warnings = Warnings.new()
-  make_pass(io.Folder.open_to_read("inbox"), Clock.now() + 1h, edit warnings, (path, _) => {
-    if path == "zinc/price" {
-      act() catch _ { panic("a bidder's change failed") }
-    }
+  make_provisional_pass(
+    io.Folder.open_to_read("inbox"),
+    Clock.now() + 1h,
+    edit warnings,
+    (path, _) => {
+      if path == "zinc/price" {
+        act() catch _ { panic("a bidder's change failed") }
+      }
 
-    none
-  })
+      none
+    },
+  )
 }
 
 test "the first bidder has as long as the last to close a file" {
@@ -85,11 +95,11 @@ test "if the system won't report writers, a large file is given time for its wri
   for name in ["small", "large"] { file_details.chown("inbox/acme/{name}", 1001, none) }
   Fs.user = 1000
   _ = tasks.sleep(1s)
-  early = look(Clock.now() + 1h)
+  early = look_until(Clock.now() + 1h)
   expect early.find("acme/small") is :file(Sighting { activity: :unchecked, .. }, _)
   expect early.find("acme/large") is :file(Sighting { activity: :just_changed, .. }, _)
   pause()
-  expect look(Clock.now() + 1h).find("acme/large")
+  expect look_until(Clock.now() + 1h).find("acme/large")
     is :file(Sighting { activity: :unchecked, .. }, _)
 }
 
@@ -138,7 +148,7 @@ test "every kind of pass sees 100 folders down, and takes nothing deeper to be g
   var warnings = Warnings.new()
   changes = Changes { touched: Set<Text>.of(["acme"]) }
   pass = match each(0..3) {
-    0 => look(Clock.now() + 1h)
+    0 => look_until(Clock.now() + 1h)
     1 => look()
     else => recheck(io.Folder.open_to_read("inbox"), changes, edit warnings).pass
   }
@@ -150,7 +160,7 @@ test "every kind of pass sees 100 folders down, and takes nothing deeper to be g
 
 test "a pass gives up when its time is over" {
   _ = fill(["acme/a"])
-  expect look(Clock.now()) fails OutOfTime {}
+  expect look_until(Clock.now()) fails OutOfTime {}
 }
 
 // No copy is made of what a pass finds until it has ended.
@@ -160,7 +170,7 @@ test "a rival can't draw out a provisional pass by moving a folder on ahead of i
   var at = each(10, 40), visits = 0, warnings = Warnings.new()
   step = if at == 10 { 1 } else { -1 }
   _ = fill(["acme/{at}/b/file", "bolt/price"])
-  pass = make_pass(top, Clock.now() + 1h, edit warnings, (path, _) => {
+  pass = make_provisional_pass(top, Clock.now() + 1h, edit warnings, (path, _) => {
     if path.starts_with("acme/") {
       visits += 1
       top.rename("acme/{at}/b", "acme/{at + step}/b") catch _ {}
@@ -172,7 +182,7 @@ test "a rival can't draw out a provisional pass by moving a folder on ahead of i
 
   expect visits == 1 and pass.find("bolt/price") is :file(_, _)
   expect pass.find("acme/{at}/b/file") is :hidden | :absent(_)
-  expect look(Clock.now() + 1h).find("acme/{at}/b/file") is :file(_, _)
+  expect look_until(Clock.now() + 1h).find("acme/{at}/b/file") is :file(_, _)
 }
 
 // The fake disk takes 2 ms to list a folder, so no pass here gets through the rival's.
@@ -183,7 +193,7 @@ test "a rival can't keep a pass from smaller bidders, whatever its name or shape
   folders = List.filled_by(2500, at => "{rival}/{at % width}/{at}/file")
   for path in folders { Fs.files["inbox/{path}"] = [] }
   _ = fill(["acme/plans/price", "zinc/plans/price"])
-  pass = look(Clock.now() + 3s)
+  pass = look_until(Clock.now() + 3s)
   for bidder in ["acme", "zinc"] {
     expect pass.find("{bidder}/plans/price") is :file(Sighting { activity: :at_rest, .. }, _)
   }
@@ -195,7 +205,7 @@ test "a rival can't keep a pass from smaller bidders, whatever its name or shape
 test "a pass that runs out of time treats bidders of one size alike" {
   _ = fill(["acme/plans/price", "bolt/plans/price", "zinc/plans/price"])
   give_up_at = Clock.now() + 1ms * each(0..20)
-  pass = look(give_up_at) catch OutOfTime(_) { return }
+  pass = look_until(give_up_at) catch OutOfTime(_) { return }
   expect pass.ended < give_up_at
   expect (pass.find("acme/plans/price") is :hidden) == (pass.find("zinc/plans/price") is :hidden)
 }

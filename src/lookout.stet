@@ -103,7 +103,7 @@ fn next_break(deadline: Moment, now: Moment) -> Moment {
 // `finished` has the versions that were seen at rest, which needn't be checked for writers again.
 fn look(inbox_folder: io.Folder, give_up_at: Moment, edit finished: Map<Text, Stamp>) -> Report {
   var notices = Warnings.held_back()
-  pass = inbox.make_pass(inbox_folder, give_up_at, edit notices, (path, stamp) => {
+  pass = inbox.make_provisional_pass(inbox_folder, give_up_at, edit notices, (path, stamp) => {
     if finished.get(path) == stamp { :at_rest } else { none }
   }) catch io.Error(e) {
     notices.give("{e}")

@@ -27,9 +27,11 @@ fn seal_with_no_limit() {
     var store = vault.open(plan, inbox_folder)
     var notices = Warnings.held_back()
     store.ledger = Ledger.new(deadline)
-    store.ledger.add_pass(inbox.make_pass(inbox_folder, none, edit notices, (_, _) => none))
+    store.ledger.add_pass(
+      inbox.make_provisional_pass(inbox_folder, deadline, edit notices, (_, _) => none)
+    )
     tender.wait_until(1s)
-    store.ledger.add_pass(inbox.make_pass(inbox_folder, none, edit notices, (_, _) => none))
+    store.ledger.add_pass(inbox.make_closing_pass(inbox_folder, edit notices, (_, _) => none))
     for version in store.ledger.wanted() {
       copying.make_closing_copy(edit store, inbox_folder, version, lease_wait: 0s)
     }
