@@ -292,8 +292,8 @@ fn Ledger.latest_versions(self) -> List<Version> {
   })
 }
 
-// Returns the versions to copy next. The smallest come first, whoever they belong to, so neither a
-// bidder's name nor a rival's huge file decides who gets copied in time.
+// Returns the versions that need a copy, smallest first, whoever they belong to. They're copied in
+// that order after the close. Until then, `Turns` also goes by how long each has waited.
 pub fn Ledger.wanted(self) -> List<Version> {
   claim every version in result { version.stamp.changed < @deadline }
   claim every i in 1..result.size { result[i - 1].stamp.size <= result[i].stamp.size }

@@ -95,7 +95,7 @@ table Mark  | reason: Reason | has_earlier: Bool | has_set_aside: Bool {
 type Number = Int where 0 <= it <= 7
 type Request = by_number(Number, Choice) | by_reason(Choice)
 
-// A file in the plain model, which follows the ticket's words.
+// A file in the plain model, which follows what README.md says of `rule`.
 data Modeled { spot: Spot, mark: Mark, ruled: Choice? = none }
 
 fn Modeled.has(self, choice: Choice) -> Bool {

@@ -91,7 +91,7 @@ fn link(vault_folder: io.Folder, stored: StoredCopy, path: Str) {
 }
 
 // Sets the mode of the draft, and of every folder below it. This keeps no folder open, since a bid
-// may be nested as deep as the limit on open files allowed.
+// may be 100 folders deep, or far more in an older vault, and the limit on open files may be lower.
 fn set_folder_modes(vault_folder: io.Folder, mode: Int) {
   require 0 <= mode <= 0o777
 

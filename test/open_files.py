@@ -1,6 +1,7 @@
 #!/usr/bin/env python3
-# A pass keeps a folder open for each level, so `ulimit -n` bounds how deep it can see. Whatever it
-# did see has to be sealed under that same limit, or one bidder's nesting would block every bid.
+# No pass goes more than 100 folders down. The closing pass keeps a folder open for each level, so a
+# low `ulimit -n` stops it sooner. Whatever the passes did see has to be sealed under that same limit,
+# or one bidder's nesting would block every bid.
 import os, resource, time
 from tenders import cleanup, freeze, outcome, write
 
@@ -25,10 +26,17 @@ def check(vault, process):
 
 
 with cleanup("inbox*", "vault*"):
+    # A chain that's too deep for any pass, under the usual limit and those around what 100 need.
     write("inbox/bolt/price", b"200")
     nest("inbox/acme", 1100)
     time.sleep(0.2)
-    check("vault", seal("inbox", "vault", time.time() + 3, 1024))
+    deadline = time.time() + 3
+    limits = {f"vault-limit{limit}": limit for limit in [*range(100, 130, 3), 1024]}
+    runs = {vault: seal("inbox", vault, deadline, limit) for vault, limit in limits.items()}
+    for vault, process in runs.items():
+        check(vault, process)
+    deepest = [outcome(vault, "acme", "d/" * 100 + "price")[0] for vault in runs]
+    assert deepest[0] == "unproven" and deepest[-2:] == ["timely", "timely"], deepest
 
     # Each depth around a small limit.
     for depth in range(40, 70):
