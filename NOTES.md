@@ -49,7 +49,7 @@ These are the ones that neither SPEC.md nor README.md gives.
   end of its round.
 - A pass that runs out of time only counts for the smaller bids. So if one bidder has far more files
   than the margins allow, the others are still seen in time, but that one may not be. Folders and links
-  count as files, for the margins.
+  count as files, for the margins. The passes have their own thread, but no processor of their own.
 - A provisional pass that comes to a folder a second time, since it has been moved, leaves it for the
   next.
 - A pass that can't list a folder withdraws nothing in it, and a file there that was seen finished stays
@@ -64,8 +64,14 @@ These are the ones that neither SPEC.md nor README.md gives.
   and the seal goes ahead.
 - A file whose writers Linux won't report waits 1 s for each 10 MB, up to 215 s, before it's queued for
   a provisional copy.
+- Checking a file for writers can, very rarely, make a bidder's own `O_NONBLOCK` open of it fail with
+  EAGAIN.
 
 ### Copies and the limit
+- Until the deadline, half of the copying time goes to the smallest files, and half to those that have
+  waited longest. So once the pass that saw a file finished has ended, it waits at most about twice as
+  long as it takes to copy it and the files that were already waiting, whatever comes after it. Saving
+  the ledger and keeping up the watch come on top of that.
 - Files that one pass found are copied smallest first, across all bidders, and so is all that's left at
   the close. A long copy pauses for each new pass, and shares the time with the smaller files that it
   found. A file's wait starts again if it changes, if its copy fails or has no room, or if the program
@@ -77,8 +83,8 @@ These are the ones that neither SPEC.md nor README.md gives.
 - `--max-bid` can't be above 2^63 - 1. Leaving it out is the same as giving the default, so a vault with
   another limit refuses that, and gives its own.
 - A copy takes its whole length from its bidder's room as it begins, and the one that it replaces counts
-  until the new one is saved. One that's waiting for room is tried again after each pass. Where Linux
-  won't report writers, that wait can cost a timely mark.
+  until the new one is saved. One that's waiting for room is tried again after each pass, and at the
+  close. Where Linux won't report writers, that wait can cost a timely mark.
 - Copies leave 64 MiB of the vault's disk free. If a file won't fit at the close, or a disk fails,
   nothing is sealed. The saved closing pass stands, and the next run finishes once that's mended or
   the file has been removed from the inbox, which makes it unproven.
@@ -96,14 +102,12 @@ These are the ones that neither SPEC.md nor README.md gives.
   UTF-8 in a name as `\xNN`.
 - The withdrawn names that are dropped are those that were first seen earliest. A receipt can list more
   than 10,000, since those that only the closing pass finds gone are all on it. Its `Left out:` line
-  stays even if the dropped files have all been put back.
+  stays even if the dropped files have all been put back, and its totals only count what it lists.
 - A sealed bid keeps names and bytes, but not empty folders, owners, modes or times. Only the vault's
   owner can read it. The same goes for a released one, whose folders its owner can change.
 - A warning is given once, but may come again if 100,000 others have come up since it last did.
 
-### A vault or an inbox that's damaged, replaced or used again
-- If the ledger is damaged, or a copy is missing or damaged, nothing is sealed until it's put back.
-  A new vault can still set aside what hasn't changed since the deadline, but nothing in it is timely.
+### A vault or an inbox that's replaced or used again
 - A vault is for one inbox, and neither may be inside the other. If another folder takes the inbox's
   place before the last 50 ms, the run stops. If that's only found afterwards, the bids are sealed from
   the old one, with a warning.
@@ -118,22 +122,27 @@ These are the ones that neither SPEC.md nor README.md gives.
 - A vault's deadline only changes by `--was`. A vault that's missing a copy, or is for another inbox or
   limit, can't be moved until that's put right.
 - If a move would go too far back, the refusal says how far back it can go.
-- Only the latest move's command can be run again as usual. An earlier one's is a new move if the
-  deadline is back at its OLD, and is refused otherwise.
-- Times are kept to the microsecond, so an OLD and a NEW within the same one are the same moment.
+- Only the latest move's command can be run again as usual, with or without `--was`. An earlier one's is
+  a new move if the deadline is back at its OLD, and is refused otherwise.
+- Times are kept to the microsecond, so an OLD and a NEW within the same one are the same moment, which
+  exits with 2.
+- Below its deadline, a receipt has a line `Moved from OLD to NEW at TIME` for each move, oldest first.
 
 ### Rulings and releases
-- Doubts come from the ledger, so a missing or altered receipt changes no number, and only gets a
-  warning from `doubts` and `rule`.
+- `doubts`, `rule` and `release` need no inbox, and exit with 1 if the vault isn't sealed.
+- Doubts are numbered from 1, by bidder and then path. They come from the ledger, so a missing or
+  altered receipt changes no number, and only gets a warning from `doubts` and `rule`.
 - A doubt with neither version can be ruled `none` by its number, which goes on record. A reason
   doesn't cover it. A number that no doubt has exits with 1, and a WHICH that's neither digits nor a
   reason exits with 2.
 - If a ruling by reason would put a file and a folder at one path for any bidder, it's recorded for
   nobody.
-- A record of rulings that's damaged, or is another tender's, stops all three commands until it's put
-  back. If it's removed, every doubt is open again.
-- `rulings.txt` is empty if there are none. It quotes the path, NAME and TEXT as a receipt quotes a
-  name, and leaves out the doubts' numbers.
+- The record of rulings is VAULT/rulings. One that's damaged, or is another tender's, stops all three
+  commands until it's put back. If it's removed, every doubt is open again.
+- `rulings.txt` has every ruling on its bidder's files, oldest first, and is empty if there are none. It
+  quotes the path, NAME and TEXT as a receipt quotes a name, and leaves out the doubts' numbers.
+- `sha256sum -c` needs coreutils 9 for a name with a carriage return, and can't open a path that's over
+  4,095 bytes with its `bid/`.
 - `release` goes by the rulings as they stood when it began, and doesn't check the versions that it
   leaves out. Missing folders above OUT are made, as they are for a vault.
 - A killed release leaves `.partial-tree-of-OUT` beside OUT, and the next release to OUT clears it.
@@ -144,7 +153,8 @@ These are the ones that neither SPEC.md nor README.md gives.
   too deep are unproven, with any earlier copies sealed. It drops its excess withdrawn names at its next
   provisional pass, but keeps all its copies, even if they come to more than twice the limit.
 - One from before `--was` came in doesn't say when it last noted anything. Until it next does, that's
-  taken to be when its ledger was last saved.
-- One that was sealed before `--max-bid` came in is only released if today's rules give the same
-  receipts. Otherwise they can't be told from altered ones: `release` refuses, and `doubts` and `rule`
-  warn, and go by today's rules.
+  taken to be its ledger's change time, so its disk has to keep this machine's time.
+- One from before `--max-bid` came in takes the first limit that it's given, unless it's sealed. If it
+  is, it's only released if today's rules give the same receipts. Otherwise they can't be told from
+  altered ones: `release` refuses, and `doubts` and `rule` warn, and go by today's rules.
+- A build from before the limit on withdrawn names takes a ledger that this one has saved for damaged.

@@ -400,6 +400,24 @@ test "a copy that the vault has lost isn't replaced by a rival's" with scenarios
   })
 }
 
+// This is the repair that README.md gives.
+test "a lost copy's number can be found by putting empty files in the gaps" with scenarios {
+  with_tool(() => {
+    upload("acme/price", "100")
+    upload("bolt/price", "2000")
+    watch_and_crash()
+    main_host().run_function(() => io.remove("vault/copies/1"))
+    for number in 1..=5 { write_file("vault/copies/{number}", "") }
+    refused = run_command(command)
+    expect refused.exit_code == 1 and refused.stderr.contains("copy number 1 is damaged")
+    expect tree("vault/copies").map(((name, _)) => name) == ["0", "1"]
+
+    write_file("vault/copies/1", "2000")
+    expect run_command(command).exit_code == 0
+    expect outcome("bolt/price") == ("timely", "2000")
+  })
+}
+
 type Damage = removed | cut_short | overwritten | added_to | swapped
 
 fn damage_copy(number: Size, damage: Damage) {
